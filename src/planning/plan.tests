@@ -1,0 +1,80 @@
+import ./samples { clock, conditions, day_before, visit, window }
+
+fn plan_of(booked: [Visit]) -> Plan {
+  Plan {}.revised(booked.map(new => Change.add(new)), conditions(day_before))
+}
+
+fn Plan.summary(self) -> Text {
+  lines = @chains.map(chain => {
+    jobs = chain.stops.map(stop => {
+      if stop.visit.ending is some(ending) {
+        "{stop.visit.job}({ending.outcome})"
+      } else {
+        stop.visit.job
+      }
+    })
+
+    "{chain.technician?.name else "nobody"}: {jobs.join(" ")}"
+  })
+
+  lines.join(", ")
+}
+
+fn two_mornings() -> Plan { plan_of([visit("a", 800, 1200), visit("b", 800, 1200)]) }
+
+test "narrowed windows release a technician" {
+  changes: List<Change> = [:narrow("a", window(800, 900)), :narrow("b", window(1100, 1200))]
+  expect two_mornings().summary() == "ann: a, bo: b"
+  expect two_mornings().revised(changes, conditions(day_before)).summary() == "ann: a b"
+}
+
+test "a technician who is already waiting is released too" {
+  later = two_mornings().revised([:narrow("b", window(1100, 1200))], conditions(clock(815)))
+  expect later.summary() == "ann: a, bo: b(postponed) b"
+
+  sooner = later.revised([:narrow("a", window(800, 900))], conditions(clock(820)))
+  expect sooner.summary() == "ann: a b, bo: b(postponed)"
+}
+
+test "an early result frees its technician for another's visit" {
+  before = plan_of([visit("a", 800, 1200), visit("b", 1000, 1200)])
+  expect before.revised([:end("a", :failed)], conditions(clock(939))).summary()
+    == "ann: a(failed) b"
+  expect before.revised([:end("a", :failed)], conditions(clock(940))).summary()
+    == "ann: a(failed), bo: b"
+}
+
+test "a visit that's canceled on the way there is where the next drive starts" {
+  before = plan_of([visit("a", 800, 800), visit("b", 1000, 1000, "hill"), visit("c", 1030, 1100)])
+  expect before.summary() == "ann: a b, bo: c"
+  expect before.revised([:end("b", :canceled)], conditions(clock(859))).summary() == "ann: a c"
+  expect before.revised([:end("b", :canceled)], conditions(clock(900))).summary()
+    == "ann: a b(canceled), bo: c"
+}
+
+test "a day off hands over a whole chain, or else what the others can fit in" {
+  before = plan_of([visit("a", 800, 900), visit("b", 800, 900), visit("c", 1300, 1400)])
+  expect before.summary() == "ann: a c, bo: b"
+  expect before.revised([], conditions(day_before, ["bo", "cy"])).summary() == "cy: a c, bo: b"
+
+  short = before.revised([], conditions(day_before, ["bo"]))
+  expect short.summary() == "nobody: a, bo: b c" and short.uncovered_jobs() == ["a"]
+}
+
+test "an uncovered window that has opened stays uncovered until it's narrowed to a later start" {
+  short = two_mornings().revised([], conditions(day_before, ["ann"]))
+  expect short.revised([], conditions(clock(805))).uncovered_jobs() == ["b"]
+
+  later = short.revised([:narrow("b", window(900, 1200))], conditions(clock(805)))
+  expect later.summary() == "ann: a, nobody: b(postponed), bo: b"
+}
+
+test "a result that's entered days later changes nobody's chain" {
+  before = plan_of([visit("a", 800, 900), visit("b", 1300, 1400)])
+  expect before.revised([:end("a", :passed)], conditions(5_000, [])).summary() == "ann: a(passed) b"
+}
+
+test "a result stays in the plan if the clock is set back" {
+  ended = two_mornings().revised([:end("a", :passed)], conditions(clock(805)))
+  expect ended.revised([], conditions(clock(755))) == ended
+}
