@@ -1,0 +1,179 @@
+// Plays out generated days, and judges each plan by trying every other. It uses none of the
+// planner's arithmetic.
+import random
+import ./plan { Change, Plan }
+import ./visits { Conditions, Outcome, Technician, Travel, Visit, Window }
+
+const areas: List<Text> = ["north", "south", "east"]
+const names: List<Text> = ["ann", "bo", "cy", "di", "ed"]
+
+// Every time is a multiple of this, so that many links only just work.
+const tick = 15
+
+// Some times are missing, and they needn't be symmetric or obey the triangle inequality.
+fn random_travel(edit rng: random.Rng) -> Travel {
+  var travel = Travel {}
+  for from in areas {
+    for to in areas {
+      if rng.below(6) > 0 {
+        travel.minutes.get_or_insert(from, Map())[to] = tick * rng.below(5)
+      }
+    }
+  }
+
+  travel
+}
+
+fn random_visit(edit rng: random.Rng, job: Str, now: Int) -> Visit {
+  earliest = max(now, 465) + tick * (1 + rng.below(24))
+  window = Window {
+    earliest,
+    latest: earliest + tick * rng.below(10),
+    duration: tick * (1 + rng.below(2)),
+  }
+
+  Visit { job, area: areas[rng.below(3)], window }
+}
+
+fn random_part(edit rng: random.Rng, window: Window) -> Window {
+  ticks = (window.latest - window.earliest) / tick + 1
+  (a, b) = (window.earliest + tick * rng.below(ticks), window.earliest + tick * rng.below(ticks))
+  Window { ..window, earliest: min(a, b), latest: max(a, b) }
+}
+
+fn drive(from: Visit, to: Visit, travel: Travel) -> Int? {
+  if from.job == to.job { 0 } else { try (try travel.minutes.get(from.area)).get(to.area) }
+}
+
+fn worst_end(visit: Visit) -> Int {
+  visit.ending?.at else (visit.window.latest + visit.window.duration)
+}
+
+fn can_reach(from: Visit, to: Visit, conditions: Conditions) -> Bool {
+  minutes = drive(from, to, conditions.travel) else return false
+  max(worst_end(from), conditions.now + 1) + minutes <= to.window.earliest
+}
+
+// The fewest people who can cover `ahead`, counting those who are now at `positions`.
+fn fewest_people(positions: [Visit], ahead: [Visit], conditions: Conditions) -> Int {
+  next = ahead.first() else return positions.size
+  var best = fewest_people(positions + [next], ahead[1..], conditions)
+  for at, position in positions {
+    if not can_reach(position, next, conditions) { continue }
+    moved = positions[..at] + [next] + positions[at + 1..]
+    best = min(best, fewest_people(moved, ahead[1..], conditions))
+  }
+
+  best
+}
+
+// Who has left for which job's house by now.
+fn departures(day: Plan, now: Int) -> List<(Text, Text)> {
+  var found = List<(Text, Text)>()
+  for chain in day.chains {
+    technician = chain.technician else continue
+    for stop in chain.stops {
+      if stop.visit.window.earliest - stop.drive <= now {
+        found.push((technician.id, stop.visit.job))
+      }
+    }
+  }
+
+  found.sorted()
+}
+
+fn expect_smallest_that_works(day: Plan, conditions: Conditions) {
+  var positions = List<Visit>(), ahead = List<Visit>(), people = 0, is_short = false
+  for chain in day.chains {
+    begun = chain.stops.count(stop => stop.visit.window.earliest - stop.drive <= conditions.now)
+    for at in begun..chain.stops.size {
+      ahead.push(chain.stops[at].visit)
+      if at > 0 {
+        expect can_reach(chain.stops[at - 1].visit, chain.stops[at].visit, conditions)
+      }
+    }
+
+    if chain.technician is some(technician) and conditions.available.has(technician) {
+      expect day.chains.count(other => other.technician == technician) == 1
+      people += 1
+      if begun > 0 { positions.push(chain.stops[begun - 1].visit) }
+    } else if begun < chain.stops.size {
+      expect chain.technician is none and begun == 0
+      people += 1
+      is_short = true
+    }
+  }
+
+  expect people
+    == fewest_people(positions, ahead.sorted_by(visit => visit.window.earliest), conditions)
+  expect is_short == (people > conditions.available.size)
+}
+
+fn is_with_someone_on_duty(day: Plan, job: Str, conditions: Conditions) -> Bool {
+  day.chains.any(chain => {
+    chain.technician is some(technician)
+      and conditions.available.has(technician)
+      and chain.booked().any(visit => visit.job == job)
+  })
+}
+
+// `booked` is the model's own list of the inspections that await a result.
+type World { rng: random.Rng, conditions: Conditions, booked: List<Visit> = [] }
+
+// Lets one thing happen, and returns what the planner is told.
+fn World.step(edit self, new_job: Str) -> List<Change> {
+  now = @conditions.now
+  match @rng.below(9) {
+    0 => @conditions.travel = random_travel(edit @rng)
+    1 => @conditions.available = names[@rng.below(5)..].map(name => Technician { id: name, name })
+    2..=5 if @booked.size < 7 => {
+      visit = random_visit(edit @rng, new_job, now)
+      @booked.push(visit)
+      return [:add(visit)]
+    }
+    6 | 7 if @booked.size > 0 => {
+      at = @rng.below(@booked.size)
+      window = random_part(edit @rng, @booked[at].window)
+      if window.latest + window.duration <= now { return [] }  // The service refuses this.
+      @booked[at].window = window
+      return [:narrow(@booked[at].job, window)]
+    }
+    8 if @booked.size > 0 => {
+      at = @rng.below(@booked.size)
+      visit = @booked.remove(at)
+      return [
+        :end(visit.job, if visit.window.earliest <= now { Outcome.failed } else { :canceled }),
+      ]
+    }
+    else => {}
+  }
+
+  []
+}
+
+test "every plan through a day works, and no smaller one does" (seed: u64) {
+  var rng = random.new(seed)
+  available = names.map(name => Technician { id: name, name })
+  conditions = Conditions { now: 330, travel: random_travel(edit rng), available }
+  var world = World { rng, conditions }, day = Plan {}
+  for step in 0..32 {
+    world.conditions.now += tick
+    now = world.conditions.now
+    changes = world.step("job {step.zero_pad(2)}")
+    revised = day.revised(changes, world.conditions)
+
+    expect revised.booked().sorted_by(visit => visit.job[..]) == world.booked
+    expect departures(revised, now) == departures(day, now)
+    expect_smallest_that_works(revised, world.conditions)
+
+    // Good news never costs staff, unless it takes a visit from someone who has gone off duty.
+    if changes is [:narrow(job, _)]
+        and day.uncovered_jobs().is_empty()
+        and is_with_someone_on_duty(day, job, world.conditions) {
+      expect revised.uncovered_jobs().is_empty()
+      expect revised.technicians_used() <= day.technicians_used()
+    }
+
+    day = revised
+  }
+}
