@@ -11,12 +11,14 @@ import server/members
 import server/saved_state
 import ./access { clerk_role }
 import ./routes/accounts
-import ./state { database }
+import ./routes/jobs
 import ./routes/technicians
+import ./state { database }
 
 fn add_routes(edit router: http.Router<Text>) {
   accounts.add_routes(edit router)
   technicians.add_routes(edit router)
+  jobs.add_routes(edit router)
   router.health("/healthz", () => true)
 }
 

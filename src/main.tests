@@ -2,7 +2,7 @@
 import server/access_test { Customer }
 import server/request_search
 import server/scenarios { anonymous, kill, start }
-import ./scenes { credentials, hire, log_in, with_server }
+import ./scenes { add_job, credentials, hire, log_in, with_server }
 
 with scenarios
 
@@ -32,8 +32,9 @@ test "a new password replaces the one that the clerk chose" {
 fn set_up_technician(name: Str) -> Customer {
   clerk = log_in("clerk")
   _ = hire(clerk, name)
+  _ = add_job(clerk, "{name} Street")
   technician = log_in(name)
-  Customer { people: [technician], staff: [clerk], staff_only: ["/technicians"] }
+  Customer { people: [technician], staff: [clerk], staff_only: ["/technicians", "/jobs/*"] }
 }
 
 test "a technician can't reach another's data, or the clerk's routes" {

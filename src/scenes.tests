@@ -23,3 +23,13 @@ pub fn log_in(name: Str) -> TestClient {
 pub fn hire(clerk: TestClient, name: Str) -> Text {
   "/technicians/{clerk.post("/technicians", credentials(name)).text_at("id")}"
 }
+
+// Scenes start on Monday 2027-03-01. This job may be inspected on any day of that month.
+pub fn add_job(clerk: TestClient, address: Str, area: Str = "town") -> Text {
+  details = json.object()
+    .put("address", address)
+    .put("area", area)
+    .put("installation_ends", "2027-02-26")
+    .put("permit_expires", "2027-03-31")
+  "/jobs/{clerk.post("/jobs", details.finish()).text_at("id")}"
+}

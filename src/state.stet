@@ -1,24 +1,39 @@
 // The stored data, and the rules that every change to it has to pass.
+import error
+import time { Date }
 import server/saved_state { Tx }
 import server/store
 import ./access { clerk_role }
+import ./job { Job }
+
+pub data JobIndexes { urgency: store.Index<(Text, Date)> }
+
+pub JobIndexes is store.Indexes<Text, Job> {
+  fn add_keys(edit self, _id: Text, job: Job) {
+    @urgency.add((job.status.name, job.details.permit_expires))
+  }
+}
 
 pub type State {
   pub technicians: store.Table<Text, Text> = store.Table(),  // names, by account id
+  pub jobs: store.Table<Text, Job, store.InMemory, JobIndexes> = store.Table(),
 }
 
 pub State is store.Tables
 
 pub const database = saved_state.Database<State>.new()
 
+pub fn State.job(self, id: Str) -> Job { error.found(@jobs.get(id)) }
+
 pub State is saved_state.Stored {
   keeps_members = true
 
   fn rules(before: State, after: State, edit tx: Tx) {
     // A new table won't compile until it's listed here.
-    State { technicians } = after
+    State { technicians, jobs } = after
 
     leaves_clerks_data = technicians.all_changes(before.technicians, (_, _, _) => false)
+      and jobs.all_changes(before.jobs, (_, was, is_now) => was?.details == is_now?.details)
     tx.guard_rule(
       "only the clerk changes the clerk's data",
       tx.role >= clerk_role or leaves_clerks_data,

@@ -1,0 +1,55 @@
+// The clerk's routes for jobs.
+import format
+import json { Json }
+import server/http { Created, Reply, Request, Response }
+import server/verbs { Verbs }
+import /src/access { Clerk }
+import /src/job { Details, Job, Status }
+import /src/state { database }
+
+pub fn add_routes(edit router: http.Router<Text>) {
+  router.write("POST /jobs", add)
+  router.read("GET /jobs", list)
+  router.read("GET /jobs/:id", show)
+  router.write("PATCH /jobs/:id", change)
+}
+
+data JobView is Json { id: Text, details: format.Flat<Details>, status: Status }
+
+fn view(id: Str, job: Job) -> JobView {
+  JobView { id, details: format.Flat(job.details), status: job.status }
+}
+
+fn add(clerk: Clerk, request: Request, details: Details) -> Response {
+  database.write(request, clerk, (state, tx) => {
+    (id, job) = (tx.new_id(), Job(details))
+    state.jobs.insert(id, job)
+    Created(view(id, job)).respond()
+  })
+}
+
+type PageSize = Int where 1 <= it <= 200
+data Wanted is http.Query { status: Status = :waiting, from: Text = "", limit: PageSize = 50 }
+data JobPage is Json { jobs: List<JobView>, next: Text? }
+
+// The permit that expires first comes first.
+fn list(_: Clerk, request: Request, wanted: Wanted) -> JobPage {
+  database.read(request, state => {
+    rows = state.jobs.all_by(it => it.urgency).under(wanted.status.name)
+    page = rows.page(wanted.from, wanted.limit, (id, job) => view(id, job))
+    JobPage { jobs: page.items, next: page.next }
+  })
+}
+
+fn show(_: Clerk, request: Request, id: Str) -> JobView {
+  database.read(request, state => view(id, state.job(id)))
+}
+
+fn change(clerk: Clerk, request: Request, id: Str, patch: http.Patch<Details>) -> Response {
+  database.write(request, clerk, (state, _) => {
+    var job = state.job(id)
+    job.set_details(patch.applied_to(job.details))
+    state.jobs.put(id, job)
+    http.json_of(200, view(id, job))
+  })
+}
