@@ -2,6 +2,7 @@
 import json { Json }
 import time { Date }
 import server/store
+import ./planning/visits { Window }
 
 pub type Address = Text
   where not it.is_blank() and it.char_count() <= 200, "must have 1 to 200 characters"
@@ -17,9 +18,16 @@ pub data Details is Json {
   permit_expires: Date,
 }
 
+pub data Offer { id: Text, date: Date, window: Window }
+
 pub type Status = waiting | booked | passed
 
-pub type Job { pub readonly details: Details, pub readonly status: Status = :waiting }
+pub type Job {
+  pub readonly details: Details,
+  pub readonly status: Status = :waiting,
+  pub offers: List<Offer> = [],
+}
+
 pub Job is store.Row
 
 pub fn Job.new(details: Details) -> Job { Job { details } }

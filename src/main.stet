@@ -12,6 +12,7 @@ import server/saved_state
 import ./access { clerk_role }
 import ./routes/accounts
 import ./routes/jobs
+import ./routes/offers
 import ./routes/technicians
 import ./state { database }
 
@@ -19,6 +20,7 @@ fn add_routes(edit router: http.Router<Text>) {
   accounts.add_routes(edit router)
   technicians.add_routes(edit router)
   jobs.add_routes(edit router)
+  offers.add_routes(edit router)
   router.health("/healthz", () => true)
 }
 

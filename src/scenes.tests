@@ -1,7 +1,11 @@
 // Helpers for the tests that run the real server on a simulated network, disk and clock.
 import json
-import server/scenarios { TestClient, anonymous, as_user }
+import server/scenarios { Reply, TestClient, anonymous, as_user }
 import ./main as program
+
+// Scenes start on this Monday.
+pub const monday = "2027-03-01"
+pub const tuesday = "2027-03-02"
 
 pub fn with_server(scene: fn()) {
   scenarios.run(
@@ -24,7 +28,7 @@ pub fn hire(clerk: TestClient, name: Str) -> Text {
   "/technicians/{clerk.post("/technicians", credentials(name)).text_at("id")}"
 }
 
-// Scenes start on Monday 2027-03-01. This job may be inspected on any day of that month.
+// Returns the path of a job that may be inspected on any day of March.
 pub fn add_job(clerk: TestClient, address: Str, area: Str = "town") -> Text {
   details = json.object()
     .put("address", address)
@@ -32,4 +36,9 @@ pub fn add_job(clerk: TestClient, address: Str, area: Str = "town") -> Text {
     .put("installation_ends", "2027-02-26")
     .put("permit_expires", "2027-03-31")
   "/jobs/{clerk.post("/jobs", details.finish()).text_at("id")}"
+}
+
+pub fn offer(clerk: TestClient, job: Str, date: Str, earliest: Str, latest: Str) -> Reply {
+  window = json.object().put("date", date).put("earliest", earliest).put("latest", latest)
+  clerk.post("{job}/offers", window.finish())
 }

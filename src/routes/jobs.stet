@@ -6,6 +6,7 @@ import server/verbs { Verbs }
 import /src/access { Clerk }
 import /src/job { Details, Job, Status }
 import /src/state { database }
+import ./offers { OfferView }
 
 pub fn add_routes(edit router: http.Router<Text>) {
   router.write("POST /jobs", add)
@@ -14,10 +15,20 @@ pub fn add_routes(edit router: http.Router<Text>) {
   router.write("PATCH /jobs/:id", change)
 }
 
-data JobView is Json { id: Text, details: format.Flat<Details>, status: Status }
+data JobView is Json {
+  id: Text,
+  details: format.Flat<Details>,
+  status: Status,
+  offers: List<OfferView>,
+}
 
 fn view(id: Str, job: Job) -> JobView {
-  JobView { id, details: format.Flat(job.details), status: job.status }
+  JobView {
+    id,
+    details: format.Flat(job.details),
+    status: job.status,
+    offers: job.offers.map(offer => OfferView(offer)),
+  }
 }
 
 fn add(clerk: Clerk, request: Request, details: Details) -> Response {
