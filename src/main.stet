@@ -14,6 +14,7 @@ import ./routes/accounts
 import ./routes/jobs
 import ./routes/offers
 import ./routes/technicians
+import ./routes/travel_times
 import ./state { database }
 
 fn add_routes(edit router: http.Router<Text>) {
@@ -21,6 +22,7 @@ fn add_routes(edit router: http.Router<Text>) {
   technicians.add_routes(edit router)
   jobs.add_routes(edit router)
   offers.add_routes(edit router)
+  travel_times.add_routes(edit router)
   router.health("/healthz", () => true)
 }
 

@@ -32,10 +32,15 @@ test "a new password replaces the one that the clerk chose" {
 fn set_up_technician(name: Str) -> Customer {
   clerk = log_in("clerk")
   _ = hire(clerk, name)
+  scenes.set_travel(clerk, "town", "town", 20)
   job = add_job(clerk, "{name} Street")
   _ = scenes.offer(clerk, job, scenes.tuesday, "08:00", "12:00")
   technician = log_in(name)
-  Customer { people: [technician], staff: [clerk], staff_only: ["/technicians", "/jobs/*"] }
+  Customer {
+    people: [technician],
+    staff: [clerk],
+    staff_only: ["/technicians", "/jobs/*", "/travel-times"],
+  }
 }
 
 test "a technician can't reach another's data, or the clerk's routes" {

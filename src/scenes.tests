@@ -42,3 +42,8 @@ pub fn offer(clerk: TestClient, job: Str, date: Str, earliest: Str, latest: Str)
   window = json.object().put("date", date).put("earliest", earliest).put("latest", latest)
   clerk.post("{job}/offers", window.finish())
 }
+
+pub fn set_travel(clerk: TestClient, from: Str, to: Str, minutes: Int) {
+  entry = json.object().put("from", from).put("to", to).put("minutes", minutes).finish()
+  expect clerk.post("/travel-times", `{"times":[` + entry + "]}").status() == 204
+}

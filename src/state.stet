@@ -5,6 +5,7 @@ import server/saved_state { Tx }
 import server/store
 import ./access { clerk_role }
 import ./job { Job }
+import ./planning/visits { Minutes }
 
 pub data JobIndexes { urgency: store.Index<(Text, Date)> }
 
@@ -17,6 +18,7 @@ pub JobIndexes is store.Indexes<Text, Job> {
 pub type State {
   pub technicians: store.Table<Text, Text> = store.Table(),  // names, by account id
   pub jobs: store.Table<Text, Job, store.InMemory, JobIndexes> = store.Table(),
+  pub travel: store.Table<(Text, Text), Minutes> = store.Table(),  // from one area to another
 }
 
 pub State is store.Tables
@@ -30,9 +32,10 @@ pub State is saved_state.Stored {
 
   fn rules(before: State, after: State, edit tx: Tx) {
     // A new table won't compile until it's listed here.
-    State { technicians, jobs } = after
+    State { technicians, jobs, travel } = after
 
     leaves_clerks_data = technicians.all_changes(before.technicians, (_, _, _) => false)
+      and travel.all_changes(before.travel, (_, _, _) => false)
       and jobs.all_changes(before.jobs, (_, was, is_now) => was?.details == is_now?.details)
     tx.guard_rule(
       "only the clerk changes the clerk's data",
