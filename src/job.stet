@@ -3,6 +3,7 @@ import json { Json }
 import time { Date }
 import server/store
 import ./planning/visits { Window }
+import ./refusal { Refusal }
 
 pub type Address = Text
   where not it.is_blank() and it.char_count() <= 200, "must have 1 to 200 characters"
@@ -25,11 +26,45 @@ pub type Status = waiting | booked | passed
 pub type Job {
   pub readonly details: Details,
   pub readonly status: Status = :waiting,
+  pub readonly inspection_date: Date? = none,  // of the one that's booked, or that passed
   pub offers: List<Offer> = [],
 }
+  claim (@status is :waiting) == (@inspection_date is none)
+  // No inspection is booked before installation ends or after the permit expires.
+  claim if @inspection_date is some(date) {
+    @details.installation_ends < date <= @details.permit_expires
+  }
 
 pub Job is store.Row
 
 pub fn Job.new(details: Details) -> Job { Job { details } }
 
-pub fn Job.set_details(edit self, details: Details) { @details = details }
+pub fn Job.booked_date(self) -> Date? {
+  if @status is :booked { @inspection_date } else { none }
+}
+
+pub fn Job.set_details(edit self, details: Details) {
+  // A day's plan has its own copy of the area.
+  if @inspection_date is some(date)
+      and (details.rules_out(date) is not none or details.area != @details.area) {
+    fail Refusal.conflicts_with_inspection.error()
+  }
+
+  @details = details
+}
+
+fn Details.rules_out(self, date: Date) -> Refusal? {
+  if date <= @installation_ends { return :installation_not_ended }
+  if date > @permit_expires { return :permit_expired }
+  none
+}
+
+pub fn Job.why_not_bookable(self, date: Date) -> Refusal? {
+  if @status is :passed { :already_passed } else { @details.rules_out(date) }
+}
+
+pub fn Job.book(edit self, date: Date) {
+  require @why_not_bookable(date) is none
+
+  (@status, @inspection_date) = (:booked, date)
+}

@@ -4,6 +4,7 @@
 import cores
 import settings
 import system
+import tzdata
 import server/auth
 import server/config
 import server/http
@@ -11,6 +12,7 @@ import server/members
 import server/saved_state
 import ./access { clerk_role }
 import ./routes/accounts
+import ./routes/bookings
 import ./routes/jobs
 import ./routes/offers
 import ./routes/technicians
@@ -23,6 +25,7 @@ fn add_routes(edit router: http.Router<Text>) {
   jobs.add_routes(edit router)
   offers.add_routes(edit router)
   travel_times.add_routes(edit router)
+  bookings.add_routes(edit router)
   router.health("/healthz", () => true)
 }
 
@@ -34,11 +37,13 @@ pub fn main() {
   system.private_file_modes()  // so that this machine's other users can't read what it saves
   host = settings.host("HOST") else "127.0.0.1"
   port = settings.port("PORT") else 8080
+  local_zone = settings.parsed("TIME_ZONE", tzdata.load, "a zone such as America/New_York")
+    else fail settings.invalid("TIME_ZONE", "has to be set, as to America/New_York")
   http_config = http.Config { max_body: 65_536, staff_role: clerk_role, logged_params: ["id"] }
 
   // Check the settings first, since opening the data may upgrade it, and that can't be undone.
   http_config.validate(host)
-  with saved_state.Store = database.open() {
+  with settings.Given = settings.give(local_zone), saved_state.Store = database.open() {
     members.add_admin_from_env("CLERK_NAME", "CLERK_PASSWORD", database, clerk_role)
     cores.each(config.core_count(port), _ => {
       http.serve(

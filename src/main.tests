@@ -34,7 +34,7 @@ fn set_up_technician(name: Str) -> Customer {
   _ = hire(clerk, name)
   scenes.set_travel(clerk, "town", "town", 20)
   job = add_job(clerk, "{name} Street")
-  _ = scenes.offer(clerk, job, scenes.tuesday, "08:00", "12:00")
+  expect scenes.try_to_book(clerk, job, scenes.tuesday, "08:00-12:00") == "booked"
   technician = log_in(name)
   Customer {
     people: [technician],

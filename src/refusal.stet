@@ -1,8 +1,15 @@
 // The reasons for which a well-formed request is refused. A case's name is its error code.
 import error
 
-pub table Refusal | message: Literal {
-  too_many_offers | "A job holds at most 100 offers. Remove an old one."
+pub table Refusal           | message: Literal {
+  installation_not_ended    | "An inspection has to be after the last day of installation."
+  permit_expired            | "The permit expires before that day."
+  already_passed            | "This job has passed its inspection."
+  window_has_opened         | "That window has already opened."
+  no_technician_free        | "Too few technicians are available to cover that window."
+  conflicts_with_inspection | "That doesn't fit the inspection that this job has booked or passed."
+  too_many_bookings         | "At most 200 inspections can be booked for one day, and 5,000 in all."
+  too_many_offers           | "A job holds at most 100 offers. Remove an old one."
 }
 
 pub fn Refusal.error(self) -> error.Error { error.conflict("{@message}", code: "{self}") }

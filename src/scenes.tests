@@ -3,14 +3,14 @@ import json
 import server/scenarios { Reply, TestClient, anonymous, as_user }
 import ./main as program
 
-// Scenes start on this Monday.
+// Scenes start on this Monday, just after 04:00 in New York.
 pub const monday = "2027-03-01"
 pub const tuesday = "2027-03-02"
 
 pub fn with_server(scene: fn()) {
   scenarios.run(
     program.main,
-    settings: ["CLERK_NAME=clerk", "CLERK_PASSWORD=clerk password"],
+    settings: ["TIME_ZONE=America/New_York", "CLERK_NAME=clerk", "CLERK_PASSWORD=clerk password"],
     scene,
   )
 }
@@ -46,4 +46,19 @@ pub fn offer(clerk: TestClient, job: Str, date: Str, earliest: Str, latest: Str)
 pub fn set_travel(clerk: TestClient, from: Str, to: Str, minutes: Int) {
   entry = json.object().put("from", from).put("to", to).put("minutes", minutes).finish()
   expect clerk.post("/travel-times", `{"times":[` + entry + "]}").status() == 204
+}
+
+// Hires these technicians, in a town whose houses are 20 minutes apart. Returns the clerk.
+pub fn open_office(names: [Str]) -> TestClient {
+  clerk = log_in("clerk")
+  for name in names { _ = hire(clerk, name) }
+  set_travel(clerk, "town", "town", 20)
+  clerk
+}
+
+// Enters and books a window such as "08:00-12:00". Returns "booked", or the error's code.
+pub fn try_to_book(clerk: TestClient, job: Str, date: Str, window: Str) -> Text {
+  id = offer(clerk, job, date, window[..5], window[6..]).text_at("id")
+  reply = clerk.put("{job}/booking", json.object().put("offer", id).finish())
+  reply.text_at(if reply.status() == 200 { "status" } else { "error" })
 }

@@ -4,7 +4,8 @@ import time { Date }
 import server/saved_state { Tx }
 import server/store
 import ./access { clerk_role }
-import ./job { Job }
+import ./job { Job, Status }
+import ./planning/plan { Plan }
 import ./planning/visits { Minutes }
 
 pub data JobIndexes { urgency: store.Index<(Text, Date)> }
@@ -19,6 +20,7 @@ pub type State {
   pub technicians: store.Table<Text, Text> = store.Table(),  // names, by account id
   pub jobs: store.Table<Text, Job, store.InMemory, JobIndexes> = store.Table(),
   pub travel: store.Table<(Text, Text), Minutes> = store.Table(),  // from one area to another
+  pub plans: store.Table<Date, Plan> = store.Table(),
 }
 
 pub State is store.Tables
@@ -27,12 +29,22 @@ pub const database = saved_state.Database<State>.new()
 
 pub fn State.job(self, id: Str) -> Job { error.found(@jobs.get(id)) }
 
+pub fn State.count_jobs(self, status: Status) -> Int {
+  @jobs.all_by(it => it.urgency).under(status.name).count()
+}
+
+pub fn State.plan(self, date: Date) -> Plan { @plans.get(date) else Plan {} }
+
+pub fn State.is_available(self, technician: Str, _date: Date) -> Bool {
+  @technicians.has(technician)
+}
+
 pub State is saved_state.Stored {
   keeps_members = true
 
   fn rules(before: State, after: State, edit tx: Tx) {
     // A new table won't compile until it's listed here.
-    State { technicians, jobs, travel } = after
+    State { technicians, jobs, travel, plans: _ } = after
 
     leaves_clerks_data = technicians.all_changes(before.technicians, (_, _, _) => false)
       and travel.all_changes(before.travel, (_, _, _) => false)

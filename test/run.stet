@@ -16,6 +16,7 @@ fn start() -> exec.Child {
     output: :pipe,
     error: :inherit,
     settings: [
+      exec.EnvVar { name: "TIME_ZONE", value: "America/New_York" },
       exec.EnvVar { name: "CLERK_NAME", value: "clerk" },
       exec.EnvVar { name: "CLERK_PASSWORD", value: "clerk password" },
     ],

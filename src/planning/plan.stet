@@ -31,6 +31,10 @@ pub fn Plan.revised(self, changes: [Change], conditions: Conditions) -> Plan {
   relink(drafts, conditions)
 }
 
+pub fn Plan.visits(self) -> List<Visit> {
+  @chains.flat_map(chain => chain.stops.map(stop => stop.visit))
+}
+
 // The inspections that still await a result.
 pub fn Chain.booked(self) -> List<Visit> {
   @stops.filter(stop => stop.visit.ending is none).map(stop => stop.visit)

@@ -1,6 +1,7 @@
 // The clerk's routes for jobs.
 import format
 import json { Json }
+import time { Date }
 import server/http { Created, Reply, Request, Response }
 import server/verbs { Verbs }
 import /src/access { Clerk }
@@ -15,18 +16,20 @@ pub fn add_routes(edit router: http.Router<Text>) {
   router.write("PATCH /jobs/:id", change)
 }
 
-data JobView is Json {
+pub data JobView is Json {
   id: Text,
   details: format.Flat<Details>,
   status: Status,
+  inspection_date: Date?,
   offers: List<OfferView>,
 }
 
-fn view(id: Str, job: Job) -> JobView {
+pub fn view(id: Str, job: Job) -> JobView {
   JobView {
     id,
     details: format.Flat(job.details),
     status: job.status,
+    inspection_date: job.inspection_date,
     offers: job.offers.map(offer => OfferView(offer)),
   }
 }

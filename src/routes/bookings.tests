@@ -1,0 +1,48 @@
+import server/scenarios
+import /src/scenes { add_job, monday, open_office, try_to_book, tuesday, with_server }
+
+with scenarios
+
+test "an inspection is after installation ends, and no later than the permit expires" {
+  with_server(() => {
+    clerk = open_office(["ann"])
+    ash = add_job(clerk, "Ash")
+    _ = clerk.patch(ash, `{"installation_ends":"2027-03-03","permit_expires":"2027-03-05"}`)
+    expect try_to_book(clerk, ash, "2027-03-03", "08:00-12:00") == "installation_not_ended"
+    expect try_to_book(clerk, ash, "2027-03-06", "08:00-12:00") == "permit_expired"
+    expect try_to_book(clerk, ash, "2027-03-04", "08:00-12:00") == "booked"
+    expect try_to_book(clerk, ash, "2027-03-05", "08:00-12:00") == "booked"
+
+    // Nor can the job's dates move past its booking.
+    expect clerk.patch(ash, `{"installation_ends":"2027-03-05"}`).text_at("error")
+      == "conflicts_with_inspection"
+    expect clerk.patch(ash, `{"permit_expires":"2027-03-04"}`).status() == 409
+    expect clerk.patch(ash, `{"area":"hill"}`).status() == 409
+    expect clerk.patch(ash, `{"permit_expires":"9999-12-31"}`).status() == 200
+    expect try_to_book(clerk, ash, "9999-12-31", "23:30-23:30") == "booked"
+  })
+}
+
+test "a window that has opened, by the local clock, can't be booked" {
+  with_server(() => {
+    clerk = open_office(["ann"])
+    ash = add_job(clerk, "Ash")
+    expect try_to_book(clerk, ash, "2027-02-28", "08:00-12:00") == "window_has_opened"
+    expect try_to_book(clerk, ash, monday, "04:00-12:00") == "window_has_opened"
+    expect try_to_book(clerk, ash, monday, "04:01-12:00") == "booked"
+  })
+}
+
+test "a booking that nobody could cover is refused, until the other moves" {
+  with_server(() => {
+    clerk = open_office(["ann"])
+    (ash, birch) = (add_job(clerk, "Ash"), add_job(clerk, "Birch"))
+    expect try_to_book(clerk, ash, tuesday, "08:00-12:00") == "booked"
+    expect try_to_book(clerk, birch, tuesday, "12:49-15:00") == "no_technician_free"
+    expect clerk.get(birch).text_at("status") == "waiting"
+    expect try_to_book(clerk, birch, tuesday, "12:50-15:00") == "booked"
+
+    expect try_to_book(clerk, ash, monday, "08:00-12:00") == "booked"
+    expect try_to_book(clerk, birch, tuesday, "08:00-15:00") == "booked"
+  })
+}

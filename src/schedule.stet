@@ -1,0 +1,87 @@
+// Keeps the stored jobs and each day's plan in step.
+import time { Date }
+import ./calendar
+import ./job { Job, Offer, Status }
+import ./planning/plan { Change, Plan }
+import ./planning/visits { Conditions, Minutes, Technician, Travel, Visit }
+import ./refusal { Refusal }
+import ./state { State }
+
+// These keep the largest change, which revises every day to come, within a request's time.
+const max_bookings_per_day = 200
+const max_bookings = 5_000
+
+// Books the job in this window, in place of any booking that it has.
+pub fn book(edit state: State, id: Str, offer: Offer, now: Moment) {
+  var job = state.job(id)
+  plan = try_booking(state, id, job, offer, now) catch refusal { fail refusal.error() }
+  if job.booked_date() is some(old_date) and old_date != offer.date {
+    revise(edit state, old_date, [:end(id, :canceled)], now)
+  }
+
+  job.book(offer.date)
+  state.jobs.put(id, job)
+  state.plans.put(offer.date, plan)
+}
+
+// Returns the plan that the offer's day would have, or fails with a Refusal.
+pub fn try_booking(state: State, id: Str, job: Job, offer: Offer, now: Moment) -> Plan {
+  if job.why_not_bookable(offer.date) is some(refusal) { fail refusal }
+  if offer.window.has_opened(calendar.minutes_into(offer.date, now)) {
+    fail Refusal.window_has_opened
+  }
+
+  if job.status is :waiting and state.count_jobs(:booked) >= max_bookings {
+    fail Refusal.too_many_bookings
+  }
+
+  visit = Visit { job: id, area: job.details.area, window: offer.window }
+  plan = revised(state, offer.date, [:end(id, :canceled), :add(visit)], now)
+  if plan.booked().size > max_bookings_per_day { fail Refusal.too_many_bookings }
+
+  // A day that's short already can still take a visit that fits in someone's chain.
+  were_uncovered = state.plan(offer.date).uncovered_jobs()
+  if plan.uncovered_jobs().any(uncovered => uncovered == id or not were_uncovered.has(uncovered)) {
+    fail Refusal.no_technician_free
+  }
+
+  plan
+}
+
+pub fn revise(edit state: State, date: Date, changes: [Change], now: Moment) {
+  plan = revised(state, date, changes, now)
+  if plan.chains.is_empty() { state.plans.remove(date) } else { state.plans.put(date, plan) }
+}
+
+fn revised(state: State, date: Date, changes: [Change], now: Moment) -> Plan {
+  plan = state.plan(date)
+  var areas = Set.of(plan.visits().map(visit => visit.area))
+  for change in changes {
+    if change is :add(visit) { areas.add(visit.area) }
+  }
+
+  plan.revised(changes, Conditions {
+    now: calendar.minutes_into(date, now),
+    travel: travel_among(state, areas),
+    available: available_on(state, date),
+  })
+}
+
+fn travel_among(state: State, areas: Set<Text>) -> Travel {
+  var travel = Travel {}
+  for from in areas {
+    var times = Map<Text, Minutes>()
+    for to in areas {
+      if state.travel.get((from, to)) is some(minutes) { times[to] = minutes }
+    }
+
+    travel.minutes[from] = times
+  }
+
+  travel
+}
+
+pub fn available_on(state: State, date: Date) -> List<Technician> {
+  everyone = state.technicians.all().to_list().map(((id, name)) => Technician { id, name })
+  everyone.filter(technician => state.is_available(technician.id, date))
+}
