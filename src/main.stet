@@ -15,6 +15,7 @@ import ./routes/accounts
 import ./routes/bookings
 import ./routes/jobs
 import ./routes/offers
+import ./routes/plans
 import ./routes/technicians
 import ./routes/travel_times
 import ./state { database }
@@ -26,6 +27,7 @@ fn add_routes(edit router: http.Router<Text>) {
   offers.add_routes(edit router)
   travel_times.add_routes(edit router)
   bookings.add_routes(edit router)
+  plans.add_routes(edit router)
   router.health("/healthz", () => true)
 }
 

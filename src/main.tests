@@ -35,11 +35,12 @@ fn set_up_technician(name: Str) -> Customer {
   scenes.set_travel(clerk, "town", "town", 20)
   job = add_job(clerk, "{name} Street")
   expect scenes.try_to_book(clerk, job, scenes.tuesday, "08:00-12:00") == "booked"
+  expect clerk.get("/plans/{scenes.tuesday}").status() == 200
   technician = log_in(name)
   Customer {
     people: [technician],
     staff: [clerk],
-    staff_only: ["/technicians", "/jobs/*", "/travel-times"],
+    staff_only: ["/technicians", "/jobs/*", "/plans/*", "/travel-times"],
   }
 }
 

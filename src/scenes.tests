@@ -62,3 +62,23 @@ pub fn try_to_book(clerk: TestClient, job: Str, date: Str, window: Str) -> Text 
   reply = clerk.put("{job}/booking", json.object().put("offer", id).finish())
   reply.text_at(if reply.status() == 200 { "status" } else { "error" })
 }
+
+// Adds a job and books it. Returns its path.
+pub fn book(clerk: TestClient, address: Str, date: Str, window: Str, area: Str = "town") -> Text {
+  job = add_job(clerk, address, area)
+  expect try_to_book(clerk, job, date, window) == "booked"
+  job
+}
+
+// Describes a day's plan, as in "ann: Ash Birch, nobody: Cedar".
+pub fn chains_on(clerk: TestClient, date: Str) -> Text {
+  plan = json.parse(clerk.get("/plans/{date}").body)
+  var chains = List<Text>()
+  for chain in plan.at("chains").items() {
+    var line = "{chain.at("technician").at("name").as_text() else "nobody"}:"
+    for stop in chain.at("stops").items() { line.add(" {stop.at("address").text()}") }
+    chains.push(line)
+  }
+
+  chains.join(", ")
+}
