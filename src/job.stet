@@ -68,3 +68,5 @@ pub fn Job.book(edit self, date: Date) {
 
   (@status, @inspection_date) = (:booked, date)
 }
+
+pub fn Job.unbook(edit self) { (@status, @inspection_date) = (:waiting, none) }

@@ -5,6 +5,7 @@ pub table Refusal           | message: Literal {
   installation_not_ended    | "An inspection has to be after the last day of installation."
   permit_expired            | "The permit expires before that day."
   already_passed            | "This job has passed its inspection."
+  not_booked                | "This job has no booked inspection."
   window_has_opened         | "That window has already opened."
   no_technician_free        | "Too few technicians are available to cover that window."
   conflicts_with_inspection | "That doesn't fit the inspection that this job has booked or passed."

@@ -45,7 +45,7 @@ pub fn offer(clerk: TestClient, job: Str, date: Str, earliest: Str, latest: Str)
 
 pub fn set_travel(clerk: TestClient, from: Str, to: Str, minutes: Int) {
   entry = json.object().put("from", from).put("to", to).put("minutes", minutes).finish()
-  expect clerk.post("/travel-times", `{"times":[` + entry + "]}").status() == 204
+  expect clerk.post("/travel-times", `{"times":[` + entry + "]}").status() == 200
 }
 
 // Hires these technicians, in a town whose houses are 20 minutes apart. Returns the clerk.

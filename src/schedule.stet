@@ -1,4 +1,5 @@
 // Keeps the stored jobs and each day's plan in step.
+import json { Json }
 import time { Date }
 import ./calendar
 import ./job { Job, Offer, Status }
@@ -46,6 +47,24 @@ pub fn try_booking(state: State, id: Str, job: Job, offer: Offer, now: Moment) -
   }
 
   plan
+}
+
+pub fn cancel(edit state: State, id: Str, now: Moment) {
+  var job = state.job(id)
+  revise(edit state, booked_date(job), [:end(id, :canceled)], now)
+  job.unbook()
+  state.jobs.put(id, job)
+}
+
+fn booked_date(job: Job) -> Date { job.booked_date() else fail Refusal.not_booked.error() }
+
+// The days, from today on, that have a visit which nobody covers.
+pub data Shortages is Json { short_days: List<Date> }
+
+pub fn revise_upcoming(edit state: State, now: Moment) -> Shortages {
+  dates = state.plans.all().from(calendar.date_of(now)).keys()
+  for date in dates { revise(edit state, date, [], now) }
+  Shortages { short_days: dates.filter(date => not state.plan(date).uncovered_jobs().is_empty()) }
 }
 
 pub fn revise(edit state: State, date: Date, changes: [Change], now: Moment) {

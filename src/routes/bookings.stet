@@ -8,7 +8,10 @@ import /src/schedule
 import /src/state { database }
 import ./jobs
 
-pub fn add_routes(edit router: http.Router<Text>) { router.write("PUT /jobs/:id/booking", book) }
+pub fn add_routes(edit router: http.Router<Text>) {
+  router.write("PUT /jobs/:id/booking", book)
+  router.write("DELETE /jobs/:id/booking", cancel)
+}
 
 data Choice is Json { offer: Text }
 
@@ -19,5 +22,12 @@ fn book(clerk: Clerk, request: Request, id: Str, choice: Choice) -> Response {
       job.offers.first_where(offered => offered.id == choice.offer) else fail error.not_found()
     schedule.book(edit state, id, offer, tx.now)
     http.json_of(200, jobs.view(id, state.job(id)))
+  })
+}
+
+fn cancel(clerk: Clerk, request: Request, id: Str) -> Response {
+  database.write(request, clerk, (state, tx) => {
+    schedule.cancel(edit state, id, tx.now)
+    http.empty(204)
   })
 }

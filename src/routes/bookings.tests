@@ -1,5 +1,5 @@
 import server/scenarios
-import /src/scenes { add_job, monday, open_office, try_to_book, tuesday, with_server }
+import /src/scenes { add_job, chains_on, monday, open_office, try_to_book, tuesday, with_server }
 
 with scenarios
 
@@ -44,5 +44,18 @@ test "a booking that nobody could cover is refused, until the other moves" {
 
     expect try_to_book(clerk, ash, monday, "08:00-12:00") == "booked"
     expect try_to_book(clerk, birch, tuesday, "08:00-15:00") == "booked"
+  })
+}
+
+test "canceling a booking releases its technician" {
+  with_server(() => {
+    clerk = open_office(["ann", "bo"])
+    ash = scenes.book(clerk, "Ash", tuesday, "08:00-12:00")
+    _ = scenes.book(clerk, "Birch", tuesday, "13:00-15:00")
+    _ = scenes.book(clerk, "Cedar", tuesday, "09:00-11:00")
+    expect clerk.delete("{ash}/booking").status() == 204
+    expect chains_on(clerk, tuesday) == "bo: Cedar Birch"
+    expect clerk.get(ash).text_at("status") == "waiting"
+    expect clerk.delete("{ash}/booking").text_at("error") == "not_booked"
   })
 }

@@ -6,6 +6,7 @@ import server/verbs { Verbs }
 import /src/access { Clerk }
 import /src/job { Area }
 import /src/planning/visits { Minutes }
+import /src/schedule
 import /src/state { database }
 
 pub fn add_routes(edit router: http.Router<Text>) {
@@ -17,7 +18,7 @@ data TravelTime is Json { from: Area, to: Area, minutes: Minutes, return_minutes
 data NewTimes is Json { times: List<TravelTime> }
 
 fn set(clerk: Clerk, request: Request, new: NewTimes) -> Response {
-  database.write(request, clerk, (state, _) => {
+  database.write(request, clerk, (state, tx) => {
     for entry in new.times {
       back = entry.return_minutes else entry.minutes
       error.check(
@@ -28,7 +29,7 @@ fn set(clerk: Clerk, request: Request, new: NewTimes) -> Response {
       state.travel.put((entry.to, entry.from), back)
     }
 
-    http.empty(204)
+    http.json_of(200, schedule.revise_upcoming(edit state, tx.now))
   })
 }
 
