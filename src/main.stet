@@ -13,6 +13,7 @@ import server/saved_state
 import ./access { clerk_role }
 import ./routes/accounts
 import ./routes/bookings
+import ./routes/days_off
 import ./routes/jobs
 import ./routes/offers
 import ./routes/plans
@@ -28,6 +29,7 @@ fn add_routes(edit router: http.Router<Text>) {
   travel_times.add_routes(edit router)
   bookings.add_routes(edit router)
   plans.add_routes(edit router)
+  days_off.add_routes(edit router)
   router.health("/healthz", () => true)
 }
 

@@ -31,12 +31,13 @@ test "a new password replaces the one that the clerk chose" {
 // The "customers" whom this server keeps apart are the technicians.
 fn set_up_technician(name: Str) -> Customer {
   clerk = log_in("clerk")
-  _ = hire(clerk, name)
+  path = hire(clerk, name)
   scenes.set_travel(clerk, "town", "town", 20)
   job = add_job(clerk, "{name} Street")
   expect scenes.try_to_book(clerk, job, scenes.tuesday, "08:00-12:00") == "booked"
   expect clerk.get("/plans/{scenes.tuesday}").status() == 200
   technician = log_in(name)
+  expect technician.put("{path}/days-off/2027-03-03", "").status() == 200
   Customer {
     people: [technician],
     staff: [clerk],

@@ -9,6 +9,9 @@ pub table Refusal           | message: Literal {
   window_has_opened         | "That window has already opened."
   no_technician_free        | "Too few technicians are available to cover that window."
   conflicts_with_inspection | "That doesn't fit the inspection that this job has booked or passed."
+  visit_under_way           | "This technician is on a visit. It has to end, or be canceled or narrowed to a later start."
+  day_has_passed            | "That day has passed."
+  too_many_days_off         | "A technician can have at most 1,000 days off to come."
   too_many_bookings         | "At most 200 inspections can be booked for one day, and 5,000 in all."
   too_many_offers           | "A job holds at most 100 offers. Remove an old one."
 }

@@ -58,13 +58,23 @@ pub fn cancel(edit state: State, id: Str, now: Moment) {
 
 fn booked_date(job: Job) -> Date { job.booked_date() else fail Refusal.not_booked.error() }
 
+// Nobody could take over a visit that has begun without leaving its house unattended for a while.
+pub fn check_can_leave(state: State, technician: Str, date: Date, now: Moment) {
+  minute = calendar.minutes_into(date, now)
+  for stop in state.plan(date).stops_of(technician) {
+    if stop.leave_by() <= minute and not stop.visit.is_over(minute) {
+      fail Refusal.visit_under_way.error()
+    }
+  }
+}
+
 // The days, from today on, that have a visit which nobody covers.
 pub data Shortages is Json { short_days: List<Date> }
 
 pub fn revise_upcoming(edit state: State, now: Moment) -> Shortages {
   dates = state.plans.all().from(calendar.date_of(now)).keys()
   for date in dates { revise(edit state, date, [], now) }
-  Shortages { short_days: dates.filter(date => not state.plan(date).uncovered_jobs().is_empty()) }
+  Shortages { short_days: dates.filter(date => state.plan(date).is_short()) }
 }
 
 pub fn revise(edit state: State, date: Date, changes: [Change], now: Moment) {

@@ -16,8 +16,11 @@ pub JobIndexes is store.Indexes<Text, Job> {
   }
 }
 
+pub data DayOff {}
+
 pub type State {
   pub technicians: store.Table<Text, Text> = store.Table(),  // names, by account id
+  pub days_off: store.Table<(Text, Date), DayOff> = store.Table(),
   pub jobs: store.Table<Text, Job, store.InMemory, JobIndexes> = store.Table(),
   pub travel: store.Table<(Text, Text), Minutes> = store.Table(),  // from one area to another
   pub plans: store.Table<Date, Plan> = store.Table(),
@@ -35,8 +38,8 @@ pub fn State.count_jobs(self, status: Status) -> Int {
 
 pub fn State.plan(self, date: Date) -> Plan { @plans.get(date) else Plan {} }
 
-pub fn State.is_available(self, technician: Str, _date: Date) -> Bool {
-  @technicians.has(technician)
+pub fn State.is_available(self, technician: Str, date: Date) -> Bool {
+  @technicians.has(technician) and not @days_off.has((technician, date))
 }
 
 pub State is saved_state.Stored {
@@ -44,7 +47,7 @@ pub State is saved_state.Stored {
 
   fn rules(before: State, after: State, edit tx: Tx) {
     // A new table won't compile until it's listed here.
-    State { technicians, jobs, travel, plans: _ } = after
+    State { technicians, days_off, jobs, travel, plans: _ } = after
 
     leaves_clerks_data = technicians.all_changes(before.technicians, (_, _, _) => false)
       and travel.all_changes(before.travel, (_, _, _) => false)
@@ -52,6 +55,12 @@ pub State is saved_state.Stored {
     tx.guard_rule(
       "only the clerk changes the clerk's data",
       tx.role >= clerk_role or leaves_clerks_data,
+    )
+
+    only_own_days = days_off.all_changes(before.days_off, ((id, _), _, _) => id == tx.user_id)
+    tx.guard_rule(
+      "no technician changes another's days off",
+      tx.role >= clerk_role or only_own_days,
     )
   }
 }

@@ -49,6 +49,12 @@ pub fn Plan.uncovered_jobs(self) -> List<Text> {
     .map(visit => visit.job)
 }
 
+pub fn Plan.is_short(self) -> Bool { not @uncovered_jobs().is_empty() }
+
+pub fn Plan.stops_of(self, technician: Str) -> List<Stop> {
+  @chains.filter(chain => chain.technician?.id == technician).flat_map(chain => chain.stops)
+}
+
 pub fn Plan.technicians_used(self) -> Int { @chains.count(chain => chain.technician is not none) }
 
 // A chain that's being revised.
