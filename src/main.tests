@@ -36,12 +36,13 @@ fn set_up_technician(name: Str) -> Customer {
   job = add_job(clerk, "{name} Street")
   expect scenes.try_to_book(clerk, job, scenes.tuesday, "08:00-12:00") == "booked"
   expect clerk.get("/plans/{scenes.tuesday}").status() == 200
-  technician = log_in(name)
+  (technician, spare) = (log_in(name), log_in(name))
   expect technician.put("{path}/days-off/2027-03-03", "").status() == 200
   Customer {
     people: [technician],
     staff: [clerk],
-    staff_only: ["/technicians", "/jobs/*", "/plans/*", "/travel-times"],
+    staff_only: ["/technicians", "/technicians/:id", "/jobs/*", "/plans/*", "/travel-times"],
+    leavers: [(spare, spare.new_request("POST", "/logout", ""))],
   }
 }
 

@@ -111,6 +111,5 @@ fn travel_among(state: State, areas: Set<Text>) -> Travel {
 }
 
 pub fn available_on(state: State, date: Date) -> List<Technician> {
-  everyone = state.technicians.all().to_list().map(((id, name)) => Technician { id, name })
-  everyone.filter(technician => state.is_available(technician.id, date))
+  state.roster().filter(technician => state.is_available(technician.id, date))
 }

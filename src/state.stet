@@ -6,7 +6,7 @@ import server/store
 import ./access { clerk_role }
 import ./job { Job, Status }
 import ./planning/plan { Plan }
-import ./planning/visits { Minutes }
+import ./planning/visits { Minutes, Technician }
 
 pub data JobIndexes { urgency: store.Index<(Text, Date)> }
 
@@ -37,6 +37,11 @@ pub fn State.count_jobs(self, status: Status) -> Int {
 }
 
 pub fn State.plan(self, date: Date) -> Plan { @plans.get(date) else Plan {} }
+
+// In the order that they were added.
+pub fn State.roster(self) -> List<Technician> {
+  @technicians.all().to_list().map(((id, name)) => Technician { id, name })
+}
 
 pub fn State.is_available(self, technician: Str, date: Date) -> Bool {
   @technicians.has(technician) and not @days_off.has((technician, date))

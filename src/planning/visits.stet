@@ -1,4 +1,6 @@
 // What a day's plan is made from. Times are whole minutes since midnight, on the local clock.
+import json { Json }
+
 pub const minutes_per_day = 24 * 60
 
 pub type Minutes = Int where 0 <= it <= minutes_per_day
@@ -45,7 +47,7 @@ pub fn Travel.between(self, from: Visit, to: Visit) -> Minutes? {
   (try @minutes.get(from.area)).get(to.area)
 }
 
-pub data Technician { id: Text, name: Text }
+pub data Technician is Json { id: Text, name: Text }
 
 // All that a day's plan depends on, apart from its visits. `now` counts from that day's midnight,
 // so it's negative for a day that's still to come.
