@@ -15,3 +15,12 @@ pub fn check_acts_for(state: State, caller: SignedIn<Text>, technician: Str) {
   may_act = is_clerk(caller) or caller.id == technician
   if not may_act or not state.technicians.has(technician) { fail error.not_found() }
 }
+
+// Fails with 404 unless the caller is the clerk, or covers the job's booked inspection.
+pub fn check_reports_on(state: State, caller: SignedIn<Text>, job: Str) {
+  if is_clerk(caller) { return }
+  date = error.found(state.job(job).booked_date())
+  if not state.plan(date).stops_of(caller.id).any(stop => stop.visit.is_booked_for(job)) {
+    fail error.not_found()
+  }
+}

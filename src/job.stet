@@ -21,12 +21,17 @@ pub data Details is Json {
 
 pub data Offer { id: Text, date: Date, window: Window }
 
+pub type Verdict = passed | failed
+pub type Note = Text where it.char_count() <= 2_000, "must have at most 2,000 characters"
+pub data InspectionResult { date: Date, verdict: Verdict, note: Note? }
+
 pub type Status = waiting | booked | passed
 
 pub type Job {
   pub readonly details: Details,
   pub readonly status: Status = :waiting,
   pub readonly inspection_date: Date? = none,  // of the one that's booked, or that passed
+  pub readonly results: List<InspectionResult> = [],
   pub offers: List<Offer> = [],
 }
   claim (@status is :waiting) == (@inspection_date is none)
@@ -70,3 +75,12 @@ pub fn Job.book(edit self, date: Date) {
 }
 
 pub fn Job.unbook(edit self) { (@status, @inspection_date) = (:waiting, none) }
+
+pub fn Job.record(edit self, verdict: Verdict, note: Note?) {
+  date = @booked_date() else panic("only a booked job has a result")
+  @results.push(InspectionResult { date, verdict, note })
+  match verdict {
+    :passed => @status = :passed
+    :failed => @unbook()
+  }
+}

@@ -17,6 +17,7 @@ import ./routes/days_off
 import ./routes/jobs
 import ./routes/offers
 import ./routes/plans
+import ./routes/reports
 import ./routes/technicians
 import ./routes/travel_times
 import ./state { database }
@@ -30,6 +31,7 @@ fn add_routes(edit router: http.Router<Text>) {
   bookings.add_routes(edit router)
   plans.add_routes(edit router)
   days_off.add_routes(edit router)
+  reports.add_routes(edit router)
   router.health("/healthz", () => true)
 }
 

@@ -1,8 +1,9 @@
 // Tests of the whole server. Each feature's own scenes are beside its routes.
+import zone
 import server/access_test { Customer }
 import server/request_search
-import server/scenarios { anonymous, kill, start }
-import ./scenes { add_job, credentials, hire, log_in, with_server }
+import server/scenarios { anonymous, kill, start, wait }
+import ./scenes { add_job, credentials, hire, log_in, monday, try_to_book, tuesday, with_server }
 
 with scenarios
 
@@ -32,16 +33,30 @@ test "a new password replaces the one that the clerk chose" {
 fn set_up_technician(name: Str) -> Customer {
   clerk = log_in("clerk")
   path = hire(clerk, name)
-  scenes.set_travel(clerk, "town", "town", 20)
-  job = add_job(clerk, "{name} Street")
-  expect scenes.try_to_book(clerk, job, scenes.tuesday, "08:00-12:00") == "booked"
-  expect clerk.get("/plans/{scenes.tuesday}").status() == 200
   (technician, spare) = (log_in(name), log_in(name))
-  expect technician.put("{path}/days-off/2027-03-03", "").status() == 200
+  scenes.set_travel(clerk, "town", "town", 20)
+  expect spare.put("{path}/days-off/2027-03-03", "").status() == 200
+
+  // An inspection fails within minutes, and the next is booked and narrowed.
+  job = add_job(clerk, "{name} Street")
+  soon = zone.format("%H:%M", Clock.now() - 5h + 2m)  // in New York
+  expect try_to_book(clerk, job, monday, "{soon}-12:00") == "booked"
+  wait(2m)
+  expect clerk.post("{job}/results", `{"verdict":"failed"}`).status() == 204
+  expect try_to_book(clerk, job, tuesday, "08:00-12:00") == "booked"
+  expect clerk.put("{job}/window", `{"earliest":"08:00","latest":"11:00"}`).status() == 204
+  expect clerk.get("/plans/{tuesday}").status() == 200
+
   Customer {
     people: [technician],
     staff: [clerk],
-    staff_only: ["/technicians", "/technicians/:id", "/jobs/*", "/plans/*", "/travel-times"],
+    staff_only: [
+      "/technicians",
+      "/technicians/:id",
+      "/jobs/* except /jobs/:id/window /jobs/:id/results",
+      "/plans/*",
+      "/travel-times",
+    ],
     leavers: [(spare, spare.new_request("POST", "/logout", ""))],
   }
 }

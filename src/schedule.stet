@@ -2,9 +2,9 @@
 import json { Json }
 import time { Date }
 import ./calendar
-import ./job { Job, Offer, Status }
+import ./job { Job, Note, Offer, Verdict }
 import ./planning/plan { Change, Plan }
-import ./planning/visits { Conditions, Minutes, Technician, Travel, Visit }
+import ./planning/visits { Conditions, Minutes, Outcome, Technician, Travel, Visit, Window }
 import ./refusal { Refusal }
 import ./state { State }
 
@@ -54,6 +54,39 @@ pub fn cancel(edit state: State, id: Str, now: Moment) {
   revise(edit state, booked_date(job), [:end(id, :canceled)], now)
   job.unbook()
   state.jobs.put(id, job)
+}
+
+pub fn narrow(edit state: State, id: Str, earliest: Minutes, latest: Minutes, now: Moment) {
+  date = booked_date(state.job(id))
+  window = booked_window(state, id, date).narrowed(earliest, latest)
+    else fail Refusal.not_within_window.error()
+  if window.worst_end() <= calendar.minutes_into(date, now) {
+    fail Refusal.window_has_passed.error()
+  }
+
+  revise(edit state, date, [:narrow(id, window)], now)
+}
+
+pub fn record_result(edit state: State, id: Str, verdict: Verdict, note: Note?, now: Moment) {
+  var job = state.job(id)
+  date = booked_date(job)
+  if not booked_window(state, id, date).has_opened(calendar.minutes_into(date, now)) {
+    fail Refusal.window_not_open.error()
+  }
+
+  outcome: Outcome = match verdict {
+    :passed => :passed
+    :failed => :failed
+  }
+
+  revise(edit state, date, [:end(id, outcome)], now)
+  job.record(verdict, note)
+  state.jobs.put(id, job)
+}
+
+fn booked_window(state: State, id: Str, date: Date) -> Window {
+  booked = state.plan(date).booked()
+  booked.first_where(visit => visit.job == id)?.window else panic("a booked job is in its plan")
 }
 
 fn booked_date(job: Job) -> Date { job.booked_date() else fail Refusal.not_booked.error() }

@@ -13,6 +13,12 @@ pub fn Window.worst_end(self) -> Minutes { @latest + @duration }
 
 pub fn Window.has_opened(self, now: Int) -> Bool { @earliest <= now }
 
+// Returns none unless these times are in order, and within this window.
+pub fn Window.narrowed(self, earliest: Minutes, latest: Minutes) -> Window? {
+  if not (@earliest <= earliest <= latest <= @latest) { return none }
+  Window { earliest, latest, duration: @duration }
+}
+
 // A visit is `postponed` if its window moved later after it had begun. Another then takes its
 // place.
 pub type Outcome = passed | failed | canceled | postponed

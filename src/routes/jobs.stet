@@ -5,7 +5,7 @@ import time { Date }
 import server/http { Created, Reply, Request, Response }
 import server/verbs { Verbs }
 import /src/access { Clerk }
-import /src/job { Details, Job, Status }
+import /src/job { Details, InspectionResult, Job, Status }
 import /src/state { database }
 import ./offers { OfferView }
 
@@ -22,6 +22,7 @@ pub data JobView is Json {
   status: Status,
   inspection_date: Date?,
   offers: List<OfferView>,
+  results: List<InspectionResult>,
 }
 
 pub fn view(id: Str, job: Job) -> JobView {
@@ -31,6 +32,7 @@ pub fn view(id: Str, job: Job) -> JobView {
     status: job.status,
     inspection_date: job.inspection_date,
     offers: job.offers.map(offer => OfferView(offer)),
+    results: job.results,
   }
 }
 
