@@ -12,6 +12,7 @@ import server/members
 import server/saved_state
 import ./access { clerk_role }
 import ./routes/accounts
+import ./routes/agendas
 import ./routes/bookings
 import ./routes/days_off
 import ./routes/jobs
@@ -32,6 +33,7 @@ fn add_routes(edit router: http.Router<Text>) {
   plans.add_routes(edit router)
   days_off.add_routes(edit router)
   reports.add_routes(edit router)
+  agendas.add_routes(edit router)
   router.health("/healthz", () => true)
 }
 

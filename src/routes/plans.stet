@@ -7,7 +7,7 @@ import server/verbs { Verbs }
 import /src/access { Clerk }
 import /src/calendar
 import /src/clock_time { ClockTime }
-import /src/planning/plan { Chain, Plan }
+import /src/planning/plan { Plan, Stop }
 import /src/planning/visits { Outcome, Technician }
 import /src/schedule
 import /src/state { State, database }
@@ -17,7 +17,7 @@ pub fn add_routes(edit router: http.Router<Text>) {
   router.read("GET /plans/:date", show)
 }
 
-data StopView {
+pub data StopView {
   job: Text,
   address: Text,
   leave_by: ClockTime?,  // from the house before
@@ -27,13 +27,13 @@ data StopView {
   outcome: Outcome?,
 }
 
-fn view_stops(state: State, chain: Chain) -> List<StopView> {
-  List.filled_by(chain.stops.size, at => {
-    visit = chain.stops[at].visit
+pub fn view_stops(state: State, stops: [Stop]) -> List<StopView> {
+  List.filled_by(stops.size, at => {
+    visit = stops[at].visit
     StopView {
       job: visit.job,
       address: state.job(visit.job).details.address,
-      leave_by: if at == 0 { none } else { ClockTime(chain.stops[at].leave_by()) },
+      leave_by: if at == 0 { none } else { ClockTime(stops[at].leave_by()) },
       earliest: ClockTime(visit.window.earliest),
       latest: ClockTime(visit.window.latest),
       free_at: ClockTime(visit.free_at()),
@@ -89,7 +89,7 @@ fn show(_: Clerk, request: Request, date: Date) -> PlanView {
       summary: format.Flat(summarize(state, date, plan)),
       chains: plan.chains.map(chain => ChainView {
         technician: chain.technician,
-        stops: view_stops(state, chain),
+        stops: view_stops(state, chain.stops),
       }),
       missing_travel_times: missing_travel_times(state, plan, now),
     }
