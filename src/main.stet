@@ -18,6 +18,7 @@ import ./routes/days_off
 import ./routes/jobs
 import ./routes/offers
 import ./routes/plans
+import ./routes/recommendations
 import ./routes/reports
 import ./routes/technicians
 import ./routes/travel_times
@@ -34,6 +35,7 @@ fn add_routes(edit router: http.Router<Text>) {
   days_off.add_routes(edit router)
   reports.add_routes(edit router)
   agendas.add_routes(edit router)
+  recommendations.add_routes(edit router)
   router.health("/healthz", () => true)
 }
 
