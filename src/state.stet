@@ -1,9 +1,12 @@
 // The stored data, and the rules that every change to it has to pass.
+part plan_rules
+
 import error
 import time { Date }
 import server/saved_state { Tx }
 import server/store
 import ./access { clerk_role }
+import ./calendar
 import ./job { Job, Status }
 import ./planning/plan { Plan }
 import ./planning/visits { Minutes, Technician }
@@ -52,20 +55,35 @@ pub State is saved_state.Stored {
 
   fn rules(before: State, after: State, edit tx: Tx) {
     // A new table won't compile until it's listed here.
-    State { technicians, days_off, jobs, travel, plans: _ } = after
+    State { technicians: _, days_off, jobs, travel: _, plans: _ } = after
 
-    leaves_clerks_data = technicians.all_changes(before.technicians, (_, _, _) => false)
-      and travel.all_changes(before.travel, (_, _, _) => false)
-      and jobs.all_changes(before.jobs, (_, was, is_now) => was?.details == is_now?.details)
+    if tx.role < clerk_role {
+      only_ends_bookings = jobs.all_changes(before.jobs, (_, was, job) => {
+        job?.details == was?.details and job?.offers == was?.offers and job?.status != :booked
+      })
+
+      tx.guard_rule(
+        "only the clerk changes the clerk's data",
+        only_ends_bookings and after.has_same_roster_and_travel(before),
+      )
+
+      only_own_days = days_off.all_changes(before.days_off, ((id, _), _, _) => id == tx.user_id)
+      tx.guard_rule("no technician changes another's days off", only_own_days)
+    }
+
+    now = tx.now
+    dates = affected_dates(before, after, now)
     tx.guard_rule(
-      "only the clerk changes the clerk's data",
-      tx.role >= clerk_role or leaves_clerks_data,
+      "each booking is in its day's plan once",
+      bookings_match_plans(before, after, dates),
     )
 
-    only_own_days = days_off.all_changes(before.days_off, ((id, _), _, _) => id == tx.user_id)
-    tx.guard_rule(
-      "no technician changes another's days off",
-      tx.role >= clerk_role or only_own_days,
-    )
+    are_in_time =
+      dates.all(date => after.is_everyone_in_time(date, calendar.minutes_into(date, now)))
+    tx.guard_rule("each technician is in time", are_in_time)
+
+    are_available =
+      dates.all(date => after.is_everyone_available(date, calendar.minutes_into(date, now)))
+    tx.guard_rule("each chain's technician is available", are_available)
   }
 }

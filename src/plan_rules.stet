@@ -1,0 +1,87 @@
+// What `State.rules` asks of the plans. These don't call the planner, so that they can catch its
+// mistakes, and those of a route that forgets to revise a day.
+part of state
+
+// The days whose plans this change has edited, or could have spoiled.
+fn affected_dates(before: State, after: State, now: Moment) -> List<Date> {
+  var dates = Set<Date>()
+  _ = after.plans.all_changes(before.plans, (date, _, _) => {
+    dates.add(date)
+    true
+  })
+
+  _ = after.days_off.all_changes(before.days_off, ((_, date), _, _) => {
+    dates.add(date)
+    true
+  })
+
+  _ = after.jobs.all_changes(before.jobs, (_, was, _) => {
+    if was?.inspection_date is some(date) { dates.add(date) }
+    true
+  })
+
+  if not after.has_same_roster_and_travel(before) {
+    dates.extend(after.plans.all().from(calendar.date_of(now)).keys())
+  }
+
+  dates.keys()
+}
+
+fn State.has_same_roster_and_travel(self, before: State) -> Bool {
+  @technicians.all_changes(before.technicians, (_, _, _) => false)
+    and @travel.all_changes(before.travel, (_, _, _) => false)
+}
+
+fn bookings_match_plans(before: State, after: State, dates: [Date]) -> Bool {
+  is_planned = after.jobs.all_changes(before.jobs, (id, _, job) => {
+    date = job?.booked_date() else return true
+    after.plan(date).booked().any(visit => visit.job == id)
+  })
+
+  is_planned and dates.all(date => {
+    booked = after.plan(date).booked()
+    planned = Set.of(booked.map(visit => visit.job))
+    planned.size == booked.size
+      and booked.all(visit => after.is_booked_on(visit.job, date))
+      and before.plan(date)
+        .booked()
+        .all(visit => planned.has(visit.job) or not after.is_booked_on(visit.job, date))
+  })
+}
+
+fn State.is_booked_on(self, id: Str, date: Date) -> Bool {
+  @jobs.read(id, job => job.booked_date() == date) == true
+}
+
+// Tests each drive that's still to be made against the travel times as they are now.
+fn State.is_everyone_in_time(self, date: Date, now: Int) -> Bool {
+  for chain in @plan(date).chains {
+    for at in 1..chain.stops.size {
+      (first, next) = (chain.stops[at - 1].visit, chain.stops[at].visit)
+      if chain.stops[at].leave_by() <= now or next.ending is not none or first.job == next.job {
+        continue
+      }
+
+      drive = @travel.get((first.area, next.area)) else return false
+      done = first.ending?.at else (first.window.latest + first.window.duration)
+      if done + drive > next.window.earliest { return false }
+    }
+  }
+
+  true
+}
+
+fn State.is_everyone_available(self, date: Date, now: Int) -> Bool {
+  var seen = Set<Text>()
+  for chain in @plan(date).chains {
+    technician = chain.technician else continue
+    has_work = chain.stops.any(stop => not stop.visit.is_over(now))
+    if seen.has(technician.id) or (has_work and not @is_available(technician.id, date)) {
+      return false
+    }
+
+    seen.add(technician.id)
+  }
+
+  true
+}
