@@ -1,9 +1,13 @@
 // Tests of the whole server. Each feature's own scenes are beside its routes.
+import json
+import tasks
 import zone
 import server/access_test { Customer }
 import server/request_search
-import server/scenarios { anonymous, kill, start, wait }
-import ./scenes { add_job, credentials, hire, log_in, monday, try_to_book, tuesday, with_server }
+import server/scenarios { TestClient, anonymous, kill, start, wait }
+import ./scenes {
+  add_job, book, chains_on, credentials, hire, log_in, monday, try_to_book, tuesday, with_server,
+}
 
 with scenarios
 
@@ -26,6 +30,56 @@ test "a new password replaces the one that the clerk chose" {
     expect log_in("ann").post("/password", passwords).status() == 200
     expect anonymous().post("/login", credentials("ann")).status() == 401
     expect anonymous().post("/login", `{"name":"ann","password":"only mine now"}`).status() == 200
+  })
+}
+
+// Adds a job that's offered Tuesday morning. Returns the path and the body that would book it.
+fn morning_booking(clerk: TestClient, address: Str) -> (Text, Text) {
+  job = add_job(clerk, address)
+  offer = scenes.offer(clerk, job, tuesday, "08:00", "12:00").text_at("id")
+  ("{job}/booking", json.object().put("offer", offer).finish())
+}
+
+test "of three bookings that race for the last technician, one succeeds" {
+  with_server(() => {
+    clerk = scenes.open_office(["ann"])
+    wanted = ["Ash", "Birch", "Cedar"].map(address => morning_booking(clerk, address))
+    statuses = simulate(
+      only: [],
+      () => tasks.map_index(3, at => clerk.put(wanted[at].0, wanted[at].1).status()),
+    )
+    expect statuses.sorted() == [200, 409, 409]
+    expect clerk.get("/jobs?status=booked").int_at("jobs.size") == 1
+  })
+}
+
+test "a booking that races with a day off never puts that technician to work" {
+  with_server(() => {
+    clerk = log_in("clerk")
+    day_off = "{hire(clerk, "ann")}/days-off/{tuesday}"
+    ann = log_in("ann")
+    (path, body) = morning_booking(clerk, "Ash")
+    replies = simulate(only: [], () => tasks.map_index(2, at => {
+      if at == 0 { clerk.put(path, body) } else { ann.put(day_off, "") }
+    }))
+
+    was_booked = replies[0].status() == 200
+    expect chains_on(clerk, tuesday) == if was_booked { "nobody: Ash" } else { "" }
+    expect replies[1].json_at("is_short") == "{was_booked}"
+  })
+}
+
+test "whatever fails, a booking that moves is on exactly one day" {
+  with_server(() => {
+    clerk = scenes.open_office(["ann"])
+    ash = book(clerk, "Ash", "2027-03-03", "08:00-12:00")
+    offer = scenes.offer(clerk, ash, tuesday, "08:00", "12:00").text_at("id")
+    reply = simulate(() => clerk.put("{ash}/booking", json.object().put("offer", offer).finish()))
+
+    has_moved = clerk.get(ash).text_at("inspection_date") == tuesday
+    if reply.end is :status(200) { expect has_moved }
+    expect chains_on(clerk, tuesday) == if has_moved { "ann: Ash" } else { "" }
+    expect chains_on(clerk, "2027-03-03") == if has_moved { "" } else { "ann: Ash" }
   })
 }
 
