@@ -6,6 +6,7 @@ import server/http { Created, Reply, Request, Response }
 import server/verbs { Verbs }
 import /src/access { Clerk }
 import /src/job { Details, InspectionResult, Job, Status }
+import /src/schedule
 import /src/state { database }
 import ./offers { OfferView }
 
@@ -14,6 +15,7 @@ pub fn add_routes(edit router: http.Router<Text>) {
   router.read("GET /jobs", list)
   router.read("GET /jobs/:id", show)
   router.write("PATCH /jobs/:id", change)
+  router.write("DELETE /jobs/:id", remove)
 }
 
 pub data JobView is Json {
@@ -67,5 +69,13 @@ fn change(clerk: Clerk, request: Request, id: Str, patch: http.Patch<Details>) -
     job.set_details(patch.applied_to(job.details))
     state.jobs.put(id, job)
     http.json_of(200, view(id, job))
+  })
+}
+
+fn remove(clerk: Clerk, request: Request, id: Str) -> Response {
+  database.write(request, clerk, (state, tx) => {
+    if state.job(id).status is :booked { schedule.cancel(edit state, id, tx.now) }
+    state.jobs.remove(id)
+    http.empty(204)
   })
 }

@@ -1,5 +1,5 @@
-import server/scenarios
-import /src/scenes { add_job, log_in, with_server }
+import server/scenarios { wait }
+import /src/scenes { add_job, book, log_in, monday, open_office, with_server }
 
 with scenarios
 
@@ -25,5 +25,18 @@ test "a job needs real dates and an area" {
     expect clerk.patch(ash, `{"permit_expires":"2027-02-30"}`).status() == 400
     expect clerk.patch(ash, `{"area":" "}`).status() == 400
     expect clerk.get("/jobs/nothing").status() == 404
+  })
+}
+
+test "deleting a job cancels its booking, and takes its address out of the plan" {
+  with_server(() => {
+    clerk = open_office(["ann"])
+    ash = book(clerk, "Ash", monday, "08:00-12:00")
+    wait(5h)
+    expect clerk.delete(ash).status() == 204
+    expect clerk.get(ash).status() == 404
+
+    plan = clerk.get("/plans/{monday}")
+    expect plan.text_at("chains.0.stops.0.outcome") == "canceled" and not plan.contains("Ash")
   })
 }

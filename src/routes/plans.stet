@@ -19,7 +19,7 @@ pub fn add_routes(edit router: http.Router<Text>) {
 
 pub data StopView {
   job: Text,
-  address: Text,
+  address: Text?,        // unless the job has been deleted
   leave_by: ClockTime?,  // from the house before
   earliest: ClockTime,
   latest: ClockTime,
@@ -32,7 +32,7 @@ pub fn view_stops(state: State, stops: [Stop]) -> List<StopView> {
     visit = stops[at].visit
     StopView {
       job: visit.job,
-      address: state.job(visit.job).details.address,
+      address: state.jobs.read(visit.job, job => copy job.details.address),
       leave_by: if at == 0 { none } else { ClockTime(stops[at].leave_by()) },
       earliest: ClockTime(visit.window.earliest),
       latest: ClockTime(visit.window.latest),
