@@ -108,6 +108,8 @@ fn Links.extend(edit self, successors: [List<Size>], node: Size, edit tried: Lis
   claim @is_valid(successors) and tried.size == successors.size
   claim if not result { self == old self and is_exhausted(successors, tried, node) }
   claim if not result { @searched_in_vain(successors, old tried, tried) }
+  claim terminates
+  decreases tried.count(is_tried => not is_tried)
 
   // Taking a free one disturbs no other link.
   if successors[node].first_where(next => @previous[next] is none) is some(free) {
@@ -123,6 +125,8 @@ fn Links.extend(edit self, successors: [List<Size>], node: Size, edit tried: Lis
     tried[next] = true
     rival = @previous[next] else panic("no successor is free")
     @previous[next] = node
+
+    // allow(deep-input): each level tries another node, and a day has a few hundred at most.
     if @extend(successors, rival, edit tried) { return true }
     @previous[next] = rival
   }
