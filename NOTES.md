@@ -3,13 +3,30 @@
 ## Open questions
 - Does one server serve one installer? It does here, in one time zone.
 - May an inspection be on the day that installation ends? Not here, since a date doesn't say when the crew is done. It may be on the day that the permit expires.
-- What if nobody has entered a travel time? It's never guessed, not even within one area or by way of a third, so those two visits aren't linked.
-- What if a day off leaves a booked day with too few technicians? It's accepted, and the plan shows which visits nobody covers.
+- What if nobody has entered a travel time? It's never guessed, not even within one area or by way of a third, so those two visits aren't linked. Canceling the middle of a chain can therefore split it.
+- What if a day off leaves a booked day with too few technicians? It's accepted, and the plan shows which visits nobody covers. The same goes for a longer drive, a cancellation and a technician's removal.
+- How much notice does a technician need? None is assumed. They make their own way to their first house, and may be given a visit until they'd have to leave for it, even after they were released. Nobody is notified, so they have to check their agendas.
+- Are there shifts or breaks? Not here. A chain may span the whole day.
 
 ## What must always hold
 1. A technician is at each house when its window opens, even if every earlier inspector came at the last possible minute.
-2. Each day's plan uses the fewest technicians that can cover its booked windows.
+2. Each day's plan uses the fewest technicians that can cover its booked windows, leaving the visits that have begun where they are.
 3. No inspection is booked before installation ends or after the permit expires.
 4. Every booked inspection is in its day's plan exactly once.
 5. Nobody is sent out on their day off, or given two chains on one day.
-6. Only the clerk changes jobs, travel times and the list of technicians, and no technician changes another's days off.
+6. Only the clerk books inspections and edits jobs, travel times and the list of technicians. A technician changes only their own days off, and reports only on their own visits.
+
+## Other rules
+- A booking is refused if its window has opened, or if it would leave itself or another visit newly uncovered.
+- While a job is booked or passed, its area is fixed, and its dates can't move so as to rule out that inspection.
+- Areas are compared exactly as they're spelled.
+- An inspection has to end by midnight. Times are by the wall clock, with no allowance for a clock change during a chain.
+- A visit begins when its technician has to leave the house before, or for a first visit, when its window opens.
+- A visit that's canceled or narrowed to a later start after it has begun stays in the plan, as `canceled` or `postponed`. Its technician still counts as used that day, and their next drive starts from there.
+- A window only narrows. To widen it, the clerk books again. Offers stay until they're deleted.
+- A result can be entered from when the window opens, however late. Until then the job stays booked.
+- After a failure, the clerk can move `installation_ends` to allow for repairs.
+- A technician can't take the day off or be removed while on a visit.
+- An uncovered window that has opened gets no technician unless it's narrowed to a later start.
+- A chain goes to whoever had its first visit, or else another of its visits, or else to the free technician who was added first.
+- Among equally small plans, one that releases the technicians who have finished is preferred. On a short day, the technicians take on what fits in their chains, which may not be the most visits possible.
