@@ -39,11 +39,7 @@ pub fn fewest_paths(successors: [List<Size>], preferred: [List<Size>]) -> List<L
   }
 
   var links = Links { previous: List.filled(successors.size, none) }
-  for path in preferred {
-    invariant links.is_valid(successors)
-
-    links.adopt(successors, path)
-  }
+  for path in preferred { links.adopt(successors, path) }
 
   tried = links.maximize(successors)
   paths = links.paths()
@@ -66,8 +62,6 @@ fn Links.adopt(edit self, successors: [List<Size>], path: [Size]) {
   claim @is_valid(successors)
 
   for at in 1..path.size {
-    invariant @is_valid(successors)
-
     (node, next) = (path[at - 1], path[at])
     if successors[node].has(next) and @previous[next] is none and not @has_successor(node) {
       @previous[next] = node
@@ -81,11 +75,8 @@ fn Links.maximize(edit self, successors: [List<Size>]) -> List<Bool> {
   claim @is_valid(successors) and @is_stuck(successors, result)
 
   loop {
-    invariant @is_valid(successors)
-
     var tried = List.filled(successors.size, false), has_grown = false
     for node in 0..successors.size {
-      invariant @is_valid(successors) and tried.size == successors.size
       invariant has_grown or every end in 0..node {
         @previous.has(some(end)) or is_exhausted(successors, tried, end)
       }
@@ -140,7 +131,6 @@ fn Links.paths(self) -> List<List<Size>> {
 
   var paths = List<List<Size>>()
   for node, previous in @previous {
-    invariant has_each_once(paths, node)
     invariant every path in paths { @is_whole_path(path, node) }
     invariant every b in 0..paths.size {
       every a in 0..b { paths[a].last() != paths[b].last() }

@@ -115,7 +115,7 @@ proof fn covers_weigh_the_same(
   (all_a, all_b) = (a.flat_map(path => path), b.flat_map(path => path))
   prove every node in all_a + all_b { all_a.count_of(node) == all_b.count_of(node) } by {
     counts_add_up(a, node)
-    counts_add_up(b, node)
+    counts_add_up(b, node)  // Both covers have it once.
   }
 
   permutation_sum(all_a, all_b, node => weight(successors, tried, node))
@@ -144,6 +144,8 @@ proof fn no_cover_is_smaller(
   }
 
   prove ours.size <= ours.sum(path => path_weight(successors, tried, path))
+
+  // So the total weight lies between the two sizes.
   prove other.size >= other.sum(path => path_weight(successors, tried, path))
 
   covers_weigh_the_same(successors, tried, ours, other)
