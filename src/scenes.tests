@@ -70,6 +70,15 @@ pub fn book(clerk: TestClient, address: Str, date: Str, window: Str, area: Str =
   job
 }
 
+// Hires ann and bo, and books these windows for Ash, Birch and Cedar in turn. Returns the clerk,
+// and the paths of ann and bo.
+pub fn book_for_two(date: Str, windows: [Str]) -> (TestClient, Text, Text) {
+  clerk = open_office([])
+  (ann, bo) = (hire(clerk, "ann"), hire(clerk, "bo"))
+  for at, window in windows { _ = book(clerk, ["Ash", "Birch", "Cedar"][at], date, window) }
+  (clerk, ann, bo)
+}
+
 // Describes a day's plan, as in "ann: Ash Birch, nobody: Cedar".
 pub fn chains_on(clerk: TestClient, date: Str) -> Text {
   plan = json.parse(clerk.get("/plans/{date}").body)

@@ -1,7 +1,8 @@
 import time
 import server/scenarios { wait }
 import /src/scenes {
-  add_job, book, chains_on, hire, log_in, monday, open_office, try_to_book, tuesday, with_server,
+  add_job, book, book_for_two, chains_on, hire, log_in, monday, open_office, try_to_book, tuesday,
+  with_server,
 }
 
 with scenarios
@@ -25,6 +26,37 @@ test "a day off passes a chain on, or shows that nobody covers it" {
 
     expect ann.delete("{ann_path}/days-off/{tuesday}").status() == 204
     expect chains_on(clerk, tuesday) == "ann: Ash"
+  })
+}
+
+test "a technician who is free in the morning takes a visit from one who is off" {
+  with_server(() => {
+    (clerk, ann, bo) = book_for_two(tuesday, ["08:00-12:00", "13:00-16:00", "13:00-16:00"])
+    expect clerk.put("{ann}/days-off/{tuesday}", "").json_at("is_short") == "true"
+    expect chains_on(clerk, tuesday) == "bo: Ash Cedar, nobody: Birch"
+    expect clerk.get("{bo}/agenda?from={tuesday}").text_at("days.0.stops.1.leave_by") == "12:40"
+
+    expect clerk.delete("{ann}/days-off/{tuesday}").status() == 204
+    expect chains_on(clerk, tuesday) == "bo: Ash Cedar, ann: Birch"
+  })
+}
+
+test "a short day gives up one long visit to cover two" {
+  with_server(() => {
+    (clerk, _, bo) = book_for_two(tuesday, ["08:00-16:00", "08:00-10:00", "13:00-15:00"])
+    expect chains_on(clerk, tuesday) == "ann: Ash, bo: Birch Cedar"
+    _ = clerk.put("{bo}/days-off/{tuesday}", "")
+    expect chains_on(clerk, tuesday) == "nobody: Ash, ann: Birch Cedar"
+  })
+}
+
+test "a visit that has begun isn't given up to cover two" {
+  with_server(() => {
+    (clerk, _, bo) = book_for_two(monday, ["08:00-12:00", "09:00-09:30", "11:00-11:30"])
+    expect chains_on(clerk, monday) == "ann: Ash, bo: Birch Cedar"
+    wait(4h + 15m)
+    _ = clerk.put("{bo}/days-off/{monday}", "")
+    expect chains_on(clerk, monday) == "ann: Ash, nobody: Birch Cedar"
   })
 }
 

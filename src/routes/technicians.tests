@@ -1,5 +1,7 @@
 import server/scenarios { wait }
-import /src/scenes { book, chains_on, hire, log_in, monday, open_office, tuesday, with_server }
+import /src/scenes {
+  book, book_for_two, chains_on, hire, log_in, monday, open_office, tuesday, with_server,
+}
 
 with scenarios
 
@@ -20,5 +22,13 @@ test "a removed technician keeps their past visits, and a new one takes over the
     _ = hire(clerk, "bo")
     expect chains_on(clerk, monday) == "ann: Ash" and chains_on(clerk, tuesday) == "bo: Birch"
     expect clerk.get("/technicians").text_at("technicians.0.name") == "bo"
+  })
+}
+
+test "those who are left cover all that they can of a removed technician's visits" {
+  with_server(() => {
+    (clerk, ann, _) = book_for_two(tuesday, ["08:00-12:00", "13:00-16:00", "13:00-16:00"])
+    expect clerk.delete(ann).json_at("short_days") == `["2027-03-02"]`
+    expect chains_on(clerk, tuesday) == "bo: Ash Cedar, nobody: Birch"
   })
 }
