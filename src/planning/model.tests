@@ -82,12 +82,15 @@ fn departures(day: Plan, now: Int) -> List<(Text, Text)> {
   found.sorted()
 }
 
-fn expect_smallest_that_works(day: Plan, conditions: Conditions) {
-  var positions = List<Visit>(), ahead = List<Visit>(), people = 0, is_short = false
+// Where those on duty are now, and the visits that haven't begun, soonest first.
+type Outlook { positions: List<Visit> = [], ahead: List<Visit> = [], uncovered_chains: Int = 0 }
+
+fn expect_to_work(day: Plan, conditions: Conditions) -> Outlook {
+  var outlook = Outlook {}
   for chain in day.chains {
     begun = chain.stops.count(stop => stop.visit.window.earliest - stop.drive <= conditions.now)
     for at in begun..chain.stops.size {
-      ahead.push(chain.stops[at].visit)
+      outlook.ahead.push(chain.stops[at].visit)
       if at > 0 {
         expect can_reach(chain.stops[at - 1].visit, chain.stops[at].visit, conditions)
       }
@@ -95,18 +98,54 @@ fn expect_smallest_that_works(day: Plan, conditions: Conditions) {
 
     if chain.technician is some(technician) and conditions.available.has(technician) {
       expect day.chains.count(other => other.technician == technician) == 1
-      people += 1
-      if begun > 0 { positions.push(chain.stops[begun - 1].visit) }
+      if begun > 0 { outlook.positions.push(chain.stops[begun - 1].visit) }
     } else if begun < chain.stops.size {
       expect chain.technician is none and begun == 0
-      people += 1
-      is_short = true
+      outlook.uncovered_chains += 1
     }
   }
 
-  expect people
-    == fewest_people(positions, ahead.sorted_by(visit => visit.window.earliest), conditions)
-  expect is_short == (people > conditions.available.size)
+  outlook.ahead.sort_by(visit => visit.window.earliest)
+  outlook
+}
+
+// Every set of the jobs still to come that those on duty could cover between them.
+fn Outlook.options(self, conditions: Conditions) -> List<Set<Text>> {
+  var found = List.filled(1, List<Visit>())
+  for visit in @ahead {
+    found += found
+      .map(earlier => earlier + [visit])
+      .filter(chosen => fewest_people(@positions, chosen, conditions) <= conditions.available.size)
+  }
+
+  found.map(chosen => Set.of(chosen.map(visit => visit.job)))
+}
+
+// The jobs still to come that someone on duty has in `day`.
+fn Outlook.covered_in(self, day: Plan, conditions: Conditions) -> Set<Text> {
+  jobs = @ahead.map(visit => visit.job)
+  Set.of(jobs.filter(job => is_with_someone_on_duty(day, job, conditions)))
+}
+
+fn expect_smallest_that_works(day: Plan, conditions: Conditions) {
+  outlook = expect_to_work(day, conditions)
+  needed = fewest_people(outlook.positions, outlook.ahead, conditions)
+  used = conditions.available.count(technician => not day.stops_of(technician.id).is_empty())
+  expect used == min(needed, conditions.available.size)
+
+  uncovered = outlook.ahead.filter(visit => not is_with_someone_on_duty(day, visit.job, conditions))
+  expect uncovered.is_empty() == (needed <= conditions.available.size)
+  expect outlook.uncovered_chains == fewest_people([], uncovered, conditions)
+}
+
+fn expect_to_cover_the_most(before: Plan, after: Plan, conditions: Conditions) {
+  outlook = expect_to_work(after, conditions)
+  if outlook.uncovered_chains == 0 { return }
+
+  (had, has) = (outlook.covered_in(before, conditions), outlook.covered_in(after, conditions))
+  for option in outlook.options(conditions) {
+    expect (option.size, option.intersection(had).size) <= (has.size, has.intersection(had).size)
+  }
 }
 
 fn is_with_someone_on_duty(day: Plan, job: Str, conditions: Conditions) -> Bool {
@@ -118,14 +157,19 @@ fn is_with_someone_on_duty(day: Plan, job: Str, conditions: Conditions) -> Bool 
 }
 
 // `booked` is the model's own list of the inspections that await a result.
-type World { rng: random.Rng, conditions: Conditions, booked: List<Visit> = [] }
+type World {
+  rng: random.Rng,
+  roster: List<Technician>,
+  conditions: Conditions,
+  booked: List<Visit> = [],
+}
 
 // Lets one thing happen, and returns what the planner is told.
 fn World.step(edit self, new_job: Str) -> List<Change> {
   now = @conditions.now
   match @rng.below(9) {
     0 => @conditions.travel = random_travel(edit @rng)
-    1 => @conditions.available = names[@rng.below(5)..].map(name => Technician { id: name, name })
+    1 => @conditions.available = @roster[@rng.below(@roster.size)..]
     2..=5 if @booked.size < 7 => {
       visit = random_visit(edit @rng, new_job, now)
       @booked.push(visit)
@@ -151,11 +195,17 @@ fn World.step(edit self, new_job: Str) -> List<Change> {
   []
 }
 
-test "every plan through a day works, and no smaller one does" (seed: u64) {
+test "every plan through a day works, and no smaller one does" (seed: u64) { play_day(seed, names) }
+
+test "with few technicians, every plan covers as many visits as any could" (seed: u64) {
+  play_day(seed, names[..2])
+}
+
+fn play_day(seed: u64, hired: [Text]) {
   var rng = random.new(seed)
-  available = names.map(name => Technician { id: name, name })
-  conditions = Conditions { now: 330, travel: random_travel(edit rng), available }
-  var world = World { rng, conditions }, day = Plan {}
+  roster = hired.map(name => Technician { id: name, name })
+  conditions = Conditions { now: 330, travel: random_travel(edit rng), available: roster }
+  var world = World { rng, roster, conditions }, day = Plan {}
   for step in 0..32 {
     world.conditions.now += tick
     now = world.conditions.now
@@ -165,6 +215,9 @@ test "every plan through a day works, and no smaller one does" (seed: u64) {
     expect revised.booked().sorted_by(visit => visit.job[..]) == world.booked
     expect departures(revised, now) == departures(day, now)
     expect_smallest_that_works(revised, world.conditions)
+
+    // A booking has a rule of its own, since it mustn't uncover another visit.
+    if changes is not [:add(_)] { expect_to_cover_the_most(day, revised, world.conditions) }
 
     // Good news never costs staff, unless it takes a visit from someone who has gone off duty.
     if changes is [:narrow(job, _)]
