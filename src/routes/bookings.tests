@@ -1,5 +1,7 @@
 import server/scenarios
-import /src/scenes { add_job, chains_on, monday, open_office, try_to_book, tuesday, with_server }
+import /src/scenes {
+  add_job, book_for_two, chains_on, monday, open_office, try_to_book, tuesday, with_server,
+}
 
 with scenarios
 
@@ -44,6 +46,20 @@ test "a booking that nobody could cover is refused, until the other moves" {
 
     expect try_to_book(clerk, ash, monday, "08:00-12:00") == "booked"
     expect try_to_book(clerk, birch, tuesday, "08:00-15:00") == "booked"
+  })
+}
+
+test "a booking that would uncover another visit is refused, even to cover more" {
+  with_server(() => {
+    (clerk, _, bo) = book_for_two(tuesday, ["08:00-16:00", "08:00-10:00"])
+    expect chains_on(clerk, tuesday) == "ann: Ash, bo: Birch"
+    _ = clerk.put("{bo}/days-off/{tuesday}", "")
+    expect chains_on(clerk, tuesday) == "ann: Ash, nobody: Birch"
+
+    cedar = add_job(clerk, "Cedar")
+    expect try_to_book(clerk, cedar, tuesday, "13:00-15:00") == "no_technician_free"
+    expect chains_on(clerk, tuesday) == "ann: Ash, nobody: Birch"
+    expect clerk.get(cedar).text_at("status") == "waiting"
   })
 }
 

@@ -1,5 +1,7 @@
 import server/scenarios
-import /src/scenes { add_job, book, chains_on, monday, offer, open_office, tuesday, with_server }
+import /src/scenes {
+  add_job, book, book_for_two, chains_on, monday, offer, open_office, tuesday, with_server,
+}
 
 with scenarios
 
@@ -24,6 +26,25 @@ test "a window is recommended if it needs no extra staff" {
 
     _ = clerk.put("{elm}/booking", json.object().put("offer", advice.recommended[0].id).finish())
     expect chains_on(clerk, monday) == "ann: Elm Ash"
+  })
+}
+
+test "on a short day, a window that fits before someone's visit is recommended and booked" {
+  with_server(() => {
+    (clerk, ann, _) = book_for_two(tuesday, ["13:00-16:00", "13:00-16:00"])
+    _ = clerk.put("{ann}/days-off/{tuesday}", "")
+    cedar = add_job(clerk, "Cedar")
+    ids = ["12:00", "12:10", "12:11"].map(latest => {
+      offer(clerk, cedar, tuesday, "08:00", latest).text_at("id")
+    })
+
+    advice = json.decode<Advice>(clerk.get("{cedar}/recommendations").body)
+    expect advice.recommended.map(offered => offered.id) == ids[..2]
+    expect advice.refused.map(refused => refused.offer.id) == ids[2..]
+    expect advice.refused[0].reason == :no_technician_free
+
+    expect clerk.put("{cedar}/booking", json.object().put("offer", ids[1]).finish()).status() == 200
+    expect chains_on(clerk, tuesday) == "bo: Cedar Birch, nobody: Ash"
   })
 }
 
