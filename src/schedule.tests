@@ -1,19 +1,21 @@
+import random
 import settings
 import zone
 import ./job { Details }
+import ./planning/model
 import ./planning/samples
+import ./state { DayOff }
 
 with settings.Given = settings.give(zone.Zone.new_utc())
 
-test "at most 5,000 jobs are booked at once, and those can still move" {
-  day = Date { year: 2027, month: 3, day: 2 }
-  waiting = Job(Details {
-    address: "Ash",
-    area: "town",
-    installation_ends: day.with_day(1),
-    permit_expires: day,
-  })
+const day = Date { year: 2027, month: 3, day: 2 }
 
+fn waiting_job(area: Str) -> Job {
+  Job(Details { address: "Ash", area, installation_ends: day.with_day(1), permit_expires: day })
+}
+
+test "at most 5,000 jobs are booked at once, and those can still move" {
+  waiting = waiting_job("town")
   offer = Offer { id: "offer", date: day, window: samples.window(800, 1200) }
   var state = State {}, booked = copy waiting
   booked.book(day)
@@ -23,4 +25,47 @@ test "at most 5,000 jobs are booked at once, and those can still move" {
 
   for _ in 0..2 { book(edit state, "last", offer, Moment.epoch()) }
   expect try_booking(state, "extra", waiting, offer, Moment.epoch()) fails Refusal.too_many_bookings
+}
+
+test "a booking is refused just when it can't be covered with all that's covered now" (seed: u64) {
+  var rng = random.new(seed), state = State {}
+  travel = model.random_travel(edit rng)
+  for from, times in travel.minutes {
+    for to, minutes in times { state.travel.put((from, to), minutes) }
+  }
+
+  for name in ["ann", "bo", "cy"] { state.technicians.put(name, name) }
+  midnight = time.parse("{day}T00:00:00Z") else panic("that's a time")
+  for step in 0..32 {
+    minute = 330 + step * model.tick
+    now = midnight + 1m * minute
+
+    // Someone takes the day off, or withdraws that.
+    if rng.below(4) == 0 {
+      key = (state.roster()[rng.below(3)].id, day)
+      if state.days_off.has(key) {
+        state.days_off.remove(key)
+      } else {
+        state.days_off.put(key, DayOff {})
+      }
+
+      revise(edit state, day, [], now)
+      continue
+    }
+
+    // With so few jobs, many of the bookings are moves.
+    var visit = model.random_visit(edit rng, "job {rng.below(8)}", minute)
+    job = state.jobs.get(visit.job) else waiting_job(visit.area)
+    state.jobs.put(visit.job, job)
+    visit.area = job.details.area
+
+    offer = Offer { id: "offer", date: day, window: visit.window }
+    answer: Plan? = try_booking(state, visit.job, job, offer, now) catch :no_technician_free {
+      none
+    }
+
+    conditions = Conditions { now: minute, travel, available: available_on(state, day) }
+    model.expect_fair_booking(state.plan(day), visit, answer, conditions)
+    if answer is not none { book(edit state, visit.job, offer, now) }
+  }
 }

@@ -1,17 +1,17 @@
 // Plays out generated days, and judges each plan by trying every other. It uses none of the
 // planner's arithmetic.
 import random
-import ./plan { Change, Plan }
-import ./visits { Conditions, Outcome, Technician, Travel, Visit, Window }
+import ./plan { Chain, Change, Plan }
+import ./visits { Conditions, Ending, Outcome, Technician, Travel, Visit, Window }
 
 const areas: List<Text> = ["north", "south", "east"]
 const names: List<Text> = ["ann", "bo", "cy", "di", "ed"]
 
 // Every time is a multiple of this, so that many links only just work.
-const tick = 15
+pub const tick = 15
 
 // Some times are missing, and they needn't be symmetric or obey the triangle inequality.
-fn random_travel(edit rng: random.Rng) -> Travel {
+pub fn random_travel(edit rng: random.Rng) -> Travel {
   var travel = Travel {}
   for from in areas {
     for to in areas {
@@ -24,7 +24,7 @@ fn random_travel(edit rng: random.Rng) -> Travel {
   travel
 }
 
-fn random_visit(edit rng: random.Rng, job: Str, now: Int) -> Visit {
+pub fn random_visit(edit rng: random.Rng, job: Str, now: Int) -> Visit {
   earliest = max(now, 465) + tick * (1 + rng.below(24))
   window = Window {
     earliest,
@@ -82,25 +82,43 @@ fn departures(day: Plan, now: Int) -> List<(Text, Text)> {
   found.sorted()
 }
 
+// Nobody leaves for an uncovered visit, so it only begins when its window opens.
+fn count_begun(chain: Chain, now: Int) -> Int {
+  chain.stops.count(stop => {
+    stop.visit.window.earliest - (if chain.technician is none { 0 } else { stop.drive }) <= now
+  })
+}
+
+fn expect_to_work(day: Plan, conditions: Conditions) {
+  for chain in day.chains {
+    begun = count_begun(chain, conditions.now)
+    for at in max(begun, 1)..chain.stops.size {
+      expect can_reach(chain.stops[at - 1].visit, chain.stops[at].visit, conditions)
+    }
+
+    if is_on_duty(chain, conditions) {
+      expect day.chains.count(other => other.technician == chain.technician) == 1
+    } else if begun < chain.stops.size {
+      expect chain.technician is none and begun == 0
+    }
+  }
+}
+
+fn is_on_duty(chain: Chain, conditions: Conditions) -> Bool {
+  chain.technician is some(technician) and conditions.available.has(technician)
+}
+
 // Where those on duty are now, and the visits that haven't begun, soonest first.
 type Outlook { positions: List<Visit> = [], ahead: List<Visit> = [], uncovered_chains: Int = 0 }
 
-fn expect_to_work(day: Plan, conditions: Conditions) -> Outlook {
+fn Outlook.new(day: Plan, conditions: Conditions) -> Outlook {
   var outlook = Outlook {}
   for chain in day.chains {
-    begun = chain.stops.count(stop => stop.visit.window.earliest - stop.drive <= conditions.now)
-    for at in begun..chain.stops.size {
-      outlook.ahead.push(chain.stops[at].visit)
-      if at > 0 {
-        expect can_reach(chain.stops[at - 1].visit, chain.stops[at].visit, conditions)
-      }
-    }
-
-    if chain.technician is some(technician) and conditions.available.has(technician) {
-      expect day.chains.count(other => other.technician == technician) == 1
+    begun = count_begun(chain, conditions.now)
+    outlook.ahead += chain.stops[begun..].map(stop => stop.visit)
+    if is_on_duty(chain, conditions) {
       if begun > 0 { outlook.positions.push(chain.stops[begun - 1].visit) }
     } else if begun < chain.stops.size {
-      expect chain.technician is none and begun == 0
       outlook.uncovered_chains += 1
     }
   }
@@ -128,7 +146,8 @@ fn Outlook.covered_in(self, day: Plan, conditions: Conditions) -> Set<Text> {
 }
 
 fn expect_smallest_that_works(day: Plan, conditions: Conditions) {
-  outlook = expect_to_work(day, conditions)
+  expect_to_work(day, conditions)
+  outlook = Outlook(day, conditions)
   needed = fewest_people(outlook.positions, outlook.ahead, conditions)
   used = conditions.available.count(technician => not day.stops_of(technician.id).is_empty())
   expect used == min(needed, conditions.available.size)
@@ -139,7 +158,7 @@ fn expect_smallest_that_works(day: Plan, conditions: Conditions) {
 }
 
 fn expect_to_cover_the_most(before: Plan, after: Plan, conditions: Conditions) {
-  outlook = expect_to_work(after, conditions)
+  outlook = Outlook(after, conditions)
   if outlook.uncovered_chains == 0 { return }
 
   (had, has) = (outlook.covered_in(before, conditions), outlook.covered_in(after, conditions))
@@ -148,11 +167,36 @@ fn expect_to_cover_the_most(before: Plan, after: Plan, conditions: Conditions) {
   }
 }
 
+// Judges the answer to a booking, which is the plan `after` it, or none if it was refused.
+pub fn expect_fair_booking(before: Plan, new: Visit, after: Plan?, conditions: Conditions) {
+  var outlook = Outlook(before, conditions)
+  outlook.ahead = (outlook.ahead.filter(visit => visit.job != new.job) + [new])
+    .sorted_by(visit => visit.window.earliest)
+  for edit position in outlook.positions {
+    if position.job == new.job {  // A booking that moves frees whoever was waiting for it.
+      at = conditions.now.clamp(position.window.earliest, worst_end(position))
+      position.ending = Ending { outcome: :canceled, at }
+    }
+  }
+
+  var owed = outlook.covered_in(before, conditions)
+  owed.add(new.job)
+  most = outlook.options(conditions)
+    .filter(option => option.has_all(owed))
+    .map(option => option.size)
+    .max()
+  expect (after is none) == (most is none)
+
+  booked = after else return
+  covered = outlook.covered_in(booked, conditions)
+  expect covered.has_all(owed) and covered.size == most
+  expect departures(booked, conditions.now) == departures(before, conditions.now)
+  expect_smallest_that_works(booked, conditions)
+}
+
 fn is_with_someone_on_duty(day: Plan, job: Str, conditions: Conditions) -> Bool {
   day.chains.any(chain => {
-    chain.technician is some(technician)
-      and conditions.available.has(technician)
-      and chain.booked().any(visit => visit.job == job)
+    is_on_duty(chain, conditions) and chain.booked().any(visit => visit.job == job)
   })
 }
 
@@ -216,7 +260,7 @@ fn play_day(seed: u64, hired: [Text]) {
     expect departures(revised, now) == departures(day, now)
     expect_smallest_that_works(revised, world.conditions)
 
-    // A booking has a rule of its own, since it mustn't uncover another visit.
+    // A booking has a rule of its own, which ../schedule.tests tries.
     if changes is not [:add(_)] { expect_to_cover_the_most(day, revised, world.conditions) }
 
     // Good news never costs staff, unless it takes a visit from someone who has gone off duty.
