@@ -10,11 +10,12 @@
 
 ## What must always hold
 1. A technician is at each house when its window opens, even if every earlier inspector came at the last possible minute.
-2. Each day's plan uses the fewest technicians that can cover its booked windows, leaving the visits that have begun where they are.
+2. A day that can be covered uses the fewest technicians that can cover its booked windows, leaving the visits that have begun where they are.
 3. No inspection is booked before installation ends or after the permit expires.
 4. Every booked inspection is in its day's plan exactly once.
 5. Nobody is sent out on their day off, or given two chains on one day.
 6. Only the clerk books inspections and edits jobs, travel times and the list of technicians. A technician changes only their own days off, and reports only on their own visits.
+7. Whenever a day's plan is revised, it covers as many visits as the available technicians can, leaving the visits that have begun where they are.
 
 ## Other rules
 - A booking is refused if its window has opened, or if it would leave itself or another visit newly uncovered.
@@ -29,4 +30,6 @@
 - A technician can't take the day off or be removed while on a visit.
 - An uncovered window that has opened gets no technician unless it's narrowed to a later start.
 - A chain goes to whoever had its first visit, or else another of its visits, or else to the free technician who was added first.
-- Among equally small plans, one that releases the technicians who have finished is preferred. On a short day, the technicians take on what fits in their chains, which may not be the most visits possible.
+- Among equally small plans, one that releases the technicians who have finished is preferred.
+- Among plans that cover equally many visits, the one chosen keeps covered the most of those that were with a technician who is still available. They may pass to another technician. Any further tie is arbitrary, and takes no account of permit dates.
+- The uncovered visits still to come are shown in as few chains as they can form among themselves.

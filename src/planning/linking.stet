@@ -62,24 +62,15 @@ pub fn link(tasks: [Task], conditions: Conditions) -> List<List<Size>> {
   planned = List.filled_by(tasks.size, at => Size(at)).group_by(at => tasks[at].chain).values()
 
   // Several plans may be equally small, and letting some tasks pick a successor first chooses among
-  // them. If there are too few technicians, those that have one go first, to cover more visits.
-  // Otherwise those that aren't over do, so that whoever has finished is released.
-  is_short = fewest_paths(successors, planned).size > conditions.available.size
+  // them. Those that aren't over go first, so that whoever has finished is released.
   first_picks = List.filled_by(tasks.size, at => {
-    task = tasks[at]
-    goes_first = if is_short {
-      task.technician is not none
-    } else {
-      not task.visit.is_over(conditions.now)
-    }
-
-    if goes_first { successors[at] } else { List<Size>() }
+    if tasks[at].visit.is_over(conditions.now) { List<Size>() } else { successors[at] }
   })
 
   fewest_paths(successors, fewest_paths(first_picks, planned) + planned)
 }
 
-fn find_successors(tasks: [Task], conditions: Conditions) -> List<List<Size>> {
+pub fn find_successors(tasks: [Task], conditions: Conditions) -> List<List<Size>> {
   claim result.size == tasks.size
   claim every first in 0..tasks.size {
     every next: Size {

@@ -170,8 +170,9 @@ fn expect_to_cover_the_most(before: Plan, after: Plan, conditions: Conditions) {
 // Judges the answer to a booking, which is the plan `after` it, or none if it was refused.
 pub fn expect_fair_booking(before: Plan, new: Visit, after: Plan?, conditions: Conditions) {
   var outlook = Outlook(before, conditions)
-  outlook.ahead = (outlook.ahead.filter(visit => visit.job != new.job) + [new])
-    .sorted_by(visit => visit.window.earliest)
+  outlook.ahead = (outlook.ahead.filter(visit => visit.job != new.job) + [new]).sorted_by(
+    visit => visit.window.earliest
+  )
   for edit position in outlook.positions {
     if position.job == new.job {  // A booking that moves frees whoever was waiting for it.
       at = conditions.now.clamp(position.window.earliest, worst_end(position))

@@ -1,6 +1,7 @@
 // One day's plan, and how it's revised. What has begun stays with its technician, and the rest of
 // the day is linked again.
-import ./linking { Task }
+import ./linking { Task, link }
+import ./triage
 import ./visits { Conditions, Ending, Minutes, Outcome, Technician, Visit, Window }
 
 // `drive` is from the stop before. Technicians make their own way to a chain's first house.
@@ -124,8 +125,28 @@ fn relink(drafts: [Draft], conditions: Conditions) -> Plan {
   }
 
   tasks.sort_by(task => task.rank())
-  linked = linking.link(tasks, conditions)
-  for at, technician in linking.staff(tasks, linked, conditions.available) {
+  linked = link(tasks, conditions)
+  if linked.size <= conditions.available.size {
+    chains += hand_out(tasks, linked, conditions.available, drafts, conditions)
+  } else {
+    (covered, uncovered) = triage.split(tasks, conditions)
+    chains += hand_out(covered, link(covered, conditions), conditions.available, drafts, conditions)
+    chains += hand_out(uncovered, link(uncovered, conditions), [], drafts, conditions)
+  }
+
+  chains.sort_by(chain => (chain.stops[0].visit.window.earliest, chain.stops[0].visit.job[..]))
+  Plan { chains }
+}
+
+fn hand_out(
+  tasks: [Task],
+  linked: [List<Size>],
+  technicians: [Technician],
+  drafts: [Draft],
+  conditions: Conditions,
+) -> List<Chain> {
+  var chains = List<Chain>()
+  for at, technician in linking.staff(tasks, linked, technicians) {
     var stops = List<Stop>()
     for position in linked[at] {
       task = tasks[position]
@@ -139,8 +160,7 @@ fn relink(drafts: [Draft], conditions: Conditions) -> Plan {
     chains.push(Chain { technician, stops })
   }
 
-  chains.sort_by(chain => (chain.stops[0].visit.window.earliest, chain.stops[0].visit.job[..]))
-  Plan { chains }
+  chains
 }
 
 fn next_stop(stops: [Stop], visit: Visit, conditions: Conditions) -> Stop {
