@@ -1,6 +1,8 @@
 # Notes
 
 ## Open questions
+- What if a booking fits with every covered visit, but dropping one of those would now cover more? "Covers as many as it can" and "never costs another visit its cover" can't both hold then. Say that ann alone has Ash 08:00–14:00 and Elm 15:00–16:00, that Birch 08:00–10:00 and Cedar 13:00–16:00 are uncovered, and that Elm moves to 17:00. Here the booking is accepted and ann keeps Ash, though Birch, Cedar and Elm would be one more. The day's next revision that isn't a booking makes that swap.
+- When a booking moves to another day, is that a cancellation for the day that it leaves? It is here. So the move is never refused for that day's sake, and a visit there can lose its cover.
 - Does one server serve one installer? It does here, in one time zone.
 - May an inspection be on the day that installation ends? Not here, since a date doesn't say when the crew is done. It may be on the day that the permit expires.
 - What if nobody has entered a travel time? It's never guessed, not even within one area or by way of a third, so those two visits aren't linked. Canceling the middle of a chain can therefore split it.
@@ -15,10 +17,11 @@
 4. Every booked inspection is in its day's plan exactly once.
 5. Nobody is sent out on their day off, or given two chains on one day.
 6. Only the clerk books inspections and edits jobs, travel times and the list of technicians. A technician changes only their own days off, and reports only on their own visits.
-7. Whenever a day's plan is revised, it covers as many visits as the available technicians can, leaving the visits that have begun where they are.
+7. Whenever a day's plan is revised, it covers as many visits as the available technicians can, leaving the visits that have begun where they are. After a booking, that's as many as rule 8 allows.
+8. A booking never costs another visit on its day its cover. It's refused with `no_technician_free` exactly when the available technicians can't cover it together with every other visit that's covered that day. Recommendations agree with that.
 
 ## Other rules
-- A booking is refused if its window has opened, or if it would leave itself or another visit newly uncovered.
+- A booking is refused if its window has opened.
 - While a job is booked or passed, its area is fixed, and its dates can't move so as to rule out that inspection.
 - Areas are compared exactly as they're spelled.
 - An inspection has to end by midnight. Times are by the wall clock, with no allowance for a clock change during a chain.

@@ -40,7 +40,7 @@ pub fn try_booking(state: State, id: Str, job: Job, offer: Offer, now: Moment) -
   plan = revised(state, offer.date, [:end(id, :canceled), :add(visit)], now)
   if plan.booked().size > max_bookings_per_day { fail Refusal.too_many_bookings }
 
-  // A day that's short already can still take a visit that fits in someone's chain.
+  // If any plan covers this visit and all that are covered now, the planner has chosen one.
   were_uncovered = state.plan(offer.date).uncovered_jobs()
   if plan.uncovered_jobs().any(uncovered => uncovered == id or not were_uncovered.has(uncovered)) {
     fail Refusal.no_technician_free

@@ -3,9 +3,15 @@ import ./cover { fewest_paths, has_each_once }
 import ./visits { Conditions, Technician, Visit }
 
 // A visit to link, with the chain and the technician that had it until now. One that `has_begun`
-// is where its technician is now, or is driving to, so nothing can be put before it.
-pub data Task { visit: Visit, has_begun: Bool, chain: Size, technician: Technician? }
-  where has_begun or visit.ending is none
+// is where its technician is now, or is driving to, so nothing can be put before it. One that
+// `is_new` is being booked.
+pub data Task {
+  visit: Visit,
+  has_begun: Bool,
+  chain: Size,
+  technician: Technician?,
+  is_new: Bool = false,
+} where has_begun or visit.ending is none
 
 // In this order, a task can only follow one that comes before it.
 pub fn Task.rank(self) -> Int {

@@ -23,7 +23,8 @@ pub fn Plan.revised(self, changes: [Change], conditions: Conditions) -> Plan {
   var drafts = @chains.map(chain => chain.split_at(now))
   for change in changes {
     match change {
-      :add(visit) => drafts.push(Draft { technician: none, begun: [], ahead: [visit] })
+      :add(visit) =>
+        drafts.push(Draft { technician: none, begun: [], ahead: [visit], is_new: true })
       :narrow(job, window) => for edit draft in drafts { draft.narrow(job, window, now) }
       :end(job, outcome) => for edit draft in drafts { draft.end(job, outcome, now) }
     }
@@ -59,7 +60,7 @@ pub fn Plan.stops_of(self, technician: Str) -> List<Stop> {
 pub fn Plan.technicians_used(self) -> Int { @chains.count(chain => chain.technician is not none) }
 
 // A chain that's being revised.
-type Draft { technician: Technician?, begun: List<Stop>, ahead: List<Visit> }
+type Draft { technician: Technician?, begun: List<Stop>, ahead: List<Visit>, is_new: Bool = false }
 
 // A visit begins when its technician has to leave for it. If it has none, that's when it opens.
 fn Chain.split_at(self, now: Int) -> Draft {
@@ -113,7 +114,7 @@ fn relink(drafts: [Draft], conditions: Conditions) -> Plan {
       .first_where(available => technician == available)
       .map(found => copy found)
     for visit in draft.ahead {
-      tasks.push(Task { visit, has_begun: false, chain, technician: on_duty })
+      tasks.push(Task { visit, has_begun: false, chain, technician: on_duty, is_new: draft.is_new })
     }
 
     latest = draft.begun.last() else continue

@@ -17,13 +17,18 @@ pub fn split(tasks: [Task], conditions: Conditions) -> (List<Task>, List<Task>) 
 // Returns the chains that the technicians should take, as positions in `tasks`.
 fn choose(tasks: [Task], conditions: Conditions) -> List<List<Size>> {
   base = tasks.count(task => not task.has_begun) + 1
-  weights = tasks.map(task => weight(task, base))
+  is_booking = tasks.any(task => task.is_new)
+  weights = tasks.map(task => weight(task, base, is_booking))
   heaviest_paths(find_successors(tasks, conditions), weights, conditions.available.size)
 }
 
 // Each aim is one digit of the total weight. `base` is too large for a digit to carry, so no gain
 // in a lesser aim makes up for a loss in a greater one.
-fn weight(task: Task, base: Int) -> Int {
+fn weight(task: Task, base: Int, is_booking: Bool) -> Int {
   if task.has_begun { return base * base }
-  base + if task.technician is none { 0 } else { 1 }
+  promised = if is_promised(task) { 1 } else { 0 }
+  if is_booking { promised * base + 1 } else { base + promised }
 }
+
+// It's being booked, or it was with a technician who is still available.
+fn is_promised(task: Task) -> Bool { task.is_new or task.technician is not none }

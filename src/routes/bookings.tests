@@ -63,6 +63,20 @@ test "a booking that would uncover another visit is refused, even to cover more"
   })
 }
 
+test "a booking that fits keeps the others covered, even where a swap would cover more" {
+  with_server(() => {
+    (clerk, _, bo) = book_for_two(tuesday, ["08:00-14:00", "08:00-10:00", "13:00-16:00"])
+    elm = scenes.book(clerk, "Elm", tuesday, "15:00-16:00")
+    _ = clerk.put("{bo}/days-off/{tuesday}", "")
+    expect try_to_book(clerk, elm, tuesday, "17:00-18:00") == "booked"
+    expect chains_on(clerk, tuesday) == "ann: Ash Elm, nobody: Birch Cedar"
+
+    // For the day that it leaves, a move is a cancellation.
+    expect try_to_book(clerk, elm, monday, "17:00-18:00") == "booked"
+    expect chains_on(clerk, tuesday) == "nobody: Ash, ann: Birch Cedar"
+  })
+}
+
 test "canceling a booking releases its technician" {
   with_server(() => {
     clerk = open_office(["ann", "bo"])
