@@ -3,12 +3,6 @@
 ## Open questions
 - What if a booking fits with every covered visit, but dropping one of those would now cover more? "Covers as many as it can" and "never costs another visit its cover" can't both hold then. Say that ann alone has Ash 08:00–14:00 and Elm 15:00–16:00, that Birch 08:00–10:00 and Cedar 13:00–16:00 are uncovered, and that Elm moves to 17:00. Here the booking is accepted and ann keeps Ash, though Birch, Cedar and Elm would be one more. The day's next revision that isn't a booking makes that swap.
 - When a booking moves to another day, is that a cancellation for the day that it leaves? It is here. So the move is never refused for that day's sake, and a visit there can lose its cover.
-- Does one server serve one installer? It does here, in one time zone.
-- May an inspection be on the day that installation ends? Not here, since a date doesn't say when the crew is done. It may be on the day that the permit expires.
-- What if nobody has entered a travel time? It's never guessed, not even within one area or by way of a third, so those two visits aren't linked. Canceling the middle of a chain can therefore split it.
-- What if a day off leaves a booked day with too few technicians? It's accepted, and the plan shows which visits nobody covers. The same goes for a longer drive, a cancellation and a technician's removal.
-- How much notice does a technician need? None is assumed. They make their own way to their first house, and may be given a visit until they'd have to leave for it, even after they were released. Nobody is notified, so they have to check their agendas.
-- Are there shifts or breaks? Not here. A chain may span the whole day.
 
 ## What must always hold
 1. A technician is at each house when its window opens, even if every earlier inspector came at the last possible minute.
@@ -21,6 +15,12 @@
 8. A booking never costs another visit on its day its cover. It's refused with `no_technician_free` exactly when the available technicians can't cover it together with every other visit that's covered that day. Recommendations agree with that.
 
 ## Other rules
+- One server serves one installer, in one time zone.
+- An inspection can't be on the day that installation ends. It may be on the day that the permit expires.
+- A missing travel time is never guessed, not even within one area or by way of a third, so those two visits aren't linked. Canceling the middle of a chain can therefore split it.
+- A day off is accepted even if it leaves a booked day with too few technicians, and the plan shows which visits nobody covers. The same goes for a longer drive, a cancellation and a technician's removal.
+- Technicians get no notice. They make their own way to their first house, and may be given a visit until they'd have to leave for it, even after they were released. Nobody is notified, so they have to check their agendas.
+- There are no shifts or breaks. A chain may span the whole day.
 - A booking is refused if its window has opened.
 - While a job is booked or passed, its area is fixed, and its dates can't move so as to rule out that inspection.
 - Areas are compared exactly as they're spelled.
