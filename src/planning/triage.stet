@@ -1,6 +1,8 @@
 // Chooses which visits to cover on a day with too few technicians.
-import ./linking { Task, find_successors }
-import ./packing { heaviest_paths }
+part triage_proof
+
+import ./linking { Task, find_successors, one_can_cover }
+import ./packing { heaviest_paths, is_selection, nodes_of }
 import ./visits { Conditions }
 
 // Returns the tasks to cover, and then the rest.
@@ -14,12 +16,66 @@ pub fn split(tasks: [Task], conditions: Conditions) -> (List<Task>, List<Task>) 
   (covered, uncovered)
 }
 
+// There's a technician for each chain, each chain works, and no visit is in two.
+spec fn can_staff(tasks: [Task], conditions: Conditions, chains: [List<Size>]) -> Bool {
+  chains.size <= conditions.available.size
+    and is_selection(nodes_of(chains), tasks.size)
+    and every chain in chains { one_can_cover(tasks, conditions, chain) }
+}
+
+// How many of the chosen visits have begun, how many haven't, and how many of those are promised.
+spec data Score { begun: Int, ahead: Int, promised: Int }
+
+spec fn score(tasks: [Task], chosen: [Size]) -> Score {
+  Score {
+    begun: chosen.count(at => tasks.get(at) is some(task) and task.has_begun),
+    ahead: chosen.count(at => tasks.get(at) is some(task) and not task.has_begun),
+    promised: chosen.count(
+      at => tasks.get(at) is some(task) and not task.has_begun and is_promised(task)
+    ),
+  }
+}
+
+spec fn is_better(a: Score, b: Score, is_booking: Bool) -> Bool {
+  if a.begun != b.begun {
+    a.begun > b.begun
+  } else if is_booking {
+    a.promised > b.promised or (a.promised == b.promised and a.ahead > b.ahead)
+  } else {
+    a.ahead > b.ahead or (a.ahead == b.ahead and a.promised > b.promised)
+  }
+}
+
 // Returns the chains that the technicians should take, as positions in `tasks`.
 fn choose(tasks: [Task], conditions: Conditions) -> List<List<Size>> {
+  claim can_staff(tasks, conditions, result)
+
+  // No other chains that work are better.
+  claim every other: List<List<Size>> {
+    if can_staff(tasks, conditions, other) {
+      not is_better(
+        score(tasks, nodes_of(other)),
+        score(tasks, nodes_of(result)),
+        tasks.any(task => task.is_new),
+      )
+    }
+  }
+
   base = tasks.count(task => not task.has_begun) + 1
   is_booking = tasks.any(task => task.is_new)
   weights = tasks.map(task => weight(task, base, is_booking))
-  heaviest_paths(find_successors(tasks, conditions), weights, conditions.available.size)
+  successors = find_successors(tasks, conditions)
+  chains = heaviest_paths(successors, weights, conditions.available.size)
+  prove every other: List<List<Size>> {
+    if can_staff(tasks, conditions, other) {
+      not is_better(score(tasks, nodes_of(other)), score(tasks, nodes_of(chains)), is_booking)
+    }
+  } by {
+    prove packing.is_packing(successors, conditions.available.size, other)
+    better_is_heavier(tasks, base, is_booking, weights, nodes_of(other), nodes_of(chains))
+  }
+
+  chains
 }
 
 // Each aim is one digit of the total weight. `base` is too large for a digit to carry, so no gain
