@@ -1,5 +1,5 @@
-// Books the fullest day that the built server allows, and reads its plan back after a kill. The
-// program's path is in PROGRAM, and its address is in URL.
+// Books the fullest day that the built server allows, reads its plan back after a kill, and then
+// leaves it short. The program's path is in PROGRAM, and its address is in URL.
 import exec
 import json { Json }
 import settings
@@ -14,7 +14,7 @@ data Job is Json { address: Text, area: Text, installation_ends: Text, permit_ex
 data Offer is Json { date: Text, earliest: Text, latest: Text }
 data Booking is Json { offer: Text }
 data Chain { stops: List<json.RawJson> }
-data Plan is Json { technicians_used: Int, chains: List<Chain> }
+data Plan is Json { technicians_used: Int, uncovered_jobs: List<Text>, chains: List<Chain> }
 
 // Starts the server, and waits until it says that it's ready.
 fn start() -> exec.Child {
@@ -78,8 +78,10 @@ fn book(clerk: web.Client, house: Int) -> Int {
 fn main() {
   var server = start()
   clerk = log_in("clerk")
+  var technicians = List<Text>()
   for number in 0..2 * technician_count {
-    _ = clerk.post_json<Added>("/technicians", json.encode(credentials("technician{number}")))
+    login = json.encode(credentials("technician{number}"))
+    technicians.push(clerk.post_json<Added>("/technicians", login).id)
   }
 
   enter_travel_times(clerk)
@@ -95,6 +97,14 @@ fn main() {
   plan = clerk.get_json<Plan>("/plans/{date}")
   if plan.technicians_used != technician_count { panic("the plan isn't the smallest") }
   if plan.chains.sum(chain => chain.stops.size) != fullest_day { panic("a visit is lost") }
+
+  // With half the technicians that it needs, the day covers half of its visits.
+  for id in technicians[technician_count / 2..] {
+    _ = clerk.request("/technicians/{id}/days-off/{date}", web.Request { method: "PUT" })
+  }
+
+  uncovered = clerk.get_json<Plan>("/plans/{date}").uncovered_jobs
+  if uncovered.size != fullest_day / 2 { panic("a short day doesn't cover all that it can") }
 
   if exec.stop(server, :term, 10s) is not :exited(0) { panic("the server didn't stop cleanly") }
 }
