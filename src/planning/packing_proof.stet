@@ -27,7 +27,6 @@ proof fn paths_are_bounded(
 
   if paths.last() is some(last) {
     earlier = paths[..paths.size - 1]
-    prove nodes_of(paths) == nodes_of(earlier) + last
     paths_are_bounded(successors, weights, bound, earlier)
     path_is_bounded(successors, weights, bound, last)
   }
@@ -41,7 +40,6 @@ pub proof fn selection_is_within_sum(amounts: [Int], nodes: [Size]) {
   if nodes.last() is some(last) {
     (others, earlier) = (amounts.with_item_at(last, 0), nodes[..nodes.size - 1])
     selection_is_within_sum(others, earlier)
-    sum_same(earlier, node => amounts.get(node) else 0, node => others.get(node) else 0)
   }
 }
 
@@ -57,5 +55,4 @@ proof fn no_packing_is_heavier(
 
   paths_are_bounded(successors, weights, bound, paths)
   selection_is_within_sum(bound.tolls, nodes_of(paths))
-  prove paths.size * bound.per_path <= limit * bound.per_path
 }

@@ -71,7 +71,6 @@ fn choose(tasks: [Task], conditions: Conditions) -> List<List<Size>> {
       not is_better(score(tasks, nodes_of(other)), score(tasks, nodes_of(chains)), is_booking)
     }
   } by {
-    prove packing.is_packing(successors, conditions.available.size, other)
     better_is_heavier(tasks, base, is_booking, weights, nodes_of(other), nodes_of(chains))
   }
 

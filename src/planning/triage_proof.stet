@@ -45,8 +45,6 @@ proof fn no_digit_carries(tasks: [Task], chosen: [Size]) {
 
   ones = tasks.map(task => if task.has_begun { 0 } else { 1 })
   packing.selection_is_within_sum(ones, chosen)
-  prove ones.sum() == tasks.count(task => not task.has_begun)
-  prove packing.total(ones, chosen) == score(tasks, chosen).ahead
 }
 
 proof fn better_is_heavier(
@@ -65,9 +63,9 @@ proof fn better_is_heavier(
   }
 
   weight_is_score(tasks, base, is_booking, weights, a)
-  weight_is_score(tasks, base, is_booking, weights, b)
   no_digit_carries(tasks, a)
-  no_digit_carries(tasks, b)
+  weight_is_score(tasks, base, is_booking, weights, b)  // The other weight is such a number too,
+  no_digit_carries(tasks, b)                            // so they compare digit by digit.
   better_is_greater(score(tasks, a), score(tasks, b), base, is_booking)
 }
 
