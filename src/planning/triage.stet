@@ -23,6 +23,9 @@ spec fn can_staff(tasks: [Task], conditions: Conditions, chains: [List<Size>]) -
     and every chain in chains { one_can_cover(tasks, conditions, chain) }
 }
 
+// It's being booked, or it was with a technician who is still available.
+spec fn is_promised(task: Task) -> Bool { task.is_new or task.technician is not none }
+
 // How many of the chosen visits have begun, how many haven't, and how many of those are promised.
 spec data Score { begun: Int, ahead: Int, promised: Int }
 
@@ -36,6 +39,7 @@ spec fn score(tasks: [Task], chosen: [Size]) -> Score {
   }
 }
 
+// A booking mustn't cost another visit its cover, so there the promises outrank the count.
 spec fn is_better(a: Score, b: Score, is_booking: Bool) -> Bool {
   if a.begun != b.begun {
     a.begun > b.begun
@@ -81,9 +85,6 @@ fn choose(tasks: [Task], conditions: Conditions) -> List<List<Size>> {
 // in a lesser aim makes up for a loss in a greater one.
 fn weight(task: Task, base: Int, is_booking: Bool) -> Int {
   if task.has_begun { return base * base }
-  promised = if is_promised(task) { 1 } else { 0 }
+  promised = if task.is_new or task.technician is not none { 1 } else { 0 }
   if is_booking { promised * base + 1 } else { base + promised }
 }
-
-// It's being booked, or it was with a technician who is still available.
-fn is_promised(task: Task) -> Bool { task.is_new or task.technician is not none }
