@@ -4,6 +4,8 @@ An HTTP service for a solar installer, who must have someone waiting at each hou
 
 One visit can follow another if **the latest arrival + the inspection + the drive** is no later than the next window opens.
 
+On a day with too few technicians, the plan covers as many visits as they can, and shows the rest as uncovered. Such a day still takes any booking that can be covered without uncovering another visit.
+
 ## Running it
 
     stet build
@@ -72,7 +74,14 @@ The quotas are 200 bookings a day and 5,000 at once, 100 offers a job, 1,000 day
 - Nobody has two chains on one day, or work left on their day off.
 - A technician changes nobody else's days off, and none of the jobs' details, offers, travel times or technicians.
 
+**Checked each time a short day is planned,** by a check that's proved to accept only a right answer (`choose` in src/planning/triage.stet):
+- The available technicians can cover the visits that are chosen, whenever the inspectors arrive.
+- No choice that works is better. That means keeping more of the visits that have begun, then covering more visits, and then keeping more of those that were covered. For a booking, covering it and those that were covered comes before covering more.
+
+Telling `choose` which visits have begun or were covered, and turning its choice into the saved plan or a refusal, are only tested. So is that the check always passes. If it didn't, the request would fail and change nothing.
+
 **Only tested**
-- That a whole day's plan stays the smallest through narrowing, results and days off. Generated days are compared with a search of every plan.
+- That a whole day's plan stays the smallest, or on a short day covers the most, through narrowing, results and days off. Generated days are compared with a search of every plan.
+- That a booking is refused for lack of staff exactly when it can't be covered along with that day's covered visits. Generated bookings and moves are compared with the same search.
 - Recommendations, agendas, who gets which chain, local time, and who may see or report what.
 - Races, crashes and disk faults, in simulation.
