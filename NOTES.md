@@ -23,6 +23,7 @@
 - There are no shifts or breaks. A chain may span the whole day.
 - A booking is refused if its window has opened.
 - While a job is booked or passed, its area is fixed, and its dates can't move so as to rule out that inspection.
+- Two visits for one job need no drive between them, unless its area was changed in between. A new address in the same area counts as the same house.
 - Areas are compared exactly as they're spelled.
 - An inspection has to end by midnight. Times are by the wall clock, with no allowance for a clock change during a chain.
 - A visit begins when its technician has to leave the house before, or for a first visit, when its window opens.

@@ -58,7 +58,9 @@ fn State.is_everyone_in_time(self, date: Date, now: Int) -> Bool {
   for chain in @plan(date).chains {
     for at in 1..chain.stops.size {
       (first, next) = (chain.stops[at - 1].visit, chain.stops[at].visit)
-      if chain.stops[at].leave_by() <= now or next.ending is not none or first.job == next.job {
+      if chain.stops[at].leave_by() <= now
+          or next.ending is not none
+          or first.is_at_same_house(next) {
         continue
       }
 

@@ -42,7 +42,8 @@ fn random_part(edit rng: random.Rng, window: Window) -> Window {
 }
 
 fn drive(from: Visit, to: Visit, travel: Travel) -> Int? {
-  if from.job == to.job { 0 } else { try (try travel.minutes.get(from.area)).get(to.area) }
+  if (from.job, from.area) == (to.job, to.area) { return 0 }
+  try (try travel.minutes.get(from.area)).get(to.area)
 }
 
 fn worst_end(visit: Visit) -> Int {

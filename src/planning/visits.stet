@@ -36,12 +36,17 @@ pub fn Visit.is_over(self, now: Int) -> Bool { @ending is not none or @window.wo
 // Whether this is the job's booked inspection, and not the record of an earlier one.
 pub fn Visit.is_booked_for(self, job: Str) -> Bool { @job == job and @ending is none }
 
+// A job's area can be corrected between two of its visits, and the second is then somewhere else.
+pub fn Visit.is_at_same_house(self, other: Visit) -> Bool {
+  @job == other.job and @area == other.area
+}
+
 // Driving times, by the area that they're from and then the one that they're to.
 pub data Travel { minutes: Map<Text, Map<Text, Minutes>> = Map() }
 
 // Returns none if the clerk hasn't entered that time.
 pub fn Travel.between(self, from: Visit, to: Visit) -> Minutes? {
-  claim if from.job == to.job {
+  claim if from.job == to.job and from.area == to.area {
     result == 0
   } else if @minutes.get(from.area) is some(times) {
     result == times.get(to.area)
@@ -49,7 +54,7 @@ pub fn Travel.between(self, from: Visit, to: Visit) -> Minutes? {
     result is none
   }
 
-  if from.job == to.job { return 0 }
+  if from.is_at_same_house(to) { return 0 }
   (try @minutes.get(from.area)).get(to.area)
 }
 

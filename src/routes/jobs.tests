@@ -1,5 +1,7 @@
 import server/scenarios { wait }
-import /src/scenes { add_job, book, log_in, monday, open_office, with_server }
+import /src/scenes {
+  add_job, book, log_in, monday, open_office, set_travel, try_to_book, with_server,
+}
 
 with scenarios
 
@@ -38,5 +40,20 @@ test "deleting a job cancels its booking, and takes its address out of the plan"
 
     plan = clerk.get("/plans/{monday}")
     expect plan.text_at("chains.0.stops.0.outcome") == "canceled" and not plan.contains("Ash")
+  })
+}
+
+test "a technician who went to the wrong area is given time to drive to the right one" {
+  with_server(() => {
+    clerk = open_office(["ann"])
+    set_travel(clerk, "town", "hill", 60)
+    ash = book(clerk, "Ash", monday, "08:00-12:00")
+    wait(5h)
+    _ = clerk.delete("{ash}/booking")
+    expect clerk.patch(ash, `{"address":"Ash Hill","area":"hill"}`).status() == 200
+
+    expect try_to_book(clerk, ash, monday, "09:30-12:00") == "no_technician_free"
+    expect try_to_book(clerk, ash, monday, "10:30-12:00") == "booked"
+    expect clerk.get("/plans/{monday}").text_at("chains.0.stops.1.leave_by") == "09:30"
   })
 }

@@ -103,7 +103,7 @@ fn missing_travel_times(state: State, plan: Plan, now: Int) -> List<Trip> {
   for next in plan.booked() {
     if next.window.has_opened(now) { continue }
     for first in all_visits {
-      if first.job != next.job and first.free_at() <= next.window.earliest {
+      if not first.is_at_same_house(next) and first.free_at() <= next.window.earliest {
         trips.add((first.area, next.area))
       }
     }
