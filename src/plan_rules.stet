@@ -53,6 +53,28 @@ fn State.is_booked_on(self, id: Str, date: Date) -> Bool {
   @jobs.read(id, job => job.booked_date() == date) == true
 }
 
+// The day's booked visits that are neither as they were before this change, nor narrowed from that.
+fn new_bookings(before: State, after: State, date: Date) -> List<Visit> {
+  windows = Map.of(before.plan(date).booked(), visit => (visit.job, visit.window))
+  after.plan(date).booked().filter(visit => {
+    was = windows.get(visit.job) else return true
+    window = visit.window
+    window.earliest < was.earliest or window.latest > was.latest or window.duration != was.duration
+  })
+}
+
+// The other rules go by the plan's own copy of each area and window.
+fn is_planned_as_booked(before: State, after: State, date: Date, now: Int) -> Bool {
+  has_right_areas = after.plan(date)
+    .booked()
+    .all(visit => after.jobs.read(visit.job, job => job.details.area == visit.area) == true)
+  has_right_areas and new_bookings(before, after, date).all(visit => {
+    job = after.jobs.get(visit.job) else return false
+    now < visit.window.earliest
+      and job.offers.any(offer => offer.date == date and offer.window == visit.window)
+  })
+}
+
 // Tests each drive that's still to be made against the travel times as they are now.
 fn State.is_everyone_in_time(self, date: Date, now: Int) -> Bool {
   for chain in @plan(date).chains {

@@ -9,7 +9,7 @@ import ./access { clerk_role }
 import ./calendar
 import ./job { Job, Status }
 import ./planning/plan { Plan }
-import ./planning/visits { Minutes, Technician }
+import ./planning/visits { Minutes, Technician, Visit }
 
 pub data JobIndexes { urgency: store.Index<(Text, Date)> }
 
@@ -77,6 +77,10 @@ pub State is saved_state.Stored {
       "each booking is in its day's plan once",
       bookings_match_plans(before, after, dates),
     )
+
+    are_as_booked =
+      dates.all(date => is_planned_as_booked(before, after, date, calendar.minutes_into(date, now)))
+    tx.guard_rule("each visit is as it was booked, or narrower", are_as_booked)
 
     are_in_time =
       dates.all(date => after.is_everyone_in_time(date, calendar.minutes_into(date, now)))

@@ -4,6 +4,7 @@ import settings
 import zone
 import ./job { Details, Offer }
 import ./planning/samples
+import ./planning/visits { Window }
 import ./schedule
 
 with settings.Given = settings.give(zone.Zone.new_utc())
@@ -16,25 +17,43 @@ fn busy_day() -> State {
   for name in ["ann", "bo"] { state.technicians.put(name, name) }
   state.travel.put(("town", "town"), 20)
   for (id, earliest, latest) in [("ash", 800, 900), ("birch", 950, 1100), ("cedar", 830, 1200)] {
-    state.jobs.put(id, Job(Details {
-      address: id,
-      area: "town",
-      installation_ends: day.with_day(1),
-      permit_expires: day,
-    }))
-
-    offer = Offer { id: "offer", date: day, window: samples.window(earliest, latest) }
-    schedule.book(edit state, id, offer, Moment.epoch())
+    state.book(id, earliest, latest)
   }
 
   state
 }
 
+fn job_in(area: Str) -> Job {
+  Job(Details { address: "Ash", area, installation_ends: day.with_day(1), permit_expires: day })
+}
+
+// Enters an offer and books it, adding the job if it's new.
+fn State.book(edit self, id: Str, earliest: Int, latest: Int) {
+  offer = Offer { id: "offer", date: day, window: samples.window(earliest, latest) }
+  var job = @jobs.get(id) else job_in("town")
+  job.offers.push(offer)
+  @jobs.put(id, job)
+  schedule.book(edit self, id, offer, Moment.epoch())
+}
+
+// Goes straight to the planner, which takes any window on trust.
+fn State.set_window(edit self, id: Str, window: Window) {
+  schedule.revise(edit self, day, [:narrow(id, window)], Moment.epoch())
+}
+
+// Reads 930 as 9:30 on the day.
+fn moment_at(digits: Int) -> Moment {
+  (time.parse("{day}T00:00:00Z") else panic("that's a time")) + 1m * samples.clock(digits)
+}
+
 // Returns the rule that this edit breaks, if any.
 fn broken_rule(user_id: Str, make_edit: fn(edit State)) -> Text? {
-  before = busy_day()
+  broken_at(Moment.epoch(), busy_day(), user_id, make_edit)
+}
+
+fn broken_at(now: Moment, before: State, user_id: Str, make_edit: fn(edit State)) -> Text? {
   role = if user_id == "clerk" { clerk_role } else { 0 }
-  var after = copy before, tx = saved_state.fake_tx(user_id, Moment.epoch(), role)
+  var after = copy before, tx = saved_state.fake_tx(user_id, now, role)
   make_edit(edit after)
   saved_state.run_rules(before, after, edit tx)
   tx.broken_rule.map(rule => "{rule}")
@@ -65,6 +84,43 @@ test "each booking is in its day's plan once" {
   expect broken_by_plan(plan => plan.chains.push(plan.chains[0])) == rule
   expect broken_rule("clerk", state => { _ = state.jobs.update("ash", job => job.unbook()) })
     == rule
+}
+
+const as_booked = "each visit is as it was booked, or narrower"
+
+test "a booked window only narrows" {
+  expect broken_rule("clerk", state => state.set_window("cedar", samples.window(831, 1159))) is none
+
+  changed = each(samples.window(829, 1200), samples.window(830, 1201), Window {
+    ..samples.window(830, 1200),
+    duration: 29,
+  })
+
+  expect broken_rule("clerk", state => state.set_window("cedar", changed)) == as_booked
+}
+
+test "a new booking has an offer's window, which hasn't opened" {
+  expect broken_rule("clerk", state => state.book("elm", 1400, 1500)) is none
+  expect broken_rule("clerk", state => state.book("cedar", 830, 1300)) is none
+  expect broken_at(moment_at(700), busy_day(), "clerk", state => state.book("cedar", 700, 1300))
+    == as_booked
+  expect broken_rule("clerk", state => {
+    state.book("elm", 1400, 1500)
+    state.set_window("elm", samples.window(1400, 1459))
+  }) == as_booked
+
+  expect broken_rule("clerk", state => {
+    state.book("elm", 1400, 1500)
+    _ = state.jobs.update("elm", job => { job.offers[0].date = day.with_day(9) })
+  }) == as_booked
+}
+
+test "a visit is in its job's area" {
+  expect broken_by_plan(plan => { plan.chains[1].stops[0].visit.area = "hill" }) == as_booked
+
+  var moved = job_in("hill")
+  moved.book(day)
+  expect broken_rule("clerk", state => state.jobs.put("cedar", moved)) == as_booked
 }
 
 test "each technician is in time" {
