@@ -75,6 +75,19 @@ fn is_planned_as_booked(before: State, after: State, date: Date, now: Int) -> Bo
   })
 }
 
+// Each technician's id, with the job and the area of each house that they've left for by now.
+fn State.departures(self, date: Date, now: Int) -> List<(Text, Text, Text)> {
+  var found = List<(Text, Text, Text)>()
+  for chain in @plan(date).chains {
+    technician = chain.technician else continue
+    for stop in chain.stops {
+      if stop.leave_by() <= now { found.push((technician.id, stop.visit.job, stop.visit.area)) }
+    }
+  }
+
+  found.sorted()
+}
+
 // Tests each drive that's still to be made against the travel times as they are now.
 fn State.is_everyone_in_time(self, date: Date, now: Int) -> Bool {
   for chain in @plan(date).chains {
@@ -87,8 +100,11 @@ fn State.is_everyone_in_time(self, date: Date, now: Int) -> Bool {
       }
 
       drive = @travel.get((first.area, next.area)) else return false
-      done = first.ending?.at else (first.window.latest + first.window.duration)
-      if done + drive > next.window.earliest { return false }
+
+      // Someone whose visit is canceled on the way there still has to arrive.
+      end = first.ending?.at else (first.window.latest + first.window.duration)
+      done = max(end, first.window.earliest)
+      if not (done <= chain.stops[at].leave_by() <= next.window.earliest - drive) { return false }
     }
   }
 

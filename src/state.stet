@@ -78,16 +78,24 @@ pub State is saved_state.Stored {
       bookings_match_plans(before, after, dates),
     )
 
-    are_as_booked =
-      dates.all(date => is_planned_as_booked(before, after, date, calendar.minutes_into(date, now)))
-    tx.guard_rule("each visit is as it was booked, or narrower", are_as_booked)
+    for date in dates {
+      minute = calendar.minutes_into(date, now)
+      tx.guard_rule(
+        "each visit is as it was booked, or narrower",
+        is_planned_as_booked(before, after, date, minute),
+      )
 
-    are_in_time =
-      dates.all(date => after.is_everyone_in_time(date, calendar.minutes_into(date, now)))
-    tx.guard_rule("each technician is in time", are_in_time)
+      tx.guard_rule("each technician is in time", after.is_everyone_in_time(date, minute))
+      tx.guard_rule(
+        "each chain's technician is available",
+        after.is_everyone_available(date, minute),
+      )
 
-    are_available =
-      dates.all(date => after.is_everyone_available(date, calendar.minutes_into(date, now)))
-    tx.guard_rule("each chain's technician is available", are_available)
+      // Nor is anyone given a visit that they should already have left for.
+      tx.guard_rule(
+        "a visit that has begun stays with its technician",
+        after.departures(date, minute) == before.departures(date, minute),
+      )
+    }
   }
 }

@@ -3,6 +3,7 @@
 import settings
 import zone
 import ./job { Details, Offer }
+import ./planning/plan { Chain, Stop }
 import ./planning/samples
 import ./planning/visits { Window }
 import ./schedule
@@ -40,6 +41,14 @@ fn State.book(edit self, id: Str, earliest: Int, latest: Int) {
 fn State.set_window(edit self, id: Str, window: Window) {
   schedule.revise(edit self, day, [:narrow(id, window)], Moment.epoch())
 }
+
+fn State.swap_chains(edit self) {
+  _ = @plans.update(day, plan => {
+    plan.chains.edit_two(0, 1, (a, b) => swap(edit a.technician, edit b.technician))
+  })
+}
+
+fn Chain.set_drive(edit self, at: Size, minutes: Minutes) { @stops[at].drive = minutes }
 
 // Reads 930 as 9:30 on the day.
 fn moment_at(digits: Int) -> Moment {
@@ -127,6 +136,9 @@ test "each technician is in time" {
   rule = "each technician is in time"
   expect broken_rule("clerk", state => state.travel.put(("town", "town"), 19)) is none
   expect broken_rule("clerk", state => state.travel.put(("town", "town"), 21)) == rule
+
+  // The agenda would tell Ann to leave a minute too late.
+  expect broken_by_plan(plan => plan.chains[0].set_drive(1, 19)) == rule
 }
 
 test "each chain's technician is available" {
@@ -134,4 +146,18 @@ test "each chain's technician is available" {
   expect broken_rule("ann", state => state.days_off.put(("ann", day), DayOff {})) == rule
   expect broken_rule("clerk", state => state.technicians.remove("bo")) == rule
   expect broken_by_plan(plan => { plan.chains[1].technician = plan.chains[0].technician }) == rule
+}
+
+test "a visit that has begun stays with its technician" {
+  rule = "a visit that has begun stays with its technician"
+  expect broken_at(moment_at(759), busy_day(), "clerk", state => state.swap_chains()) is none
+  expect broken_at(moment_at(800), busy_day(), "clerk", state => state.swap_chains()) == rule
+}
+
+test "nobody is given a visit that they should already have left for" {
+  rule = "a visit that has begun stays with its technician"
+  var before = busy_day()
+  schedule.cancel(edit before, "birch", Moment.epoch())
+  expect broken_at(moment_at(929), before, "clerk", state => state.book("birch", 950, 1100)) is none
+  expect broken_at(moment_at(930), before, "clerk", state => state.book("birch", 950, 1100)) == rule
 }
