@@ -117,10 +117,7 @@ fn set_up_technician(name: Str) -> Customer {
 
 test "a technician can't reach another's data, or the clerk's routes" {
   set_time_limit(5m)
-
-  // This test adds technicians of its own, so the set-up can't tell who may send a visit's result.
-  // routes/reports.tests tries that route as its technician and as another.
-  access_test.run(with_server, set_up_technician, [:untested("POST /jobs/:id/results")])
+  access_test.run(with_server, set_up_technician)
 }
 
 test "no sequence of requests breaks a rule" (seed: request_search.Seed) {

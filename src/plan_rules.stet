@@ -75,6 +75,28 @@ fn is_planned_as_booked(before: State, after: State, date: Date, now: Int) -> Bo
   })
 }
 
+// A report may pass other visits between technicians, but it leaves their windows and jobs alone.
+fn only_reports_on_own(before: State, after: State, dates: [Date], technician: Str) -> Bool {
+  has_own_jobs = after.jobs.all_changes(before.jobs, (id, was, _) => {
+    date = was?.booked_date() else return false
+    is_covered_by(before.plan(date), technician, id)
+  })
+
+  has_own_jobs and dates.all(date => {
+    plan = before.plan(date)
+    booked = plan.booked()
+    after.plan(date)
+      .booked()
+      .all(visit => booked.has(visit) or is_covered_by(plan, technician, visit.job))
+  })
+}
+
+fn is_covered_by(plan: Plan, technician: Str, job: Str) -> Bool {
+  plan.chains.any(chain => {
+    chain.technician?.id == technician and chain.booked().any(visit => visit.job == job)
+  })
+}
+
 // Each technician's id, with the job and the area of each house that they've left for by now.
 fn State.departures(self, date: Date, now: Int) -> List<(Text, Text, Text)> {
   var found = List<(Text, Text, Text)>()

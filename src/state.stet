@@ -57,22 +57,27 @@ pub State is saved_state.Stored {
     // A new table won't compile until it's listed here.
     State { technicians: _, days_off, jobs, travel: _, plans: _ } = after
 
+    now = tx.now
+    dates = affected_dates(before, after, now)
     if tx.role < clerk_role {
       only_ends_bookings = jobs.all_changes(before.jobs, (_, was, job) => {
         job?.details == was?.details and job?.offers == was?.offers and job?.status != :booked
       })
 
+      books_nothing = dates.all(date => new_bookings(before, after, date).is_empty())
       tx.guard_rule(
         "only the clerk changes the clerk's data",
-        only_ends_bookings and after.has_same_roster_and_travel(before),
+        only_ends_bookings and books_nothing and after.has_same_roster_and_travel(before),
       )
 
       only_own_days = days_off.all_changes(before.days_off, ((id, _), _, _) => id == tx.user_id)
       tx.guard_rule("no technician changes another's days off", only_own_days)
+      tx.guard_rule(
+        "a technician reports only on their own visits",
+        only_reports_on_own(before, after, dates, tx.user_id),
+      )
     }
 
-    now = tx.now
-    dates = affected_dates(before, after, now)
     tx.guard_rule(
       "each booking is in its day's plan once",
       bookings_match_plans(before, after, dates),

@@ -78,6 +78,13 @@ test "only the clerk changes the clerk's data" {
   expect broken_rule("ann", state => state.technicians.put("cy", "Cy")) == rule
   expect broken_rule("ann", state => state.travel.put(("town", "town"), 5)) == rule
   expect broken_rule("ann", state => state.jobs.remove("ash")) == rule
+
+  // Bo can't go back to the window that was offered, once it has been narrowed.
+  var narrowed = busy_day()
+  narrowed.set_window("cedar", samples.window(900, 1000))
+  offered = samples.window(830, 1200)
+  expect broken_at(Moment.epoch(), narrowed, "bo", state => state.set_window("cedar", offered))
+    == rule
 }
 
 test "no technician changes another's days off" {
@@ -85,6 +92,27 @@ test "no technician changes another's days off" {
   expect broken_rule("ann", state => state.days_off.put(("ann", day.with_day(9)), DayOff {}))
     is none
   expect broken_rule("ann", state => state.days_off.put(("bo", day.with_day(9)), DayOff {})) == rule
+}
+
+test "a technician reports only on their own visits" {
+  who = each("clerk", "ann", "bo")
+  broken: Text? = if who == "ann" { "a technician reports only on their own visits" } else { none }
+
+  // Cedar is Bo's, though this passes it to Ann.
+  expect broken_rule(who, state => state.set_window("cedar", samples.window(1200, 1200))) == broken
+
+  now = moment_at(900)
+  expect broken_at(now, busy_day(), who, state => {
+    schedule.record_result(edit state, "cedar", :passed, none, now)
+  }) == broken
+}
+
+test "a technician can't change a job that isn't booked" {
+  var before = busy_day()
+  schedule.record_result(edit before, "cedar", :passed, none, moment_at(900))
+  expect broken_at(moment_at(900), before, "bo", state => {
+    _ = state.jobs.update("cedar", job => job.unbook())
+  }) == "a technician reports only on their own visits"
 }
 
 test "each booking is in its day's plan once" {
