@@ -83,6 +83,23 @@ test "whatever fails, a booking that moves is on exactly one day" {
   })
 }
 
+// The access test adds technicians of its own. Those who are idle take the day off meanwhile, so
+// that the visit goes to the one at `path`.
+fn book_for(clerk: TestClient, path: Str, job: Str, date: Str, window: Str) {
+  (roster, plan) = (clerk.get("/technicians"), clerk.get("/plans/{date}"))
+  var days_off = List<Text>()
+  for at in 0..roster.int_at("technicians.size") {
+    id = roster.text_at("technicians.{at}.id")
+    if not path.ends_with(id) and not plan.contains(id) {
+      days_off.push("/technicians/{id}/days-off/{date}")
+    }
+  }
+
+  for day_off in days_off { expect clerk.put(day_off, "").status() == 200 }
+  expect try_to_book(clerk, job, date, window) == "booked"
+  for day_off in days_off { expect clerk.delete(day_off).status() == 204 }
+}
+
 // The "customers" whom this server keeps apart are the technicians.
 fn set_up_technician(name: Str) -> Customer {
   clerk = log_in("clerk")
@@ -94,11 +111,11 @@ fn set_up_technician(name: Str) -> Customer {
   // An inspection fails within minutes, and the next is booked and narrowed.
   job = add_job(clerk, "{name} Street")
   soon = zone.format("%H:%M", Clock.now() - 5h + 2m)  // in New York
-  expect try_to_book(clerk, job, monday, "{soon}-12:00") == "booked"
+  book_for(clerk, path, job, monday, "{soon}-12:00")
   wait(2m)
-  expect clerk.post("{job}/results", `{"verdict":"failed"}`).status() == 204
-  expect try_to_book(clerk, job, tuesday, "08:00-12:00") == "booked"
-  expect clerk.put("{job}/window", `{"earliest":"08:00","latest":"11:00"}`).status() == 204
+  expect technician.post("{job}/results", `{"verdict":"failed"}`).status() == 204
+  book_for(clerk, path, job, tuesday, "08:00-12:00")
+  expect technician.put("{job}/window", `{"earliest":"08:00","latest":"11:00"}`).status() == 204
   expect clerk.get("/plans/{tuesday}").status() == 200
 
   Customer {
