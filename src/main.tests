@@ -5,6 +5,7 @@ import zone
 import server/access_test { Customer }
 import server/request_search
 import server/scenarios { TestClient, anonymous, kill, start, wait }
+import server/two_worlds
 import ./scenes {
   add_job, book, chains_on, credentials, hire, log_in, monday, try_to_book, tuesday, with_server,
 }
@@ -135,6 +136,26 @@ fn set_up_technician(name: Str) -> Customer {
 test "a technician can't reach another's data, or the clerk's routes" {
   set_time_limit(5m)
   access_test.run(with_server, set_up_technician)
+}
+
+test "a technician can't tell that another has a day off, or a visit" {
+  is_day_off = each(true, false)
+  two_worlds.run(with_server, worlds => {
+    clerk = scenes.open_office([])
+    (ann_path, _) = (hire(clerk, "ann"), hire(clerk, "bo"))
+    (path, body) = morning_booking(clerk, "Ash")
+    bo = log_in("bo")
+    _ = worlds.secretly(owner: clerk, outsiders: [bo, anonymous()], () => {
+      if is_day_off {
+        clerk.put("{ann_path}/days-off/{tuesday}", "")
+      } else {
+        clerk.put(path, body)
+      }
+    })
+
+    _ = bo.post(path.replace("booking", "results"), `{"verdict":"passed"}`)
+    _ = bo.post("/password", `{"password":"bo password","new_password":"only mine now"}`)
+  })
 }
 
 test "no sequence of requests breaks a rule" (seed: request_search.Seed) {
