@@ -2,8 +2,8 @@
 // mistakes, and those of a route that forgets to revise a day.
 part of state
 
-// The days whose plans this change has edited, or could have spoiled.
-fn affected_dates(before: State, after: State, now: Moment) -> List<Date> {
+// The days whose plans, travel times or available technicians this change has edited.
+fn dates_to_revise(before: State, after: State, now: Moment) -> List<Date> {
   var dates = Set<Date>()
   _ = after.plans.all_changes(before.plans, (date, _, _) => {
     dates.add(date)
@@ -15,14 +15,20 @@ fn affected_dates(before: State, after: State, now: Moment) -> List<Date> {
     true
   })
 
+  if not after.has_same_roster_and_travel(before) {
+    dates.extend(after.plans.all().from(calendar.date_of(now)).keys())
+  }
+
+  dates.keys()
+}
+
+// Those days, and any others whose plans an edit to a job could have spoiled.
+fn affected_dates(before: State, after: State, now: Moment) -> List<Date> {
+  var dates = Set.of(dates_to_revise(before, after, now))
   _ = after.jobs.all_changes(before.jobs, (_, was, _) => {
     if was?.inspection_date is some(date) { dates.add(date) }
     true
   })
-
-  if not after.has_same_roster_and_travel(before) {
-    dates.extend(after.plans.all().from(calendar.date_of(now)).keys())
-  }
 
   dates.keys()
 }

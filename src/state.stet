@@ -1,5 +1,5 @@
 // The stored data, and the rules that every change to it has to pass.
-part plan_rules
+part plan_rules, staffing_rules
 
 import error
 import time { Date }
@@ -100,6 +100,18 @@ pub State is saved_state.Stored {
       tx.guard_rule(
         "a visit that has begun stays with its technician",
         after.departures(date, minute) == before.departures(date, minute),
+      )
+    }
+
+    // Any other day may rightly keep a plan that an older build made.
+    for date in dates_to_revise(before, after, now) {
+      var staffing = Staffing(after, date, calendar.minutes_into(date, now))
+      tx.guard_rule("no technician could be spared", not staffing.can_spare_someone(after))
+
+      available = after.roster().count(technician => after.is_available(technician.id, date))
+      tx.guard_rule(
+        "no uncovered visit could be added",
+        not staffing.can_cover_another(after, available),
       )
     }
   }

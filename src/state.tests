@@ -1,8 +1,10 @@
 // These tests break each rule in `State.rules` on purpose. The routes never do, so nothing else
 // would notice if a rule were weakened or removed.
+import random
 import settings
 import zone
 import ./job { Details, Offer }
+import ./planning/model
 import ./planning/plan { Chain, Stop }
 import ./planning/samples
 import ./planning/visits { Window }
@@ -188,4 +190,84 @@ test "nobody is given a visit that they should already have left for" {
   schedule.cancel(edit before, "birch", Moment.epoch())
   expect broken_at(moment_at(929), before, "clerk", state => state.book("birch", 950, 1100)) is none
   expect broken_at(moment_at(930), before, "clerk", state => state.book("birch", 950, 1100)) == rule
+}
+
+// Returns the rule that's broken if this edit's route doesn't revise the day. None is if it does.
+fn broken_unless_revised(before: State, make_edit: fn(edit State)) -> Text? {
+  expect broken_at(Moment.epoch(), before, "clerk", state => {
+    make_edit(edit state)
+    schedule.revise(edit state, day, [], Moment.epoch())
+  }) is none
+
+  broken_at(Moment.epoch(), before, "clerk", make_edit)
+}
+
+// Ann has Ash and Birch, and Bo has Cedar, which Ann could reach if the drive were a minute
+// shorter.
+fn almost_one_chain() -> State {
+  var state = busy_day()
+  state.set_window("cedar", samples.window(1149, 1200))
+  state
+}
+
+fn State.take_day_off(edit self, technician: Str) {
+  @days_off.put((technician, day), DayOff {})
+  schedule.revise(edit self, day, [], Moment.epoch())
+}
+
+fn State.shorten_drive(edit self) { @travel.put(("town", "town"), 19) }
+
+test "no technician could be spared" {
+  rule = "no technician could be spared"
+  expect broken_unless_revised(busy_day(), state => state.shorten_drive()) is none
+  expect broken_unless_revised(almost_one_chain(), state => state.shorten_drive()) == rule
+
+  // Cedar would go between Ann's two visits.
+  var before = busy_day()
+  before.book("birch", 1300, 1400)
+  before.set_window("cedar", samples.window(949, 1000))
+  expect broken_unless_revised(before, state => state.shorten_drive()) == rule
+}
+
+test "a shorter drive breaks a rule just when a revision would spare someone" (seed: u64) {
+  var rng = random.new(seed), before = State {}
+  for from, times in model.random_travel(edit rng).minutes {
+    for to, minutes in times { before.travel.put((from, to), minutes) }
+  }
+
+  for number in 0..8 {
+    visit = model.random_visit(edit rng, "{number}", 0)
+    before.technicians.put(visit.job, visit.job)
+    before.jobs.put(visit.job, job_in(visit.area))
+    offer = Offer { id: "offer", date: day, window: visit.window }
+    schedule.book(edit before, visit.job, offer, Moment.epoch())
+  }
+
+  for trip in before.travel.all().keys() {
+    var after = copy before
+    after.travel.put(trip, 0)
+    schedule.revise(edit after, day, [], Moment.epoch())
+    spares = after.plan(day).technicians_used() < before.plan(day).technicians_used()
+    expect (broken_unless_revised(before, state => state.travel.put(trip, 0)) is not none) == spares
+  }
+}
+
+test "no uncovered visit could be added" {
+  rule = "no uncovered visit could be added"
+  var short = busy_day()
+  short.take_day_off("bo")
+  expect broken_unless_revised(short, state => state.technicians.put("cy", "cy")) == rule
+  expect broken_unless_revised(short, state => state.days_off.remove(("bo", day))) == rule
+  expect broken_unless_revised(short, state => state.shorten_drive()) is none
+
+  short.set_window("cedar", samples.window(1149, 1200))
+  expect broken_unless_revised(short, state => state.shorten_drive()) == rule
+}
+
+test "a job can be edited on a day that an older build left shorter than it need be" {
+  var before = busy_day()
+  _ = before.plans.update(day, plan => { plan.chains[1].technician = none })
+  expect broken_at(Moment.epoch(), before, "clerk", state => {
+    _ = state.jobs.update("ash", job => job.offers.clear())
+  }) is none
 }
