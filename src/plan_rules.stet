@@ -81,6 +81,13 @@ fn is_planned_as_booked(before: State, after: State, date: Date, now: Int) -> Bo
   })
 }
 
+fn bookings_cost_no_cover(before: State, after: State, date: Date) -> Bool {
+  added = new_bookings(before, after, date).map(visit => visit.job)
+  were_uncovered = before.plan(date).uncovered_jobs()
+  added.is_empty()
+    or after.plan(date).uncovered_jobs().all(job => were_uncovered.has(job) and not added.has(job))
+}
+
 // A report may pass other visits between technicians, but it leaves their windows and jobs alone.
 fn only_reports_on_own(before: State, after: State, dates: [Date], technician: Str) -> Bool {
   has_own_jobs = after.jobs.all_changes(before.jobs, (id, was, _) => {

@@ -96,6 +96,11 @@ pub State is saved_state.Stored {
         after.is_everyone_available(date, minute),
       )
 
+      tx.guard_rule(
+        "a booking is covered, and uncovers no other",
+        bookings_cost_no_cover(before, after, date),
+      )
+
       // Nor is anyone given a visit that they should already have left for.
       tx.guard_rule(
         "a visit that has begun stays with its technician",

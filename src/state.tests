@@ -215,6 +215,17 @@ fn State.take_day_off(edit self, technician: Str) {
   schedule.revise(edit self, day, [], Moment.epoch())
 }
 
+// Books a new job without asking whether anyone is free, and then covers as many as possible.
+fn State.force_booking(edit self, id: Str, earliest: Int, latest: Int) {
+  visit = samples.visit(id, earliest, latest)
+  var job = job_in(visit.area)
+  job.offers.push(Offer { id: "offer", date: day, window: visit.window })
+  job.book(day)
+  @jobs.put(id, job)
+  schedule.revise(edit self, day, [:add(visit)], Moment.epoch())
+  schedule.revise(edit self, day, [], Moment.epoch())
+}
+
 fn State.shorten_drive(edit self) { @travel.put(("town", "town"), 19) }
 
 test "no technician could be spared" {
@@ -262,6 +273,18 @@ test "no uncovered visit could be added" {
 
   short.set_window("cedar", samples.window(1149, 1200))
   expect broken_unless_revised(short, state => state.shorten_drive()) == rule
+}
+
+test "a booking is covered, and uncovers no other" {
+  rule = "a booking is covered, and uncovers no other"
+  expect broken_rule("clerk", state => state.force_booking("elm", 1300, 1400)) is none
+  expect broken_rule("clerk", state => state.force_booking("elm", 830, 1200)) == rule
+
+  // Bo would give up Cedar for these two.
+  expect broken_rule("clerk", state => {
+    state.force_booking("elm", 830, 900)
+    state.force_booking("fir", 1000, 1100)
+  }) == rule
 }
 
 test "a job can be edited on a day that an older build left shorter than it need be" {
