@@ -4,7 +4,7 @@ import random
 import ./plan { Chain, Change, Plan }
 import ./visits { Conditions, Ending, Outcome, Technician, Travel, Visit, Window }
 
-const areas: List<Text> = ["north", "south", "east"]
+pub const areas: List<Text> = ["north", "south", "east"]
 const names: List<Text> = ["ann", "bo", "cy", "di", "ed"]
 
 // Every time is a multiple of this, so that many links only just work.
@@ -35,7 +35,7 @@ pub fn random_visit(edit rng: random.Rng, job: Str, now: Int) -> Visit {
   Visit { job, area: areas[rng.below(3)], window }
 }
 
-fn random_part(edit rng: random.Rng, window: Window) -> Window {
+pub fn random_part(edit rng: random.Rng, window: Window) -> Window {
   ticks = (window.latest - window.earliest) / tick + 1
   (a, b) = (window.earliest + tick * rng.below(ticks), window.earliest + tick * rng.below(ticks))
   Window { ..window, earliest: min(a, b), latest: max(a, b) }
@@ -94,7 +94,9 @@ fn expect_to_work(day: Plan, conditions: Conditions) {
   for chain in day.chains {
     begun = count_begun(chain, conditions.now)
     for at in max(begun, 1)..chain.stops.size {
-      expect can_reach(chain.stops[at - 1].visit, chain.stops[at].visit, conditions)
+      (from, to) = (chain.stops[at - 1].visit, chain.stops[at].visit)
+      expect can_reach(from, to, conditions)
+      expect drive(from, to, conditions.travel) == chain.stops[at].drive
     }
 
     if is_on_duty(chain, conditions) {
@@ -146,15 +148,24 @@ fn Outlook.covered_in(self, day: Plan, conditions: Conditions) -> Set<Text> {
   Set.of(jobs.filter(job => is_with_someone_on_duty(day, job, conditions)))
 }
 
-fn expect_smallest_that_works(day: Plan, conditions: Conditions) {
-  expect_to_work(day, conditions)
+fn count_used(day: Plan, conditions: Conditions) -> Int {
+  conditions.available.count(technician => not day.stops_of(technician.id).is_empty())
+}
+
+// This still holds as time passes, whether or not the day is revised.
+pub fn expect_smallest(day: Plan, conditions: Conditions) {
   outlook = Outlook(day, conditions)
   needed = fewest_people(outlook.positions, outlook.ahead, conditions)
-  used = conditions.available.count(technician => not day.stops_of(technician.id).is_empty())
-  expect used == min(needed, conditions.available.size)
+  expect count_used(day, conditions) == min(needed, conditions.available.size)
+  expect (outlook.uncovered_chains == 0) == (needed <= conditions.available.size)
+}
 
+fn expect_smallest_that_works(day: Plan, conditions: Conditions) {
+  expect_to_work(day, conditions)
+  expect_smallest(day, conditions)
+
+  outlook = Outlook(day, conditions)
   uncovered = outlook.ahead.filter(visit => not is_with_someone_on_duty(day, visit.job, conditions))
-  expect uncovered.is_empty() == (needed <= conditions.available.size)
   expect outlook.uncovered_chains == fewest_people([], uncovered, conditions)
 }
 
@@ -166,6 +177,13 @@ fn expect_to_cover_the_most(before: Plan, after: Plan, conditions: Conditions) {
   for option in outlook.options(conditions) {
     expect (option.size, option.intersection(had).size) <= (has.size, has.intersection(had).size)
   }
+}
+
+// Judges any revision but a booking.
+pub fn expect_best_revision(before: Plan, after: Plan, conditions: Conditions) {
+  expect departures(after, conditions.now) == departures(before, conditions.now)
+  expect_smallest_that_works(after, conditions)
+  expect_to_cover_the_most(before, after, conditions)
 }
 
 // Judges the answer to a booking, which is the plan `after` it, or none if it was refused.

@@ -1,0 +1,277 @@
+// Plays out generated days on the real server. After each request, planning/model.tests judges the
+// plans that it shows, by this file's own record of the windows, travel times and days off.
+import json { Json }
+import random
+import server/scenarios { TestClient, wait }
+import ./clock_time { ClockTime }
+import ./planning/model { tick }
+import ./planning/plan { Chain, Plan, Stop }
+import ./planning/visits { Conditions, Ending, Outcome, Technician, Travel, Visit, Window }
+import ./scenes { monday, tuesday, with_server }
+
+with scenarios
+
+// A day is a position in this list. The first is under way, and the second is still to come.
+const dates: List<Text> = [monday, tuesday]
+
+data Booking { day: Int, window: Window }
+data House { id: Text, area: Text, booking: Booking? = none }
+type Employee { technician: Technician, client: TestClient, days_off: Set<Int> = Set() }
+
+type Office {
+  rng: random.Rng,
+  clerk: TestClient,
+  now: Int = 4 * 60,
+  houses: List<House> = [],
+  staff: List<Employee> = [],
+  travel: Travel = Travel {},
+  plans: List<Plan> = [Plan {}, Plan {}],  // as they were last shown
+}
+
+fn Office.conditions(self, day: Int) -> Conditions {
+  Conditions {
+    now: @now - day * 24 * 60,
+    travel: @travel,
+    available: @staff.filter(one => not one.days_off.has(day)).map(one => one.technician),
+  }
+}
+
+fn House.visit(self, window: Window) -> Visit { Visit { job: @id, area: @area, window } }
+
+data ShownStop {
+  job: Text,
+  leave_by: ClockTime?,
+  earliest: ClockTime,
+  latest: ClockTime,
+  free_at: ClockTime,
+  outcome: Outcome?,
+}
+
+data ShownChain { technician: Technician?, stops: List<ShownStop> }
+data ShownPlan is Json { chains: List<ShownChain> }
+
+// Reads the day's plan, which has to have just the visits that the office has booked.
+fn Office.read_plan(self, day: Int) -> Plan {
+  shown = json.decode<ShownPlan>(@clerk.get("/plans/{dates[day]}").body)
+  plan = Plan {
+    chains: shown.chains.map(chain => {
+      Chain { technician: chain.technician, stops: chain.stops.map(stop => @read_stop(stop)) }
+    }),
+  }
+
+  booked = @houses.filter_map(house => {
+    booking = try house.booking
+    if booking.day == day { house.visit(booking.window) } else { none }
+  })
+
+  expect plan.booked().sorted_by(visit => visit.job[..]) == booked.sorted_by(visit => visit.job[..])
+  plan
+}
+
+fn Office.read_stop(self, shown: ShownStop) -> Stop {
+  house = @houses.first_where(other => other.id == shown.job) else panic("no such job was added")
+  (earliest, latest, free_at) =
+    (shown.earliest.minutes, shown.latest.minutes, shown.free_at.minutes)
+
+  // A visit that has ended no longer shows how long it was to take, which doesn't matter by then.
+  duration = if shown.outcome is none { free_at - latest } else { 1 }
+  var visit = house.visit(Window { earliest, latest, duration })
+  if shown.outcome is some(outcome) { visit.ending = Ending { outcome, at: free_at } }
+  Stop { visit, drive: earliest - (shown.leave_by?.minutes else earliest) }
+}
+
+// The last request should have revised these days, and left any other as it was.
+fn Office.expect_revised(edit self, days: [Int]) {
+  for day in 0..dates.size {
+    plan = @read_plan(day)
+    if days.has(day) {
+      model.expect_best_revision(@plans[day], plan, @conditions(day))
+    } else {
+      expect plan == @plans[day]
+      model.expect_smallest(plan, @conditions(day))
+    }
+
+    @plans[day] = plan
+  }
+}
+
+// Offers a house a window and tries to book it. With so few houses, many of these are moves.
+fn Office.book(edit self) {
+  (at, day) = (@rng.below(@houses.size), @rng.below(dates.size))
+  house = @houses[at]
+  window = model.random_visit(edit @rng, house.id, @conditions(day).now).window
+  offer = times_of(window).put("date", dates[day]).put("inspection_minutes", window.duration)
+  id = @clerk.post("/jobs/{house.id}/offers", offer.finish()).text_at("id")
+
+  reply = @clerk.put("/jobs/{house.id}/booking", json.object().put("offer", id).finish())
+  if reply.status() != 200 {
+    expect reply.text_at("error") == "no_technician_free"
+    model.expect_fair_booking(@plans[day], house.visit(window), none, @conditions(day))
+    return @expect_revised([])
+  }
+
+  @houses[at].booking = Booking { day, window }
+  plan = @read_plan(day)
+  model.expect_fair_booking(@plans[day], house.visit(window), plan, @conditions(day))
+  @plans[day] = plan
+
+  // For the day that it leaves, a move is a cancellation.
+  left = house.booking?.day else day
+  if left == day { @expect_revised([]) } else { @expect_revised([left]) }
+}
+
+fn times_of(window: Window) -> json.Writer {
+  json.object()
+    .put("earliest", "{ClockTime(window.earliest)}")
+    .put("latest", "{ClockTime(window.latest)}")
+}
+
+fn Office.cancel(edit self) {
+  at = @rng.below(@houses.size)
+  booking = @houses[at].booking.take() else return
+  expect @clerk.delete("/jobs/{@houses[at].id}/booking").status() == 204
+  @expect_revised([booking.day])
+}
+
+// Has each technician who doesn't hold this visit try the request, and then returns whoever does
+// hold it, or else the clerk.
+fn Office.reporter(self, house: House, day: Int, send: fn(TestClient) -> Int) -> TestClient {
+  var found = copy @clerk
+  for one in @staff {
+    stops = @plans[day].stops_of(one.technician.id)
+    if stops.any(stop => stop.visit.job == house.id and stop.visit.ending is none) {
+      found = one.client
+    } else {
+      expect send(one.client) == 404
+    }
+  }
+
+  found
+}
+
+fn Office.narrow(edit self) {
+  at = @rng.below(@houses.size)
+  house = @houses[at]
+  Booking { day, window: booked } = house.booking else return
+  window = model.random_part(edit @rng, booked)
+  (path, body) = ("/jobs/{house.id}/window", times_of(window).finish())
+  reply = @reporter(house, day, other => other.put(path, body).status()).put(path, body)
+  if window.latest + window.duration <= @conditions(day).now {
+    expect reply.text_at("error") == "window_has_passed"
+    return @expect_revised([])
+  }
+
+  expect reply.status() == 204
+  @houses[at].booking = Booking { day, window }
+  @expect_revised([day])
+}
+
+fn Office.fail_inspection(edit self) {
+  at = @houses.find_where(house => {
+    house.booking is some(booking) and booking.window.earliest <= @conditions(booking.day).now
+  }) else return
+
+  (path, body) = ("/jobs/{@houses[at].id}/results", `{"verdict":"failed"}`)
+  reporter = @reporter(@houses[at], 0, other => other.post(path, body).status())
+  expect reporter.post(path, body).status() == 204
+  @houses[at].booking = none
+  @expect_revised([0])
+}
+
+fn Office.set_travel(edit self) {
+  (from, to) = (model.areas[@rng.below(3)], model.areas[@rng.below(3)])
+  there = tick * @rng.below(5)
+  back = if from == to { there } else { tick * @rng.below(5) }
+  entry = json.object().put("from", from).put("to", to).put("minutes", there)
+  body = `{"times":[` + entry.put("return_minutes", back).finish() + "]}"
+  expect @clerk.post("/travel-times", body).status() == 200
+  @travel.minutes.get_or_insert(from, Map())[to] = there
+  @travel.minutes.get_or_insert(to, Map())[from] = back
+  @expect_revised([0, 1])
+}
+
+fn Office.is_on_a_visit(self, one: Employee) -> Bool {
+  @plans[0].stops_of(one.technician.id).any(stop => {
+    window = stop.visit.window
+    stop.visit.ending is none
+      and window.earliest - stop.drive <= @now < window.latest + window.duration
+  })
+}
+
+// Someone takes a day off, or withdraws it.
+fn Office.change_day_off(edit self) {
+  (at, day) = (@rng.below(@staff.size), @rng.below(dates.size))
+  one = @staff[at]
+  path = "/technicians/{one.technician.id}/days-off/{dates[day]}"
+  if one.days_off.has(day) {
+    expect one.client.delete(path).status() == 204
+    _ = @staff[at].days_off.swap_remove(day)
+  } else if day == 0 and @is_on_a_visit(one) {
+    expect one.client.put(path, "").text_at("error") == "visit_under_way"
+    return @expect_revised([])
+  } else {
+    expect one.client.put(path, "").status() == 200
+    @staff[at].days_off.add(day)
+  }
+
+  @expect_revised([day])
+}
+
+fn Office.hire(edit self, name: Str) {
+  id = @clerk.post("/technicians", scenes.credentials(name)).text_at("id")
+  @staff.push(Employee { technician: Technician { id, name }, client: scenes.log_in(name) })
+  @expect_revised([0, 1])
+}
+
+fn Office.dismiss(edit self) {
+  at = @rng.below(@staff.size)
+  reply = @clerk.delete("/technicians/{@staff[at].technician.id}")
+  if @is_on_a_visit(@staff[at]) {
+    expect reply.text_at("error") == "visit_under_way"
+    return @expect_revised([])
+  }
+
+  expect reply.status() == 200
+  _ = @staff.remove(at)
+  @expect_revised([0, 1])
+}
+
+// Opens with three technicians, eight houses, most of the travel times and a few bookings.
+fn Office.new(seed: u64) -> Office {
+  var office = Office { rng: random.new(seed), clerk: scenes.log_in("clerk") }
+  for name in ["ann", "bo", "cy"] { office.hire(name) }
+  for at in 0..8 {
+    area = model.areas[at % 3]
+    id = scenes.add_job(office.clerk, "{at} Main Street", area).trim_prefix("/jobs/")
+    office.houses.push(House { id, area })
+  }
+
+  for _ in 0..6 { office.set_travel() }
+  for _ in 0..8 { office.book() }
+  office
+}
+
+fn Office.pass(edit self, minutes: Int) {
+  wait(1m * minutes)
+  @now += minutes
+}
+
+test "whatever is sent, each day uses the fewest technicians and covers the most" (seed: u64) {
+  set_time_limit(120s)
+  with_server(() => {
+    var office = Office(seed)
+    office.pass(3 * 60)
+    for step in 0..32 {
+      office.pass(tick)
+      match office.rng.below(16) {
+        0..=4 => office.book()
+        5 => office.cancel()
+        6..=8 => office.narrow()
+        9 => office.fail_inspection()
+        10 | 11 => office.set_travel()
+        12..=14 => office.change_day_off()
+        else => if office.staff.size < 3 { office.hire("new{step}") } else { office.dismiss() }
+      }
+    }
+  })
+}
