@@ -15,7 +15,7 @@ with scenarios
 const dates: List<Text> = [monday, tuesday]
 
 data Booking { day: Int, window: Window }
-data House { id: Text, area: Text, booking: Booking? = none }
+data House { id: Text, area: Text, offers: Map<Text, Booking> = Map(), booking: Booking? = none }
 type Employee { technician: Technician, client: TestClient, days_off: Set<Int> = Set() }
 
 type Office {
@@ -102,6 +102,8 @@ fn Office.book(edit self) {
   window = model.random_visit(edit @rng, house.id, @conditions(day).now).window
   offer = times_of(window).put("date", dates[day]).put("inspection_minutes", window.duration)
   id = @clerk.post("/jobs/{house.id}/offers", offer.finish()).text_at("id")
+  @houses[at].offers[id] = Booking { day, window }
+  @expect_right_advice(@houses[at])
 
   reply = @clerk.put("/jobs/{house.id}/booking", json.object().put("offer", id).finish())
   if reply.status() != 200 {
@@ -118,6 +120,33 @@ fn Office.book(edit self) {
   // For the day that it leaves, a move is a cancellation.
   left = house.booking?.day else day
   if left == day { @expect_revised([]) } else { @expect_revised([left]) }
+}
+
+data ShownOffer { id: Text }
+data ShownRefusal { offer: ShownOffer, reason: Text }
+
+data ShownAdvice is Json {
+  recommended: List<ShownOffer>,
+  needs_extra_staff: List<ShownOffer>,
+  refused: List<ShownRefusal>,
+}
+
+// Every offer that the house has had is sorted as a search of that day's plans would sort it.
+fn Office.expect_right_advice(self, house: House) {
+  advice = json.decode<ShownAdvice>(@clerk.get("/jobs/{house.id}/recommendations").body)
+  shown = advice.recommended.map(offer => "{offer.id} recommended")
+    + advice.needs_extra_staff.map(offer => "{offer.id} needs_extra_staff")
+    + advice.refused.map(refused => "{refused.offer.id} {refused.reason}")
+  expected = house.offers.map((id, offer) => "{id} {@advice_on(house, offer)}")
+  expect shown.sorted() == expected.sorted()
+}
+
+fn Office.advice_on(self, house: House, offer: Booking) -> Text {
+  conditions = @conditions(offer.day)
+  if offer.window.earliest <= conditions.now { return "window_has_opened" }
+  extra = model.extra_staff(@plans[offer.day], house.visit(offer.window), conditions)
+    else return "no_technician_free"
+  if extra > 0 { "needs_extra_staff" } else { "recommended" }
 }
 
 fn times_of(window: Window) -> json.Writer {

@@ -186,25 +186,51 @@ pub fn expect_best_revision(before: Plan, after: Plan, conditions: Conditions) {
   expect_to_cover_the_most(before, after, conditions)
 }
 
-// Judges the answer to a booking, which is the plan `after` it, or none if it was refused.
-pub fn expect_fair_booking(before: Plan, new: Visit, after: Plan?, conditions: Conditions) {
-  var outlook = Outlook(before, conditions)
+// The rest of the day, if it had this booking too.
+fn Outlook.with_booking(day: Plan, new: Visit, conditions: Conditions) -> Outlook {
+  var outlook = Outlook(day, conditions)
   outlook.ahead = (outlook.ahead.filter(visit => visit.job != new.job) + [new]).sorted_by(
     visit => visit.window.earliest
   )
   for edit position in outlook.positions {
-    if position.job == new.job {  // A booking that moves frees whoever was waiting for it.
+    if position.job == new.job and position.ending is none {
+      // A booking that moves frees whoever was waiting for it.
       at = conditions.now.clamp(position.window.earliest, worst_end(position))
       position.ending = Ending { outcome: :canceled, at }
     }
   }
 
-  var owed = outlook.covered_in(before, conditions)
+  outlook
+}
+
+// The jobs that have to be covered if this one is booked.
+fn Outlook.owed(self, day: Plan, new: Visit, conditions: Conditions) -> Set<Text> {
+  var owed = @covered_in(day, conditions)
   owed.add(new.job)
-  most = outlook.options(conditions)
-    .filter(option => option.has_all(owed))
-    .map(option => option.size)
-    .max()
+  owed
+}
+
+// The most visits that could be covered along with those that are owed, or none if those can't be.
+fn Outlook.most_covered(self, owed: Set<Text>, conditions: Conditions) -> Int? {
+  @options(conditions).filter(option => option.has_all(owed)).map(option => option.size).max()
+}
+
+// How many more technicians the day would use with this booking, or none if it has to be refused.
+pub fn extra_staff(day: Plan, new: Visit, conditions: Conditions) -> Int? {
+  outlook = Outlook.with_booking(day, new, conditions)
+  needed = fewest_people(outlook.positions, outlook.ahead, conditions)
+  if needed > conditions.available.size {
+    _ = try outlook.most_covered(outlook.owed(day, new, conditions), conditions)
+  }
+
+  min(needed, conditions.available.size) - count_used(day, conditions)
+}
+
+// Judges the answer to a booking, which is the plan `after` it, or none if it was refused.
+pub fn expect_fair_booking(before: Plan, new: Visit, after: Plan?, conditions: Conditions) {
+  outlook = Outlook.with_booking(before, new, conditions)
+  owed = outlook.owed(before, new, conditions)
+  most = outlook.most_covered(owed, conditions)
   expect (after is none) == (most is none)
 
   booked = after else return
