@@ -98,7 +98,7 @@ proof fn our_path_is_heavy(
   if last > 0 { our_path_is_heavy(successors, links, tried, path, last - 1) }
 }
 
-proof fn counts_add_up(lists: [List<Size>], node: Size) {
+pub proof fn counts_add_up(lists: [List<Size>], node: Size) {
   claim lists.flat_map(list => list).count_of(node) == lists.sum(list => list.count_of(node))
 }
 

@@ -1,5 +1,6 @@
 // Links a day's visits into the fewest chains, and gives each chain to a technician.
 import ./cover { fewest_paths, has_each_once }
+import ./duties { Duty, does_all, duties_of }
 import ./visits { Conditions, Technician, Visit }
 
 // A visit to link, with the chain and the technician that had it until now. One that `has_begun`
@@ -64,6 +65,10 @@ pub fn link(tasks: [Task], conditions: Conditions) -> List<List<Size>> {
     if covers(tasks, conditions, other) { result.size <= other.size }
   }
 
+  claim every rounds: List<List<Duty>> {
+    if does_all(rounds, duties_of(tasks), conditions) { result.size <= rounds.size }
+  }
+
   successors = find_successors(tasks, conditions)
   planned = List.filled_by(tasks.size, at => Size(at)).group_by(at => tasks[at].chain).values()
 
@@ -73,7 +78,18 @@ pub fn link(tasks: [Task], conditions: Conditions) -> List<List<Size>> {
     if tasks[at].visit.is_over(conditions.now) { List<Size>() } else { successors[at] }
   })
 
-  fewest_paths(successors, fewest_paths(first_picks, planned) + planned)
+  chains = fewest_paths(successors, fewest_paths(first_picks, planned) + planned)
+  prove every other: List<List<Size>> {
+    if covers(tasks, conditions, other) { chains.size <= other.size }
+  }
+
+  prove every rounds: List<List<Duty>> {
+    if does_all(rounds, duties_of(tasks), conditions) { chains.size <= rounds.size }
+  } by {
+    duties.rounds_are_a_cover(tasks, conditions, rounds)
+  }
+
+  chains
 }
 
 pub fn find_successors(tasks: [Task], conditions: Conditions) -> List<List<Size>> {
