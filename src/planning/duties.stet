@@ -35,3 +35,12 @@ pub spec fn does_all(rounds: [List<Duty>], work: [Duty], conditions: Conditions)
 pub spec fn is_part_of(part: [Duty], whole: [Duty]) -> Bool {
   every duty in part { part.count_of(duty) <= whole.count_of(duty) }
 }
+
+pub spec fn count_begun(work: [Duty]) -> Int { work.count(duty => duty.has_begun) }
+
+// The available technicians could take these rounds, and would leave no visit that has begun.
+pub spec fn is_rival(rounds: [List<Duty>], work: [Duty], conditions: Conditions) -> Bool {
+  does_some(rounds, work, conditions)
+    and rounds.size <= conditions.available.size
+    and count_begun(all_in(rounds)) == count_begun(work)
+}

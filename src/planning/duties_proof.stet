@@ -145,3 +145,62 @@ pub proof fn rounds_are_a_cover(tasks: [Task], conditions: Conditions, rounds: [
     prove nodes.has(node) == (node < tasks.size)
   }
 }
+
+pub spec fn as_rounds(tasks: [Task], chains: [List<Size>]) -> [List<Duty>] {
+  chains.map(chain => duties_at(tasks, chain))
+}
+
+pub proof fn chains_are_rounds(tasks: [Task], conditions: Conditions, chains: [List<Size>]) {
+  require every chain in chains { one_can_cover(tasks, conditions, chain) }
+  claim all_in(as_rounds(tasks, chains)) == duties_at(tasks, nodes_of(chains))
+  claim every round in as_rounds(tasks, chains) { is_round(round, conditions) }
+
+  if chains.last() is some(last) {
+    earlier = chains[..chains.size - 1]
+    chains_are_rounds(tasks, conditions, earlier)
+    prove nodes_of(chains) == nodes_of(earlier) + last
+    prove as_rounds(tasks, chains) == as_rounds(tasks, earlier) + [duties_at(tasks, last)]
+    prove is_round(duties_at(tasks, last), conditions)
+  }
+}
+
+// Each of the numbers 0..count.
+pub spec fn positions_to(count: Int) -> [Size] {
+  require count <= 1 << 48
+  claim result.size == max(count, 0)
+  claim every at in 0..count { result[at] == at }
+  decreases count
+
+  if count <= 0 { [] } else { positions_to(count - 1) + [count - 1] }
+}
+
+// Two selections of the same positions have the same duties.
+pub proof fn same_positions_same_duties(tasks: [Task], a: [Size], b: [Size]) {
+  require is_selection(a, tasks.size), is_selection(b, tasks.size)
+  require every at in a { b.has(at) }, every at in b { a.has(at) }
+  claim is_permutation(duties_at(tasks, a), duties_at(tasks, b))
+
+  prove every node in a + b { a.count_of(node) == b.count_of(node) } by {
+    selection_counts(a, tasks.size, node)
+    selection_counts(b, tasks.size, node)
+  }
+
+  permutation_map(a, b, at => duty_at(tasks, at))
+}
+
+pub proof fn reordering_does_all(rounds: [List<Duty>], work: [Duty], conditions: Conditions) {
+  require every round in rounds { is_round(round, conditions) }
+  require is_permutation(all_in(rounds), work)
+  claim does_all(rounds, work, conditions)
+
+  permutation_size(all_in(rounds), work)
+}
+
+pub proof fn reordering_keeps_begun(a: [Duty], b: [Duty]) {
+  require is_permutation(a, b)
+  claim count_begun(a) == count_begun(b) and a.size == b.size
+
+  permutation_filter(a, b, duty => duty.has_begun)
+  permutation_size(a.filter(duty => duty.has_begun), b.filter(duty => duty.has_begun))
+  permutation_size(a, b)
+}

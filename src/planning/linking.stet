@@ -47,7 +47,7 @@ pub spec fn covers(tasks: [Task], conditions: Conditions, chains: [List<Size>]) 
     and every chain in chains { one_can_cover(tasks, conditions, chain) }
 }
 
-spec fn is_in_order(tasks: [Task]) -> Bool {
+pub spec fn is_in_order(tasks: [Task]) -> Bool {
   every b in 0..tasks.size {
     every a in 0..b { tasks[a].rank() <= tasks[b].rank() }
   }

@@ -1,16 +1,63 @@
 // Chooses which visits to cover on a day with too few technicians.
 part triage_proof
 
-import ./linking { Task, find_successors, one_can_cover }
+import ./duties {
+  Duty, all_in, as_rounds, count_begun, does_all, does_some, is_rival, duties_at, duties_of,
+  positions_to,
+}
+import ./linking { Task, find_successors, is_in_order, one_can_cover }
 import ./packing { heaviest_paths, is_selection, nodes_of }
 import ./visits { Conditions }
 
 // Returns the tasks to cover, and then the rest.
 pub fn split(tasks: [Task], conditions: Conditions) -> (List<Task>, List<Task>) {
-  chosen = choose(tasks, conditions).flat_map(chain => chain)
+  claim is_permutation(result.0 + result.1, tasks)
+  claim if is_in_order(tasks) { is_in_order(result.0) and is_in_order(result.1) }
+
+  // The technicians can cover the first list.
+  claim any rounds: List<List<Duty>> {
+    does_all(rounds, duties_of(result.0), conditions) and rounds.size <= conditions.available.size
+  }
+
+  // It has all that has begun, if there's a technician for each of those.
+  claim if tasks.count(task => task.has_begun) <= conditions.available.size {
+    every task in result.1 { not task.has_begun }
+  }
+
+  // Outside a booking, they couldn't cover more without leaving a visit that has begun.
+  claim every rounds: List<List<Duty>> {
+    if is_rival(rounds, duties_of(tasks), conditions) and not tasks.any(task => task.is_new) {
+      all_in(rounds).size <= result.0.size
+    }
+  }
+
+  chains = choose(tasks, conditions)
+  chosen = chains.flat_map(chain => chain)
   var covered = List<Task>(), uncovered = List<Task>()
+  spec var kept = List<Size>()
   for at, task in tasks {
-    if chosen.has(at) { covered.push(task) } else { uncovered.push(task) }
+    invariant is_permutation(covered + uncovered, tasks[..at])
+    invariant is_selection(kept, at) and duties_of(covered) == duties_at(tasks, kept)
+    invariant every node in kept { chosen.has(node) }
+    invariant every node in chosen { node >= at or kept.has(node) }
+
+    if chosen.has(at) {
+      covered.push(task)
+      spec kept = kept + [at]
+    } else {
+      uncovered.push(task)
+    }
+  }
+
+  proof duties.same_positions_same_duties(tasks, chosen, kept)
+  proof chosen_can_be_covered(tasks, conditions, chains, covered)
+  proof begun_are_chosen(tasks, conditions, chains, covered, uncovered)
+  prove every rounds: List<List<Duty>> {
+    if is_rival(rounds, duties_of(tasks), conditions) and not tasks.any(task => task.is_new) {
+      all_in(rounds).size <= covered.size
+    }
+  } by {
+    no_rival_covers_more(tasks, conditions, chains, rounds)
   }
 
   (covered, uncovered)

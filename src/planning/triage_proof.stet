@@ -75,3 +75,114 @@ proof fn better_is_greater(a: Score, b: Score, base: Int, is_booking: Bool) {
     as_number(a, base, is_booking) > as_number(b, base, is_booking)
   }
 }
+
+proof fn score_counts_duties(tasks: [Task], chosen: [Size]) {
+  require every at in chosen { at < tasks.size }
+  claim score(tasks, chosen).begun == count_begun(duties_at(tasks, chosen))
+  claim score(tasks, chosen).begun + score(tasks, chosen).ahead == chosen.size
+
+  if chosen.size > 0 { score_counts_duties(tasks, chosen[..chosen.size - 1]) }
+}
+
+// A chain for each task below `count` that has begun.
+spec fn staying_put(tasks: [Task], count: Int) -> [List<Size>] {
+  require 0 <= count <= tasks.size <= 1 << 48
+  decreases count
+
+  if count == 0 { return [] }
+  earlier = staying_put(tasks, count - 1)
+  if tasks[count - 1].has_begun { earlier + [[count - 1]] } else { earlier }
+}
+
+proof fn all_can_stay(tasks: [Task], conditions: Conditions, count: Int) {
+  require 0 <= count <= tasks.size <= 1 << 48
+  claim staying_put(tasks, count).size == tasks[..count].count(task => task.has_begun)
+  claim every chain in staying_put(tasks, count) { chain.size == 1 }
+  claim is_selection(nodes_of(staying_put(tasks, count)), count)
+  claim score(tasks, nodes_of(staying_put(tasks, count))).begun == staying_put(tasks, count).size
+  decreases count
+
+  if count > 0 { all_can_stay(tasks, conditions, count - 1) }
+}
+
+// What `choose` claims.
+spec fn is_best(tasks: [Task], conditions: Conditions, chains: [List<Size>]) -> Bool {
+  can_staff(tasks, conditions, chains) and every other: List<List<Size>> {
+    if can_staff(tasks, conditions, other) {
+      not is_better(
+        score(tasks, nodes_of(other)),
+        score(tasks, nodes_of(chains)),
+        tasks.any(task => task.is_new),
+      )
+    }
+  }
+}
+
+proof fn chosen_can_be_covered(
+  tasks: [Task],
+  conditions: Conditions,
+  chains: [List<Size>],
+  covered: [Task],
+) {
+  require can_staff(tasks, conditions, chains)
+  require is_permutation(duties_at(tasks, nodes_of(chains)), duties_of(covered))
+  claim covered.size == nodes_of(chains).size
+  claim does_all(as_rounds(tasks, chains), duties_of(covered), conditions)
+
+  duties.chains_are_rounds(tasks, conditions, chains)
+  duties.reordering_does_all(as_rounds(tasks, chains), duties_of(covered), conditions)
+}
+
+// Staying put would otherwise be better.
+proof fn begun_are_chosen(
+  tasks: [Task],
+  conditions: Conditions,
+  chains: [List<Size>],
+  covered: [Task],
+  uncovered: [Task],
+) {
+  require tasks.size <= 1 << 48, is_best(tasks, conditions, chains)
+  require is_permutation(covered + uncovered, tasks)
+  require is_permutation(duties_at(tasks, nodes_of(chains)), duties_of(covered))
+  claim if tasks.count(task => task.has_begun) <= conditions.available.size {
+    every task in uncovered { not task.has_begun }
+  }
+
+  chosen = nodes_of(chains)
+  score_counts_duties(tasks, chosen)
+  duties.reordering_keeps_begun(duties_at(tasks, chosen), duties_of(covered))
+  permutation_map(covered + uncovered, tasks, task => duties.duty_of(task))
+  duties.reordering_keeps_begun(duties_of(covered + uncovered), duties_of(tasks))
+  prove count_begun(duties_of(covered)) + uncovered.count(task => task.has_begun)
+    == tasks.count(task => task.has_begun)
+  if tasks.count(task => task.has_begun) <= conditions.available.size {
+    all_can_stay(tasks, conditions, tasks.size)
+    prove can_staff(tasks, conditions, staying_put(tasks, tasks.size))
+    prove score(tasks, nodes_of(staying_put(tasks, tasks.size))).begun <= score(tasks, chosen).begun
+    prove uncovered.count(task => task.has_begun) == 0
+  }
+}
+
+proof fn no_rival_covers_more(
+  tasks: [Task],
+  conditions: Conditions,
+  chains: [List<Size>],
+  rounds: [List<Duty>],
+) {
+  require tasks.size <= 1 << 48, is_best(tasks, conditions, chains)
+  require is_rival(rounds, duties_of(tasks), conditions), not tasks.any(task => task.is_new)
+  claim all_in(rounds).size <= nodes_of(chains).size
+
+  other = duties.as_chains(tasks, rounds)
+  duties.rounds_are_chains(tasks, conditions, rounds)
+  score_counts_duties(tasks, nodes_of(other))
+  score_counts_duties(tasks, nodes_of(chains))
+  ones = tasks.map(task => if task.has_begun { 1 } else { 0 })
+  packing.selection_is_within_sum(ones, nodes_of(chains))
+  prove score(tasks, nodes_of(chains)).begun == packing.total(ones, nodes_of(chains))
+  prove ones.sum() == tasks.count(task => task.has_begun)
+  prove tasks.count(task => task.has_begun) == count_begun(duties_of(tasks))
+  prove score(tasks, nodes_of(chains)).begun <= count_begun(duties_of(tasks))
+  prove can_staff(tasks, conditions, other)
+  prove not is_better(score(tasks, nodes_of(other)), score(tasks, nodes_of(chains)), false)
+}
