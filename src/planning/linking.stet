@@ -118,10 +118,27 @@ fn can_follow(first: Task, next: Task, conditions: Conditions) -> Bool {
 // Returns each chain's technician, or none once they run out. A chain goes to whoever had its first
 // visit, so that nobody is called out earlier than they expect, or else to whoever had another.
 pub fn staff(tasks: [Task], chains: [List<Size>], available: [Technician]) -> List<Technician?> {
+  claim result.size == chains.size
+  claim every technician: Technician {
+    result.count_of(some(technician)) <= available.count_of(technician)
+  }
+
+  claim if chains.size <= available.size {
+    every technician in result { technician is not none }
+  }
+
   var idle = copy available
   var chosen: List<Technician?> = List.filled(chains.size, none)
-  for preference in Preference.all {
+  for turn, preference in Preference.all {
+    invariant is_shared_out(available, chosen, idle) and chosen.size == chains.size
+    invariant turn < 3 or idle.is_empty() or every holder in chosen { holder is not none }
+
     for at, chain in chains {
+      invariant is_shared_out(available, chosen, idle) and chosen.size == chains.size
+      invariant preference is not :anyone
+        or idle.is_empty()
+        or every earlier in 0..at { chosen[earlier] is not none }
+
       if chosen[at] is not none { continue }
       found = idle.find_where(technician => match preference {
         :had_first_visit => tasks[chain[0]].technician == technician
@@ -137,3 +154,11 @@ pub fn staff(tasks: [Task], chains: [List<Size>], available: [Technician]) -> Li
 }
 
 type Preference = had_first_visit | had_any_visit | anyone
+
+spec fn is_shared_out(available: [Technician], chosen: [Technician?], idle: [Technician]) -> Bool {
+  chosen.count(holder => holder is not none) + idle.size == available.size
+    and every technician: Technician {
+      chosen.count_of(some(technician)) + idle.count_of(technician)
+        == available.count_of(technician)
+    }
+}

@@ -1,6 +1,8 @@
 // One day's plan, and how it's revised. What has begun stays with its technician, and the rest of
 // the day is linked again.
-import ./linking { Task, link }
+part plan_claims, plan_proof
+
+import ./linking { Task, covers, is_in_time, link, one_can_cover }
 import ./triage
 import ./visits { Conditions, Ending, Minutes, Outcome, Technician, Visit, Window }
 
@@ -19,9 +21,14 @@ pub data Plan { chains: List<Chain> = [] }
 pub type Change = add(Visit) | narrow(job: Text, to: Window) | end(job: Text, outcome: Outcome)
 
 pub fn Plan.revised(self, changes: [Change], conditions: Conditions) -> Plan {
+  // Everyone is in time for each visit still to come, whenever the inspectors arrive.
+  claim every chain in result.chains { is_punctual(chain.stops, chain.technician, conditions) }
+
   now = conditions.now
   var drafts = @chains.map(chain => chain.split_at(now))
   for change in changes {
+    invariant every draft in drafts { ends_with_begun(draft.begun, draft.technician, now) }
+
     match change {
       :add(visit) =>
         drafts.push(Draft { technician: none, begun: [], ahead: [visit], is_new: true })
@@ -64,6 +71,8 @@ type Draft { technician: Technician?, begun: List<Stop>, ahead: List<Visit>, is_
 
 // A visit begins when its technician has to leave for it. If it has none, that's when it opens.
 fn Chain.split_at(self, now: Int) -> Draft {
+  claim ends_with_begun(result.begun, result.technician, now)
+
   last_begun = @stops.find_last_where(stop => {
     begins = if @technician is none { stop.visit.window.earliest } else { stop.leave_by() }
     begins <= now or stop.visit.ending is not none  // The clock may have been set back.
@@ -79,6 +88,9 @@ fn Chain.split_at(self, now: Int) -> Draft {
 
 // A visit that has begun is kept, since its technician's next drive starts from there.
 fn Draft.end(edit self, job: Str, outcome: Outcome, now: Int) {
+  proved require ends_with_begun(@begun, @technician, now)
+  claim ends_with_begun(@begun, @technician, now)
+
   @ahead.retain(visit => not visit.is_booked_for(job))
   for edit stop in @begun {
     if not stop.visit.is_booked_for(job) { continue }
@@ -91,6 +103,9 @@ fn Draft.end(edit self, job: Str, outcome: Outcome, now: Int) {
 }
 
 fn Draft.narrow(edit self, job: Str, window: Window, now: Int) {
+  proved require ends_with_begun(@begun, @technician, now)
+  claim ends_with_begun(@begun, @technician, now)
+
   for edit visit in @ahead {
     if visit.is_booked_for(job) { visit.window = window }
   }
@@ -107,36 +122,92 @@ fn Draft.narrow(edit self, job: Str, window: Window, now: Int) {
 }
 
 fn relink(drafts: [Draft], conditions: Conditions) -> Plan {
-  var chains = List<Chain>(), tasks = List<Task>()
+  proved require every draft in drafts {
+    ends_with_begun(draft.begun, draft.technician, conditions.now)
+  }
+
+  claim every chain in result.chains { is_punctual(chain.stops, chain.technician, conditions) }
+
+  (closed, tasks) = find_tasks(drafts, conditions)
+  var chains = closed + cover_tasks(tasks, drafts, conditions)
+  chains.sort_by(chain => (chain.stops[0].visit.window.earliest, chain.stops[0].visit.job[..]))
+  Plan { chains }
+}
+
+// Returns the chains that nobody can carry on, and the tasks that make up the rest of the day.
+fn find_tasks(drafts: [Draft], conditions: Conditions) -> (List<Chain>, List<Task>) {
+  // No window is booked or widened so as to have opened, and nobody has two chains.
+  require every draft in drafts {
+    every visit in draft.ahead { not visit.window.has_opened(conditions.now) }
+  }
+
+  require every b in 0..drafts.size {
+    every a in 0..b {
+      drafts[b].technician is none or drafts[a].technician != drafts[b].technician
+    }
+  }
+
+  proved require every draft in drafts {
+    ends_with_begun(draft.begun, draft.technician, conditions.now)
+  }
+
+  claim every chain in result.0 { is_closed(chain, conditions) }
+  claim every task in result.1 { is_from(drafts, task, conditions) }
+  claim result.1.count(task => task.has_begun) <= conditions.available.size
+  claim linking.is_in_order(result.1)
+
+  var closed = List<Chain>(), tasks = List<Task>()
+  spec var out = List<Technician?>()
   for chain, draft in drafts {
+    invariant every done in closed { is_closed(done, conditions) }
+    invariant every task in tasks { is_from(drafts, task, conditions) }
+    invariant out.size == tasks.count(task => task.has_begun) and out.all_distinct(one => one)
+    invariant every one in out {
+      is_on_duty(one, conditions) and any earlier in 0..chain { drafts[earlier].technician == one }
+    }
+
     technician = draft.technician
     on_duty = conditions.available
       .first_where(available => technician == available)
       .map(found => copy found)
     for visit in draft.ahead {
+      invariant every task in tasks { is_from(drafts, task, conditions) }
+      invariant out.size == tasks.count(task => task.has_begun)
+
       tasks.push(Task { visit, has_begun: false, chain, technician: on_duty, is_new: draft.is_new })
     }
 
     latest = draft.begun.last() else continue
     if on_duty is none {
-      chains.push(Chain { technician, stops: draft.begun })  // Nobody can carry on from here.
+      closed.push(Chain { technician, stops: draft.begun })
     } else {
       tasks.push(Task { visit: latest.visit, has_begun: true, chain, technician })
+      spec out = out + [technician]
     }
   }
 
+  spec on_call = conditions.available.map(one => some(one))
+  prove every one in out { on_call.has(one) }
+  proof pigeonhole(out, one => one, on_call)
   tasks.sort_by(task => task.rank())
+  (closed, tasks)
+}
+
+fn cover_tasks(tasks: [Task], drafts: [Draft], conditions: Conditions) -> List<Chain> {
+  proved require every task in tasks { is_from(drafts, task, conditions) }
+  proved require tasks.count(task => task.has_begun) <= conditions.available.size
+  proved require linking.is_in_order(tasks)
+  claim every chain in result { is_punctual(chain.stops, chain.technician, conditions) }
+
   linked = link(tasks, conditions)
   if linked.size <= conditions.available.size {
-    chains += hand_out(tasks, linked, conditions.available, drafts, conditions)
-  } else {
-    (covered, uncovered) = triage.split(tasks, conditions)
-    chains += hand_out(covered, link(covered, conditions), conditions.available, drafts, conditions)
-    chains += hand_out(uncovered, link(uncovered, conditions), [], drafts, conditions)
+    return hand_out(tasks, linked, conditions.available, drafts, conditions)
   }
 
-  chains.sort_by(chain => (chain.stops[0].visit.window.earliest, chain.stops[0].visit.job[..]))
-  Plan { chains }
+  (covered, uncovered) = triage.split(tasks, conditions)
+  proof permutation_all(covered + uncovered, tasks, task => is_from(drafts, task, conditions))
+  hand_out(covered, link(covered, conditions), conditions.available, drafts, conditions)
+    + hand_out(uncovered, link(uncovered, conditions), [], drafts, conditions)
 }
 
 fn hand_out(
@@ -146,22 +217,62 @@ fn hand_out(
   drafts: [Draft],
   conditions: Conditions,
 ) -> List<Chain> {
+  proved require covers(tasks, conditions, linked)
+  proved require every task in tasks { is_from(drafts, task, conditions) }
+  proved require linked.size <= technicians.size or every task in tasks { not task.has_begun }
+  proved require every technician in technicians { conditions.available.has(technician) }
+  claim every chain in result { is_punctual(chain.stops, chain.technician, conditions) }
+
+  holders = linking.staff(tasks, linked, technicians)
   var chains = List<Chain>()
-  for at, technician in linking.staff(tasks, linked, technicians) {
-    var stops = List<Stop>()
-    for position in linked[at] {
-      task = tasks[position]
-      if task.has_begun {
-        stops.extend(drafts[task.chain].begun)
-      } else {
-        stops.push(next_stop(stops, task.visit, conditions))
+  for at, technician in holders {
+    invariant every chain in chains { is_punctual(chain.stops, chain.technician, conditions) }
+
+    prove if technician is some(one) { technicians.has(one) } by {
+      if technician is some(one) {
+        count_of_positive(holders, some(one))
+        count_of_positive(technicians, one)
       }
     }
 
-    chains.push(Chain { technician, stops })
+    chains.push(lay_out(tasks, linked[at], technician, drafts, conditions))
   }
 
   chains
+}
+
+fn lay_out(
+  tasks: [Task],
+  positions: [Size],
+  technician: Technician?,
+  drafts: [Draft],
+  conditions: Conditions,
+) -> Chain {
+  proved require one_can_cover(tasks, conditions, positions)
+  proved require every task in tasks { is_from(drafts, task, conditions) }
+  proved require is_on_duty(technician, conditions) or every task in tasks { not task.has_begun }
+  claim result.technician == technician and is_punctual(result.stops, technician, conditions)
+
+  var stops = List<Stop>()
+  for at, position in positions {
+    invariant is_punctual(stops, technician, conditions)
+    invariant if at == 0 {
+      stops.is_empty()
+    } else {
+      stops.last() is some(last)
+        and tasks.get(positions[at - 1]) is some(task)
+        and last.visit == task.visit
+    }
+
+    task = tasks[position]
+    if task.has_begun {
+      stops.extend(drafts[task.chain].begun)
+    } else {
+      stops.push(next_stop(stops, task.visit, conditions))
+    }
+  }
+
+  Chain { technician, stops }
 }
 
 fn next_stop(stops: [Stop], visit: Visit, conditions: Conditions) -> Stop {
