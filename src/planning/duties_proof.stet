@@ -204,3 +204,35 @@ pub proof fn reordering_keeps_begun(a: [Duty], b: [Duty]) {
   permutation_size(a.filter(duty => duty.has_begun), b.filter(duty => duty.has_begun))
   permutation_size(a, b)
 }
+
+pub proof fn cover_has_each_duty(tasks: [Task], chains: [List<Size>]) {
+  require tasks.size <= 1 << 48, has_each_once(chains, tasks.size)
+  claim is_permutation(duties_at(tasks, nodes_of(chains)), duties_of(tasks))
+
+  (nodes, all) = (nodes_of(chains), positions_to(tasks.size))
+  prove every node in nodes + all { nodes.count_of(node) == all.count_of(node) } by {
+    cover.counts_add_up(chains, node)
+    selection_counts(all, tasks.size, node)
+    prove if node < tasks.size { all[node] == node }
+    prove all.has(node) == (node < tasks.size)
+  }
+
+  permutation_map(nodes, all, at => duty_at(tasks, at))
+  prove duties_at(tasks, all) == duties_of(tasks)
+}
+
+pub proof fn order_of_work_is_ignored(
+  rounds: [List<Duty>],
+  a: [Duty],
+  b: [Duty],
+  conditions: Conditions,
+) {
+  require is_permutation(a, b)
+  claim if does_all(rounds, a, conditions) { does_all(rounds, b, conditions) }
+  claim if is_rival(rounds, a, conditions) { is_rival(rounds, b, conditions) }
+
+  reordering_keeps_begun(a, b)
+  prove every duty in all_in(rounds) { a.count_of(duty) == b.count_of(duty) } by {
+    permutation_count_of(a, b, duty)
+  }
+}

@@ -2,7 +2,9 @@
 // the day is linked again.
 part plan_claims, plan_proof
 
+import ./duties { Duty, does_all, duties_at, duties_of }
 import ./linking { Task, covers, is_in_time, link, one_can_cover }
+import ./packing { nodes_of }
 import ./triage
 import ./visits { Conditions, Ending, Minutes, Outcome, Technician, Visit, Window }
 
@@ -23,6 +25,10 @@ pub type Change = add(Visit) | narrow(job: Text, to: Window) | end(job: Text, ou
 pub fn Plan.revised(self, changes: [Change], conditions: Conditions) -> Plan {
   // Everyone is in time for each visit still to come, whenever the inspectors arrive.
   claim every chain in result.chains { is_punctual(chain.stops, chain.technician, conditions) }
+  claim has_one_chain_each(result.chains, conditions)
+
+  // If the day can be covered, it is, by the fewest technicians.
+  claim uses_fewest(result.chains, work_in(result.chains, conditions), conditions)
 
   now = conditions.now
   var drafts = @chains.map(chain => chain.split_at(now))
@@ -127,10 +133,15 @@ fn relink(drafts: [Draft], conditions: Conditions) -> Plan {
   }
 
   claim every chain in result.chains { is_punctual(chain.stops, chain.technician, conditions) }
+  claim has_one_chain_each(result.chains, conditions)
+  claim uses_fewest(result.chains, work_in(result.chains, conditions), conditions)
 
   (closed, tasks) = find_tasks(drafts, conditions)
-  var chains = closed + cover_tasks(tasks, drafts, conditions)
+  open = cover_tasks(tasks, drafts, conditions)
+  spec parts = (closed, open)
+  var chains = closed + open
   chains.sort_by(chain => (chain.stops[0].visit.window.earliest, chain.stops[0].visit.job[..]))
+  proof still_best(chains, parts.0, parts.1, duties_of(tasks), conditions)
   Plan { chains }
 }
 
@@ -198,6 +209,8 @@ fn cover_tasks(tasks: [Task], drafts: [Draft], conditions: Conditions) -> List<C
   proved require tasks.count(task => task.has_begun) <= conditions.available.size
   proved require linking.is_in_order(tasks)
   claim every chain in result { is_punctual(chain.stops, chain.technician, conditions) }
+  claim has_one_chain_each(result, conditions) and has_work(result, duties_of(tasks), conditions)
+  claim uses_fewest(result, duties_of(tasks), conditions)
 
   linked = link(tasks, conditions)
   if linked.size <= conditions.available.size {
@@ -206,8 +219,10 @@ fn cover_tasks(tasks: [Task], drafts: [Draft], conditions: Conditions) -> List<C
 
   (covered, uncovered) = triage.split(tasks, conditions)
   proof permutation_all(covered + uncovered, tasks, task => is_from(drafts, task, conditions))
-  hand_out(covered, link(covered, conditions), conditions.available, drafts, conditions)
-    + hand_out(uncovered, link(uncovered, conditions), [], drafts, conditions)
+  staffed = hand_out(covered, link(covered, conditions), conditions.available, drafts, conditions)
+  unstaffed = hand_out(uncovered, link(uncovered, conditions), [], drafts, conditions)
+  proof parts_join(staffed, unstaffed, covered, uncovered, tasks, conditions)
+  staffed + unstaffed
 }
 
 fn hand_out(
@@ -222,12 +237,31 @@ fn hand_out(
   proved require linked.size <= technicians.size or every task in tasks { not task.has_begun }
   proved require every technician in technicians { conditions.available.has(technician) }
   claim every chain in result { is_punctual(chain.stops, chain.technician, conditions) }
+  claim result.size == linked.size and has_work(result, duties_of(tasks), conditions)
+  claim if linked.size <= technicians.size { count_covered(result, conditions) == tasks.size }
+  claim if technicians.is_empty() {
+    every chain in result { chain.technician is none }
+  }
+
+  claim every one in conditions.available {
+    result.count(chain => chain.technician == some(one)) <= technicians.count_of(one)
+  }
 
   holders = linking.staff(tasks, linked, technicians)
   var chains = List<Chain>()
   for at, technician in holders {
     invariant every chain in chains { is_punctual(chain.stops, chain.technician, conditions) }
+    invariant chains.map(chain => chain.technician) == holders[..at]
+    invariant work_in(chains, conditions) == duties_at(tasks, nodes_of(linked[..at]))
+    invariant if linked.size <= technicians.size {
+      count_covered(chains, conditions) == work_in(chains, conditions).size
+    }
 
+    invariant if technicians.is_empty() {
+      every chain in chains { chain.technician is none }
+    }
+
+    prove nodes_of(linked[..at + 1]) == nodes_of(linked[..at]) + linked[at]
     prove if technician is some(one) { technicians.has(one) } by {
       if technician is some(one) {
         count_of_positive(holders, some(one))
@@ -236,6 +270,12 @@ fn hand_out(
     }
 
     chains.push(lay_out(tasks, linked[at], technician, drafts, conditions))
+  }
+
+  proof duties.cover_has_each_duty(tasks, linked)
+  proof permutation_size(work_in(chains, conditions), duties_of(tasks))
+  prove every one in conditions.available {
+    chains.count(chain => chain.technician == some(one)) == holders.count_of(some(one))
   }
 
   chains
@@ -252,10 +292,12 @@ fn lay_out(
   proved require every task in tasks { is_from(drafts, task, conditions) }
   proved require is_on_duty(technician, conditions) or every task in tasks { not task.has_begun }
   claim result.technician == technician and is_punctual(result.stops, technician, conditions)
+  claim duties_in(result.stops, technician, conditions) == duties_at(tasks, positions)
 
   var stops = List<Stop>()
   for at, position in positions {
     invariant is_punctual(stops, technician, conditions)
+    invariant duties_in(stops, technician, conditions) == duties_at(tasks, positions[..at])
     invariant if at == 0 {
       stops.is_empty()
     } else {

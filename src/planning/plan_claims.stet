@@ -21,3 +21,52 @@ spec fn is_punctual(stops: [Stop], technician: Technician?, conditions: Conditio
 spec fn is_on_duty(technician: Technician?, conditions: Conditions) -> Bool {
   technician is some(one) and conditions.available.has(one)
 }
+
+// The visits still to come, after the one that the technician is at, if they're on duty.
+spec fn duties_in(stops: [Stop], technician: Technician?, conditions: Conditions) -> [Duty] {
+  last = stops.last() else return []
+  duty = Duty { visit: last.visit, has_begun: has_begun(last, technician, conditions.now) }
+  if not duty.has_begun {
+    return duties_in(stops[..stops.size - 1], technician, conditions) + [duty]
+  }
+
+  if is_on_duty(technician, conditions) { [duty] } else { [] }
+}
+
+// All that's left of the day, whether or not it's covered.
+spec fn work_in(chains: [Chain], conditions: Conditions) -> [Duty] {
+  chains.flat_map(chain => duties_in(chain.stops, chain.technician, conditions))
+}
+
+// How much of that is with someone on duty.
+spec fn count_covered(chains: [Chain], conditions: Conditions) -> Int {
+  chains.sum(chain => {
+    if is_on_duty(chain.technician, conditions) {
+      duties_in(chain.stops, chain.technician, conditions).size
+    } else {
+      0
+    }
+  })
+}
+
+spec fn count_staff(chains: [Chain], conditions: Conditions) -> Int {
+  chains.count(chain => is_on_duty(chain.technician, conditions))
+}
+
+// Nobody who's on duty has a second chain, unless they're listed twice.
+spec fn has_one_chain_each(chains: [Chain], conditions: Conditions) -> Bool {
+  every one in conditions.available {
+    chains.count(chain => chain.technician == some(one)) <= conditions.available.count_of(one)
+  }
+}
+
+// If the available technicians could do all the work in some rounds, these chains cover it all, and
+// with no more people.
+spec fn uses_fewest(chains: [Chain], work: [Duty], conditions: Conditions) -> Bool {
+  every rounds: List<List<Duty>> {
+    if does_all(rounds, work, conditions) and rounds.size <= conditions.available.size {
+      count_covered(chains, conditions) == work.size
+        and count_staff(chains, conditions) <= rounds.size
+    }
+  }
+}

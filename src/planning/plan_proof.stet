@@ -21,3 +21,123 @@ spec fn is_closed(chain: Chain, conditions: Conditions) -> Bool {
   not is_on_duty(chain.technician, conditions)
     and ends_with_begun(chain.stops, chain.technician, conditions.now)
 }
+
+// Whether the chains have just this work, in any order.
+spec fn has_work(chains: [Chain], work: [Duty], conditions: Conditions) -> Bool {
+  is_permutation(work_in(chains, conditions), work)
+}
+
+proof fn work_adds_up(chains: [Chain], conditions: Conditions, duty: Duty) {
+  claim work_in(chains, conditions).count_of(duty)
+    == chains.sum(chain => duties_in(chain.stops, chain.technician, conditions).count_of(duty))
+
+  if chains.size > 0 { work_adds_up(chains[..chains.size - 1], conditions, duty) }
+}
+
+proof fn closed_chains_add_nothing(closed: [Chain], open: [Chain], conditions: Conditions) {
+  require every chain in closed { is_closed(chain, conditions) }
+  claim work_in(closed + open, conditions) == work_in(open, conditions)
+  claim count_covered(closed + open, conditions) == count_covered(open, conditions)
+  claim count_staff(closed + open, conditions) == count_staff(open, conditions)
+  claim if has_one_chain_each(open, conditions) { has_one_chain_each(closed + open, conditions) }
+
+  prove every chain in closed {
+    duties_in(chain.stops, chain.technician, conditions).size == 0
+  }
+
+  prove work_in(closed, conditions).size == 0
+  prove count_covered(closed, conditions) == 0
+  prove count_staff(closed, conditions) == 0
+  prove every one in conditions.available {
+    closed.count(chain => chain.technician == some(one)) == 0
+  }
+}
+
+proof fn order_makes_no_difference(a: [Chain], b: [Chain], conditions: Conditions) {
+  require is_permutation(a, b)
+  claim is_permutation(work_in(a, conditions), work_in(b, conditions))
+  claim count_covered(a, conditions) == count_covered(b, conditions)
+  claim count_staff(a, conditions) == count_staff(b, conditions)
+  claim if has_one_chain_each(b, conditions) { has_one_chain_each(a, conditions) }
+
+  (work_a, work_b) = (work_in(a, conditions), work_in(b, conditions))
+  prove every duty in work_a + work_b { work_a.count_of(duty) == work_b.count_of(duty) } by {
+    work_adds_up(a, conditions, duty)
+    work_adds_up(b, conditions, duty)
+    permutation_sum(
+      a,
+      b,
+      chain => duties_in(chain.stops, chain.technician, conditions).count_of(duty),
+    )
+  }
+
+  prove every one in conditions.available {
+    a.count(chain => chain.technician == some(one))
+      == b.count(chain => chain.technician == some(one))
+  } by {
+    permutation_sum(a, b, chain => Int(chain.technician == some(one)))
+  }
+}
+
+proof fn still_best(
+  chains: [Chain],
+  closed: [Chain],
+  open: [Chain],
+  work: [Duty],
+  conditions: Conditions,
+) {
+  require is_permutation(chains, closed + open),
+    every chain in closed { is_closed(chain, conditions) }
+  require has_work(open, work, conditions)
+  claim if has_one_chain_each(open, conditions) { has_one_chain_each(chains, conditions) }
+  claim if uses_fewest(open, work, conditions) {
+    uses_fewest(chains, work_in(chains, conditions), conditions)
+  }
+
+  closed_chains_add_nothing(closed, open, conditions)
+  order_makes_no_difference(chains, closed + open, conditions)
+  saved = work_in(chains, conditions)
+  permutation_transitive(saved, work_in(open, conditions), work)
+  permutation_size(saved, work)
+  prove every rounds: List<List<Duty>> {
+    if does_all(rounds, saved, conditions) { does_all(rounds, work, conditions) }
+  } by {
+    duties.order_of_work_is_ignored(rounds, saved, work, conditions)
+  }
+}
+
+proof fn parts_join(
+  staffed: [Chain],
+  unstaffed: [Chain],
+  covered: [Task],
+  uncovered: [Task],
+  tasks: [Task],
+  conditions: Conditions,
+) {
+  require has_work(staffed, duties_of(covered), conditions),
+    has_work(unstaffed, duties_of(uncovered), conditions)
+  require is_permutation(covered + uncovered, tasks),
+    every chain in unstaffed { chain.technician is none }
+  claim has_work(staffed + unstaffed, duties_of(tasks), conditions)
+  claim count_covered(staffed + unstaffed, conditions) == count_covered(staffed, conditions)
+  claim if has_one_chain_each(staffed, conditions) {
+    has_one_chain_each(staffed + unstaffed, conditions)
+  }
+
+  prove work_in(staffed + unstaffed, conditions)
+    == work_in(staffed, conditions) + work_in(unstaffed, conditions)
+  prove duties_of(covered + uncovered) == duties_of(covered) + duties_of(uncovered)
+
+  permutation_map(covered + uncovered, tasks, task => duties.duty_of(task))
+  (all, wanted) = (work_in(staffed + unstaffed, conditions), duties_of(tasks))
+  prove every duty in all + wanted { all.count_of(duty) == wanted.count_of(duty) } by {
+    permutation_count_of(work_in(staffed, conditions), duties_of(covered), duty)
+    permutation_count_of(work_in(unstaffed, conditions), duties_of(uncovered), duty)
+    permutation_count_of(duties_of(covered + uncovered), wanted, duty)
+  }
+
+  prove count_covered(unstaffed, conditions) == 0
+  prove every one in conditions.available {
+    unstaffed.count(chain => chain.technician == some(one)) == 0
+  }
+}
