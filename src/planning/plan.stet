@@ -2,7 +2,7 @@
 // the day is linked again.
 part plan_claims, plan_proof
 
-import ./duties { Duty, does_all, duties_at, duties_of }
+import ./duties { Duty, all_in, does_all, duties_at, duties_of, is_rival }
 import ./linking { Task, covers, is_in_time, link, one_can_cover }
 import ./packing { nodes_of }
 import ./triage
@@ -30,10 +30,16 @@ pub fn Plan.revised(self, changes: [Change], conditions: Conditions) -> Plan {
   // If the day can be covered, it is, by the fewest technicians.
   claim uses_fewest(result.chains, work_in(result.chains, conditions), conditions)
 
+  // Otherwise it covers as many visits as it can. A booking has a rule of its own.
+  claim if not changes.any(change => change is :add(_)) {
+    covers_most(result.chains, work_in(result.chains, conditions), conditions)
+  }
+
   now = conditions.now
   var drafts = @chains.map(chain => chain.split_at(now))
   for change in changes {
     invariant every draft in drafts { ends_with_begun(draft.begun, draft.technician, now) }
+    invariant changes.any(other => other is :add(_)) or every draft in drafts { not draft.is_new }
 
     match change {
       :add(visit) =>
@@ -135,6 +141,9 @@ fn relink(drafts: [Draft], conditions: Conditions) -> Plan {
   claim every chain in result.chains { is_punctual(chain.stops, chain.technician, conditions) }
   claim has_one_chain_each(result.chains, conditions)
   claim uses_fewest(result.chains, work_in(result.chains, conditions), conditions)
+  claim if every draft in drafts { not draft.is_new } {
+    covers_most(result.chains, work_in(result.chains, conditions), conditions)
+  }
 
   (closed, tasks) = find_tasks(drafts, conditions)
   open = cover_tasks(tasks, drafts, conditions)
@@ -166,6 +175,7 @@ fn find_tasks(drafts: [Draft], conditions: Conditions) -> (List<Chain>, List<Tas
   claim every task in result.1 { is_from(drafts, task, conditions) }
   claim result.1.count(task => task.has_begun) <= conditions.available.size
   claim linking.is_in_order(result.1)
+  claim if every draft in drafts { not draft.is_new } { not result.1.any(task => task.is_new) }
 
   var closed = List<Chain>(), tasks = List<Task>()
   spec var out = List<Technician?>()
@@ -211,9 +221,17 @@ fn cover_tasks(tasks: [Task], drafts: [Draft], conditions: Conditions) -> List<C
   claim every chain in result { is_punctual(chain.stops, chain.technician, conditions) }
   claim has_one_chain_each(result, conditions) and has_work(result, duties_of(tasks), conditions)
   claim uses_fewest(result, duties_of(tasks), conditions)
+  claim tasks.any(task => task.is_new) or covers_most(result, duties_of(tasks), conditions)
 
   linked = link(tasks, conditions)
   if linked.size <= conditions.available.size {
+    prove every rounds: List<List<Duty>> {
+      if is_rival(rounds, duties_of(tasks), conditions) { all_in(rounds).size <= tasks.size }
+    } by {
+      duties.rounds_are_chains(tasks, conditions, rounds)
+      pigeonhole_in_range(nodes_of(duties.as_chains(tasks, rounds)), at => at, 0, tasks.size)
+    }
+
     return hand_out(tasks, linked, conditions.available, drafts, conditions)
   }
 

@@ -70,3 +70,12 @@ spec fn uses_fewest(chains: [Chain], work: [Duty], conditions: Conditions) -> Bo
     }
   }
 }
+
+// The available technicians couldn't cover more of the work without leaving a visit that has begun.
+spec fn covers_most(chains: [Chain], work: [Duty], conditions: Conditions) -> Bool {
+  every rounds: List<List<Duty>> {
+    if is_rival(rounds, work, conditions) {
+      all_in(rounds).size <= count_covered(chains, conditions)
+    }
+  }
+}

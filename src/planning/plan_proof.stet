@@ -94,13 +94,18 @@ proof fn still_best(
     uses_fewest(chains, work_in(chains, conditions), conditions)
   }
 
+  claim if covers_most(open, work, conditions) {
+    covers_most(chains, work_in(chains, conditions), conditions)
+  }
+
   closed_chains_add_nothing(closed, open, conditions)
   order_makes_no_difference(chains, closed + open, conditions)
   saved = work_in(chains, conditions)
   permutation_transitive(saved, work_in(open, conditions), work)
   permutation_size(saved, work)
   prove every rounds: List<List<Duty>> {
-    if does_all(rounds, saved, conditions) { does_all(rounds, work, conditions) }
+    (if does_all(rounds, saved, conditions) { does_all(rounds, work, conditions) })
+      and (if is_rival(rounds, saved, conditions) { is_rival(rounds, work, conditions) })
   } by {
     duties.order_of_work_is_ignored(rounds, saved, work, conditions)
   }
