@@ -7,7 +7,7 @@ import ./job { Details, Offer }
 import ./planning/model
 import ./planning/plan { Chain, Stop }
 import ./planning/samples
-import ./planning/visits { Window }
+import ./planning/visits { Ending, Window }
 import ./schedule
 
 with settings.Given = settings.give(zone.Zone.new_utc())
@@ -169,6 +169,16 @@ test "each technician is in time" {
 
   // The agenda would tell Ann to leave a minute too late.
   expect broken_by_plan(plan => plan.chains[0].set_drive(1, 19)) == rule
+}
+
+test "a visit that's canceled on the way there still takes until its window opens" {
+  var state = busy_day()
+  ending = Ending { outcome: :canceled, at: samples.clock(700) }
+  canceled = Stop { visit: Visit { ..samples.visit("ash", 800, 900), ending }, drive: 0 }
+  earliest = each(819, 820)
+  stops: List<Stop> = [canceled, Stop { visit: samples.visit("birch", earliest, 900), drive: 20 }]
+  state.plans.put(day, Plan { chains: [Chain { technician: state.roster()[0], stops }] })
+  expect state.is_everyone_in_time(day, samples.clock(700)) == (earliest == 820)
 }
 
 test "each chain's technician is available" {

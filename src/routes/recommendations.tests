@@ -100,6 +100,21 @@ test "a technician who has gone home is no help with a later window" {
   })
 }
 
+test "the chains that nobody covers don't count as staff" {
+  with_server(() => {
+    (clerk, _, bo) = book_for_two(monday, ["08:00-12:00", "08:30-09:00", "11:00-11:30"])
+    elm = add_job(clerk, "Elm")
+    _ = offer(clerk, elm, monday, "14:00", "15:00")
+    wait(4h)
+    _ = clerk.put("{bo}/days-off/{monday}", "")
+    expect chains_on(clerk, monday) == "ann: Ash, nobody: Birch Cedar"
+
+    // Birch's window opens, so the next revision shows it apart from Cedar.
+    wait(1h)
+    expect advice_for(clerk, elm).recommended.size == 1
+  })
+}
+
 fn advice_for(clerk: TestClient, job: Str) -> Advice {
   json.decode<Advice>(clerk.get("{job}/recommendations").body)
 }
