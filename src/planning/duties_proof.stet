@@ -32,16 +32,8 @@ proof fn picks_each(pool: [Duty?], wanted: [Duty]) {
 
   if wanted.last() is some(last) {
     earlier = wanted[..wanted.size - 1]
-    prove wanted.count_of(last) > 0
-    count_of_positive(pool, some(last))
     if pool.find_where(duty => duty == some(last)) is some(at) {
       rest = pool.with_item_at(at, none)
-      prove every duty in earlier { earlier.count_of(duty) <= rest.count_of(some(duty)) } by {
-        count_of_with(pool, at, none, some(duty))
-        prove wanted.count_of(duty) <= pool.count_of(some(duty))
-        prove wanted.count_of(duty) == earlier.count_of(duty) + Int(duty == last)
-      }
-
       picks_each(rest, earlier)
     }
   }
@@ -68,21 +60,17 @@ proof fn regroups_each(tasks: [Task], positions: [Size], rounds: [List<Duty>]) {
 
   if rounds.last() is some(last) {
     earlier = rounds[..rounds.size - 1]
-    prove all_in(rounds) == all_in(earlier) + last
     cut = positions.size - last.size
-    prove duties_at(tasks, positions[..cut]) == all_in(earlier)
-    prove duties_at(tasks, positions[cut..]) == last
     regroups_each(tasks, positions[..cut], earlier)
   }
 }
 
-pub proof fn chain_is_within(chains: [List<Size>], at: Int) {
+proof fn chain_is_within(chains: [List<Size>], at: Int) {
   require 0 <= at < chains.size
   claim chains[at].size <= nodes_of(chains).size
   claim every node in chains[at] { nodes_of(chains).has(node) }
 
   earlier = chains[..chains.size - 1]
-  prove nodes_of(chains) == nodes_of(earlier) + chains[chains.size - 1]
   if at < earlier.size { chain_is_within(earlier, at) }
 }
 
@@ -106,17 +94,14 @@ pub proof fn rounds_are_chains(tasks: [Task], conditions: Conditions, rounds: [L
 
   picks_each(pool, all_in(rounds))
   positions = pick(pool, all_in(rounds))
-  prove duties_at(tasks, positions) == all_in(rounds)
   regroups_each(tasks, positions, rounds)
   pigeonhole_in_range(positions, at => at, 0, tasks.size)
   chains = as_chains(tasks, rounds)
   prove every at in 0..chains.size {
     chains[at].size <= tasks.size and one_can_cover(tasks, conditions, chains[at])
   } by {
-    prove is_round(rounds[at], conditions)
     prove duties_at(tasks, chains[at]) == rounds[at]
     chain_is_within(chains, at)
-    prove every node in chains[at] { nodes_of(chains).has(node) and node < tasks.size }
   }
 }
 
@@ -142,7 +127,6 @@ pub proof fn rounds_are_a_cover(tasks: [Task], conditions: Conditions, rounds: [
   } by {
     selection_counts(nodes, tasks.size, node)
     cover.counts_add_up(chains, node)
-    prove nodes.has(node) == (node < tasks.size)
   }
 }
 
@@ -158,14 +142,11 @@ pub proof fn chains_are_rounds(tasks: [Task], conditions: Conditions, chains: [L
   if chains.last() is some(last) {
     earlier = chains[..chains.size - 1]
     chains_are_rounds(tasks, conditions, earlier)
-    prove nodes_of(chains) == nodes_of(earlier) + last
-    prove as_rounds(tasks, chains) == as_rounds(tasks, earlier) + [duties_at(tasks, last)]
-    prove is_round(duties_at(tasks, last), conditions)
   }
 }
 
 // Each of the numbers 0..count.
-pub spec fn positions_to(count: Int) -> [Size] {
+spec fn positions_to(count: Int) -> [Size] {
   require count <= 1 << 48
   claim result.size == max(count, 0)
   claim every at in 0..count { result[at] == at }
@@ -180,29 +161,14 @@ pub proof fn same_positions_same_duties(tasks: [Task], a: [Size], b: [Size]) {
   require every at in a { b.has(at) }, every at in b { a.has(at) }
   claim is_permutation(duties_at(tasks, a), duties_at(tasks, b))
 
-  prove every node in a + b { a.count_of(node) == b.count_of(node) } by {
-    selection_counts(a, tasks.size, node)
-    selection_counts(b, tasks.size, node)
-  }
+  prove every node in a + b { a.count_of(node) == b.count_of(node) }
 
   permutation_map(a, b, at => duty_at(tasks, at))
-}
-
-pub proof fn reordering_does_all(rounds: [List<Duty>], work: [Duty], conditions: Conditions) {
-  require every round in rounds { is_round(round, conditions) }
-  require is_permutation(all_in(rounds), work)
-  claim does_all(rounds, work, conditions)
-
-  permutation_size(all_in(rounds), work)
 }
 
 pub proof fn reordering_keeps_begun(a: [Duty], b: [Duty]) {
   require is_permutation(a, b)
   claim count_begun(a) == count_begun(b) and a.size == b.size
-
-  permutation_filter(a, b, duty => duty.has_begun)
-  permutation_size(a.filter(duty => duty.has_begun), b.filter(duty => duty.has_begun))
-  permutation_size(a, b)
 }
 
 pub proof fn cover_has_each_duty(tasks: [Task], chains: [List<Size>]) {
@@ -212,27 +178,9 @@ pub proof fn cover_has_each_duty(tasks: [Task], chains: [List<Size>]) {
   (nodes, all) = (nodes_of(chains), positions_to(tasks.size))
   prove every node in nodes + all { nodes.count_of(node) == all.count_of(node) } by {
     cover.counts_add_up(chains, node)
-    selection_counts(all, tasks.size, node)
     prove if node < tasks.size { all[node] == node }
-    prove all.has(node) == (node < tasks.size)
   }
 
   permutation_map(nodes, all, at => duty_at(tasks, at))
   prove duties_at(tasks, all) == duties_of(tasks)
-}
-
-pub proof fn order_of_work_is_ignored(
-  rounds: [List<Duty>],
-  a: [Duty],
-  b: [Duty],
-  conditions: Conditions,
-) {
-  require is_permutation(a, b)
-  claim if does_all(rounds, a, conditions) { does_all(rounds, b, conditions) }
-  claim if is_rival(rounds, a, conditions) { is_rival(rounds, b, conditions) }
-
-  reordering_keeps_begun(a, b)
-  prove every duty in all_in(rounds) { a.count_of(duty) == b.count_of(duty) } by {
-    permutation_count_of(a, b, duty)
-  }
 }

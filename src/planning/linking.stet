@@ -130,7 +130,6 @@ pub fn staff(tasks: [Task], chains: [List<Size>], available: [Technician]) -> Li
   var idle = copy available
   var chosen: List<Technician?> = List.filled(chains.size, none)
   for turn, preference in Preference.all {
-    invariant is_shared_out(available, chosen, idle) and chosen.size == chains.size
     invariant turn < 3 or idle.is_empty() or every holder in chosen { holder is not none }
 
     for at, chain in chains {

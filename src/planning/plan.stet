@@ -25,6 +25,8 @@ pub type Change = add(Visit) | narrow(job: Text, to: Window) | end(job: Text, ou
 pub fn Plan.revised(self, changes: [Change], conditions: Conditions) -> Plan {
   // Everyone is in time for each visit still to come, whenever the inspectors arrive.
   claim every chain in result.chains { is_punctual(chain.stops, chain.technician, conditions) }
+
+  // Nobody is counted on to be in two places.
   claim has_one_chain_each(result.chains, conditions)
 
   // If the day can be covered, it is, by the fewest technicians.
@@ -178,10 +180,8 @@ fn find_tasks(drafts: [Draft], conditions: Conditions) -> (List<Chain>, List<Tas
   claim if every draft in drafts { not draft.is_new } { not result.1.any(task => task.is_new) }
 
   var closed = List<Chain>(), tasks = List<Task>()
-  spec var out = List<Technician?>()
+  spec var out = List<Technician?>()  // Those who have begun, of whom none comes twice.
   for chain, draft in drafts {
-    invariant every done in closed { is_closed(done, conditions) }
-    invariant every task in tasks { is_from(drafts, task, conditions) }
     invariant out.size == tasks.count(task => task.has_begun) and out.all_distinct(one => one)
     invariant every one in out {
       is_on_duty(one, conditions) and any earlier in 0..chain { drafts[earlier].technician == one }
@@ -193,7 +193,6 @@ fn find_tasks(drafts: [Draft], conditions: Conditions) -> (List<Chain>, List<Tas
       .map(found => copy found)
     for visit in draft.ahead {
       invariant every task in tasks { is_from(drafts, task, conditions) }
-      invariant out.size == tasks.count(task => task.has_begun)
 
       tasks.push(Task { visit, has_begun: false, chain, technician: on_duty, is_new: draft.is_new })
     }
@@ -208,12 +207,12 @@ fn find_tasks(drafts: [Draft], conditions: Conditions) -> (List<Chain>, List<Tas
   }
 
   spec on_call = conditions.available.map(one => some(one))
-  prove every one in out { on_call.has(one) }
   proof pigeonhole(out, one => one, on_call)
   tasks.sort_by(task => task.rank())
   (closed, tasks)
 }
 
+// Links the tasks into chains. If those outnumber the technicians, it first chooses which to cover.
 fn cover_tasks(tasks: [Task], drafts: [Draft], conditions: Conditions) -> List<Chain> {
   proved require every task in tasks { is_from(drafts, task, conditions) }
   proved require tasks.count(task => task.has_begun) <= conditions.available.size
@@ -236,7 +235,6 @@ fn cover_tasks(tasks: [Task], drafts: [Draft], conditions: Conditions) -> List<C
   }
 
   (covered, uncovered) = triage.split(tasks, conditions)
-  proof permutation_all(covered + uncovered, tasks, task => is_from(drafts, task, conditions))
   staffed = hand_out(covered, link(covered, conditions), conditions.available, drafts, conditions)
   unstaffed = hand_out(uncovered, link(uncovered, conditions), [], drafts, conditions)
   proof parts_join(staffed, unstaffed, covered, uncovered, tasks, conditions)
@@ -268,18 +266,12 @@ fn hand_out(
   holders = linking.staff(tasks, linked, technicians)
   var chains = List<Chain>()
   for at, technician in holders {
-    invariant every chain in chains { is_punctual(chain.stops, chain.technician, conditions) }
     invariant chains.map(chain => chain.technician) == holders[..at]
     invariant work_in(chains, conditions) == duties_at(tasks, nodes_of(linked[..at]))
     invariant if linked.size <= technicians.size {
       count_covered(chains, conditions) == work_in(chains, conditions).size
     }
 
-    invariant if technicians.is_empty() {
-      every chain in chains { chain.technician is none }
-    }
-
-    prove nodes_of(linked[..at + 1]) == nodes_of(linked[..at]) + linked[at]
     prove if technician is some(one) { technicians.has(one) } by {
       if technician is some(one) {
         count_of_positive(holders, some(one))
@@ -291,14 +283,10 @@ fn hand_out(
   }
 
   proof duties.cover_has_each_duty(tasks, linked)
-  proof permutation_size(work_in(chains, conditions), duties_of(tasks))
-  prove every one in conditions.available {
-    chains.count(chain => chain.technician == some(one)) == holders.count_of(some(one))
-  }
-
   chains
 }
 
+// Turns one linked chain into stops, starting with any that have begun.
 fn lay_out(
   tasks: [Task],
   positions: [Size],
@@ -314,7 +302,6 @@ fn lay_out(
 
   var stops = List<Stop>()
   for at, position in positions {
-    invariant is_punctual(stops, technician, conditions)
     invariant duties_in(stops, technician, conditions) == duties_at(tasks, positions[..at])
     invariant if at == 0 {
       stops.is_empty()

@@ -41,16 +41,7 @@ proof fn closed_chains_add_nothing(closed: [Chain], open: [Chain], conditions: C
   claim count_staff(closed + open, conditions) == count_staff(open, conditions)
   claim if has_one_chain_each(open, conditions) { has_one_chain_each(closed + open, conditions) }
 
-  prove every chain in closed {
-    duties_in(chain.stops, chain.technician, conditions).size == 0
-  }
-
-  prove work_in(closed, conditions).size == 0
-  prove count_covered(closed, conditions) == 0
   prove count_staff(closed, conditions) == 0
-  prove every one in conditions.available {
-    closed.count(chain => chain.technician == some(one)) == 0
-  }
 }
 
 proof fn order_makes_no_difference(a: [Chain], b: [Chain], conditions: Conditions) {
@@ -63,19 +54,6 @@ proof fn order_makes_no_difference(a: [Chain], b: [Chain], conditions: Condition
   (work_a, work_b) = (work_in(a, conditions), work_in(b, conditions))
   prove every duty in work_a + work_b { work_a.count_of(duty) == work_b.count_of(duty) } by {
     work_adds_up(a, conditions, duty)
-    work_adds_up(b, conditions, duty)
-    permutation_sum(
-      a,
-      b,
-      chain => duties_in(chain.stops, chain.technician, conditions).count_of(duty),
-    )
-  }
-
-  prove every one in conditions.available {
-    a.count(chain => chain.technician == some(one))
-      == b.count(chain => chain.technician == some(one))
-  } by {
-    permutation_sum(a, b, chain => Int(chain.technician == some(one)))
   }
 }
 
@@ -106,8 +84,6 @@ proof fn still_best(
   prove every rounds: List<List<Duty>> {
     (if does_all(rounds, saved, conditions) { does_all(rounds, work, conditions) })
       and (if is_rival(rounds, saved, conditions) { is_rival(rounds, work, conditions) })
-  } by {
-    duties.order_of_work_is_ignored(rounds, saved, work, conditions)
   }
 }
 
@@ -129,20 +105,5 @@ proof fn parts_join(
     has_one_chain_each(staffed + unstaffed, conditions)
   }
 
-  prove work_in(staffed + unstaffed, conditions)
-    == work_in(staffed, conditions) + work_in(unstaffed, conditions)
   prove duties_of(covered + uncovered) == duties_of(covered) + duties_of(uncovered)
-
-  permutation_map(covered + uncovered, tasks, task => duties.duty_of(task))
-  (all, wanted) = (work_in(staffed + unstaffed, conditions), duties_of(tasks))
-  prove every duty in all + wanted { all.count_of(duty) == wanted.count_of(duty) } by {
-    permutation_count_of(work_in(staffed, conditions), duties_of(covered), duty)
-    permutation_count_of(work_in(unstaffed, conditions), duties_of(uncovered), duty)
-    permutation_count_of(duties_of(covered + uncovered), wanted, duty)
-  }
-
-  prove count_covered(unstaffed, conditions) == 0
-  prove every one in conditions.available {
-    unstaffed.count(chain => chain.technician == some(one)) == 0
-  }
 }

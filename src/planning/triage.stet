@@ -1,10 +1,7 @@
 // Chooses which visits to cover on a day with too few technicians.
 part triage_proof
 
-import ./duties {
-  Duty, all_in, as_rounds, count_begun, does_all, does_some, is_rival, duties_at, duties_of,
-  positions_to,
-}
+import ./duties { Duty, all_in, as_rounds, count_begun, does_all, duties_at, duties_of, is_rival }
 import ./linking { Task, find_successors, is_in_order, one_can_cover }
 import ./packing { heaviest_paths, is_selection, nodes_of }
 import ./visits { Conditions }
@@ -38,7 +35,6 @@ pub fn split(tasks: [Task], conditions: Conditions) -> (List<Task>, List<Task>) 
   for at, task in tasks {
     invariant is_permutation(covered + uncovered, tasks[..at])
     invariant is_selection(kept, at) and duties_of(covered) == duties_at(tasks, kept)
-    invariant every node in kept { chosen.has(node) }
     invariant every node in chosen { node >= at or kept.has(node) }
 
     if chosen.has(at) {

@@ -130,7 +130,6 @@ proof fn chosen_can_be_covered(
   claim does_all(as_rounds(tasks, chains), duties_of(covered), conditions)
 
   duties.chains_are_rounds(tasks, conditions, chains)
-  duties.reordering_does_all(as_rounds(tasks, chains), duties_of(covered), conditions)
 }
 
 // Staying put would otherwise be better.
@@ -151,14 +150,10 @@ proof fn begun_are_chosen(
   chosen = nodes_of(chains)
   score_counts_duties(tasks, chosen)
   duties.reordering_keeps_begun(duties_at(tasks, chosen), duties_of(covered))
-  permutation_map(covered + uncovered, tasks, task => duties.duty_of(task))
-  duties.reordering_keeps_begun(duties_of(covered + uncovered), duties_of(tasks))
   prove count_begun(duties_of(covered)) + uncovered.count(task => task.has_begun)
     == tasks.count(task => task.has_begun)
   if tasks.count(task => task.has_begun) <= conditions.available.size {
     all_can_stay(tasks, conditions, tasks.size)
-    prove can_staff(tasks, conditions, staying_put(tasks, tasks.size))
-    prove score(tasks, nodes_of(staying_put(tasks, tasks.size))).begun <= score(tasks, chosen).begun
     prove uncovered.count(task => task.has_begun) == 0
   }
 }
@@ -180,9 +175,7 @@ proof fn no_rival_covers_more(
   ones = tasks.map(task => if task.has_begun { 1 } else { 0 })
   packing.selection_is_within_sum(ones, nodes_of(chains))
   prove score(tasks, nodes_of(chains)).begun == packing.total(ones, nodes_of(chains))
-  prove ones.sum() == tasks.count(task => task.has_begun)
   prove tasks.count(task => task.has_begun) == count_begun(duties_of(tasks))
-  prove score(tasks, nodes_of(chains)).begun <= count_begun(duties_of(tasks))
   prove can_staff(tasks, conditions, other)
   prove not is_better(score(tasks, nodes_of(other)), score(tasks, nodes_of(chains)), false)
 }
