@@ -117,23 +117,36 @@ pub fn revise(edit state: State, date: Date, changes: [Change], now: Moment) {
 
 fn revised(state: State, date: Date, changes: [Change], now: Moment) -> Plan {
   plan = state.plan(date)
-  var areas = Set.of(plan.visits().map(visit => visit.area))
+  var all_visits = plan.visits()
   for change in changes {
-    if change is :add(visit) { areas.add(visit.area) }
+    if change is :add(visit) { all_visits.push(visit) }
   }
 
   plan.revised(changes, Conditions {
     now: calendar.minutes_into(date, now),
-    travel: travel_among(state, areas),
+    travel: travel_among(state, all_visits),
     available: available_on(state, date),
   })
 }
 
-fn travel_among(state: State, areas: Set<Text>) -> Travel {
+// The minutes at which an inspector could arrive somewhere in one area. Narrowing stays within
+// them.
+type Span { earliest: Minutes, latest: Minutes }
+
+// A travel time is slow to look up, so this leaves out the trips that would go back in time.
+fn travel_among(state: State, all_visits: [Visit]) -> Travel {
+  var spans = Map<Text, Span>()
+  for visit in all_visits {
+    Window { earliest, latest, .. } = visit.window
+    edit span = spans.get_or_insert(visit.area, Span { earliest, latest })
+    span = Span { earliest: min(span.earliest, earliest), latest: max(span.latest, latest) }
+  }
+
   var travel = Travel {}
-  for from in areas {
+  for from, here in spans {
     var times = Map<Text, Minutes>()
-    for to in areas {
+    for to, there in spans {
+      if there.latest < here.earliest { continue }
       if state.travel.get((from, to)) is some(minutes) { times[to] = minutes }
     }
 
