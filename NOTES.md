@@ -2,7 +2,7 @@
 
 ## Open questions
 - What if a booking fits with every covered visit, but dropping one of those would now cover more? "Covers as many as it can" and "never costs another visit its cover" can't both hold then. Say that ann alone has Ash 08:00–14:00 and Elm 15:00–16:00, that Birch 08:00–10:00 and Cedar 13:00–16:00 are uncovered, and that Elm moves to 17:00. Here the booking is accepted and ann keeps Ash, though Birch, Cedar and Elm would be one more. The day's next revision that isn't a booking makes that swap.
-- When a booking moves to another day, is that a cancellation for the day that it leaves? It is here. So the move is never refused for that day's sake, and a visit there can lose its cover.
+- When a booking moves to another day, is that a cancellation for the day that it leaves? It is here. So the move is never refused for that day's sake, and a visit there can lose its cover. Recommendations likewise count only the offer's own day, so a move may be recommended though it splits a chain on the day that it leaves, and isn't recommended for freeing someone there.
 
 ## What must always hold
 1. A technician is at each house when its window opens, even if every earlier inspector came at the last possible minute.
@@ -22,6 +22,7 @@
 - Technicians get no notice. They make their own way to their first house, and may be given a visit until they'd have to leave for it, even after they were released. Nobody is notified, so they have to check their agendas.
 - There are no shifts or breaks. A chain may span the whole day.
 - A booking is refused if its window has opened.
+- An offer needs extra staff if booking it would have its day use more technicians than it does now. That counts whoever has the job's present booking, and anyone who has finished or gone home.
 - While a job is booked or passed, its area is fixed, and its dates can't move so as to rule out that inspection.
 - Two visits for one job need no drive between them, unless its area was changed in between. A new address in the same area counts as the same house.
 - Areas are compared exactly as they're spelled.

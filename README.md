@@ -64,24 +64,33 @@ The quotas are 200 bookings a day and 5,000 at once, 100 offers a job, 1,000 day
 
 ## What's proved, checked and tested
 
-**Proved**
-- Given a day's visits and travel times, the linker puts each visit in exactly one chain, each chain works whenever in their windows the inspectors arrive, and no smaller set of chains does that (`link` in src/planning/linking.stet). Choosing what the linker is given, such as which visits have begun, and turning its chains into the saved plan aren't proved.
-- No job ever holds an inspection date on or before its last day of installation, or after its permit expires (`Job` in src/job.stet).
+**Proved** of each plan that `Plan.revised` returns, which is what's saved (src/planning/plan.stet):
+- Each drive that's still to be made takes the entered time, and ends by when the next window opens, whenever in its window the inspector before came.
+- No available technician has two chains.
+- If the available technicians could cover all of the plan's remaining visits, it covers them all, and no fewer of them could. Each stays at the visit that they've begun.
+- Except after a booking, they couldn't cover more of those visits without leaving one that has begun.
+
+These say that a plan is the best for the visits that it has, given the time, the travel times and who is available. It isn't proved that those are the right visits or the right facts, or that a route revises a day when it should. That's checked and tested, as below.
+
+On a short day, these proofs rest on a choice of visits that's **checked each time it's made**, by a check that's proved to accept only a best choice that works (`choose` in src/planning/triage.stet). Best means keeping more of the visits that have begun, then covering more visits, and then keeping more of those that were covered. For a booking, covering it and those that were covered comes before covering more. That the check always passes is only tested. If it didn't, the request would fail and change nothing.
+
+It's also **proved** that no job ever holds an inspection date on or before its last day of installation, or after its permit expires (`Job` in src/job.stet).
 
 **Checked on every change,** which is refused if it would break one of these (src/state.stet):
-- Each booking is in its day's plan exactly once.
+- Each booking is in its day's plan exactly once, in its job's area. Its window is within the one that it had, or else is one of the job's offers for that day and hasn't opened.
 - Each drive that's still to be made leaves enough time, by the travel times as they now are.
+- A visit that has begun stays with its technician, and nobody is given one that they should already have left for.
 - Nobody has two chains on one day, or work left on their day off.
-- A technician changes nobody else's days off, and none of the jobs' details, offers, travel times or technicians.
+- Where a day's plan, travel times or available technicians change, its covered visits couldn't be done by fewer people, and no uncovered visit that's still to come could be added to them. This doesn't look for a swap that would cover more.
+- A booking to a new day or a window outside its old one is covered, and uncovers no other visit on that day.
+- A technician narrows or ends only their own visits, and books nothing. They change nobody else's days off, and none of the jobs' details, offers, travel times or technicians.
 
-**Checked each time a short day is planned,** by a check that's proved to accept only a right answer (`choose` in src/planning/triage.stet):
-- The available technicians can cover the visits that are chosen, whenever the inspectors arrive.
-- No choice that works is better. That means keeping more of the visits that have begun, then covering more visits, and then keeping more of those that were covered. For a booking, covering it and those that were covered comes before covering more.
+**Only tested.** Generated days are played on the planner, and through the routes with bookings that move between days (src/office.tests). After each step, the plans are compared with a search of every plan. That covers:
+- That each route revises the days that it should, so that a short day still covers the most, and keeps the most of those that were covered.
+- That a booking is refused for lack of staff exactly when it can't be covered along with that day's covered visits.
+- Which offers are recommended, need extra staff, or are refused for lack of it.
 
-Telling `choose` which visits have begun or were covered, and turning its choice into the saved plan or a refusal, are only tested. So is that the check always passes. If it didn't, the request would fail and change nothing.
-
-**Only tested**
-- That a whole day's plan stays the smallest, or on a short day covers the most, through narrowing, results and days off. Generated days are compared with a search of every plan.
-- That a booking is refused for lack of staff exactly when it can't be covered along with that day's covered visits. Generated bookings and moves are compared with the same search.
-- Recommendations, agendas, who gets which chain, local time, and who may see or report what.
+Other tests cover:
+- Agendas, who gets which chain, and local time.
+- That every route keeps a technician from another's data and from the clerk's, and that a reply about something else doesn't give away another's day off or visit. A technician's own agenda, and the `is_short` in the reply to their day off, do depend on the others'.
 - Races, crashes and disk faults, in simulation.
