@@ -67,7 +67,7 @@ The quotas are 200 bookings a day and 5,000 at once, 100 offers a job, 1,000 day
 **Proved** of each plan that `Plan.revised` returns, which is what's saved (src/planning/plan.stet):
 - Each drive that's still to be made takes the entered time, and ends by when the next window opens, whenever in its window the inspector before came.
 - No available technician has two chains.
-- If the available technicians could cover all of the plan's remaining visits, it covers them all, and no fewer of them could. Each stays at the visit that they've begun.
+- If the available technicians could cover all of the plan's remaining visits, starting from those that it shows as begun, it covers them all, and no fewer technicians could.
 - Except after a booking, they couldn't cover more of those visits without leaving one that has begun.
 
 These say that a plan is the best for the visits that it has, given the time, the travel times and who is available. It isn't proved that those are the right visits or the right facts, or that a route revises a day when it should. That's checked and tested, as below.
