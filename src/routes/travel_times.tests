@@ -1,5 +1,7 @@
 import server/scenarios
-import /src/scenes { book, chains_on, log_in, open_office, set_travel, tuesday, with_server }
+import /src/scenes {
+  add_job, book, chains_on, log_in, open_office, set_travel, try_to_book, tuesday, with_server,
+}
 
 with scenarios
 
@@ -17,6 +19,20 @@ test "a time is for both directions, unless the way back has its own" {
 
     expect clerk.post("/travel-times", uphill.replace("40", "-1")).status() == 400
     expect clerk.post("/travel-times", uphill.replace("hill", "town")).status() == 400
+  })
+}
+
+test "a list may give each direction of a trip an entry of its own" {
+  with_server(() => {
+    clerk = open_office(["ann"])
+    (up, down) =
+      (`{"from":"town","to":"hill","minutes":60}`, `{"from":"hill","to":"town","minutes":40}`)
+    expect clerk.post("/travel-times", `{"times":[` + "{up},{down}]}").status() == 200
+
+    _ = book(clerk, "Ash", tuesday, "08:00-12:00")
+    birch = add_job(clerk, "Birch", "hill")
+    expect try_to_book(clerk, birch, tuesday, "13:29-15:00") == "no_technician_free"
+    expect try_to_book(clerk, birch, tuesday, "13:30-15:00") == "booked"
   })
 }
 
