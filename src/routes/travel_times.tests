@@ -1,4 +1,6 @@
-import server/scenarios
+import random
+import server/scenarios { TestClient }
+import /src/planning/model { areas }
 import /src/scenes {
   add_job, book, chains_on, log_in, open_office, set_travel, try_to_book, tuesday, with_server,
 }
@@ -47,5 +49,71 @@ test "a longer drive breaks a chain, and a shorter one mends it" {
 
     set_travel(clerk, "town", "town", 30)
     expect chains_on(clerk, tuesday) == "ann: Ash Birch"
+  })
+}
+
+fn listed_times(clerk: TestClient) -> List<TravelTime> {
+  json.decode<TimesPage>(clerk.get("/travel-times").body).times
+}
+
+fn minutes_by_trip(clerk: TestClient) -> Map<(Text, Text), Int> {
+  Map.of(listed_times(clerk), entry => ((copy entry.from, copy entry.to), entry.minutes))
+}
+
+fn post_times(clerk: TestClient, times: [TravelTime]) -> Int {
+  clerk.post("/travel-times", json.encode(NewTimes { times })).status()
+}
+
+// With so few areas and times, the entries of a list often agree or clash.
+fn random_entry(edit rng: random.Rng) -> TravelTime {
+  TravelTime {
+    from: areas[rng.below(3)],
+    to: areas[rng.below(3)],
+    minutes: 10 * rng.below(3),
+    return_minutes: if rng.below(3) == 0 { 10 * rng.below(3) } else { none },
+  }
+}
+
+// Each time that the list gives for this trip, in so many words.
+fn stated_times(times: [TravelTime], from: Str, to: Str) -> List<Minutes> {
+  times.filter(entry => entry.from == from and entry.to == to).map(entry => entry.minutes)
+    + times
+      .filter(entry => entry.from == to and entry.to == from)
+      .filter_map(entry => entry.return_minutes)
+}
+
+test "each time in a list is saved as it was entered, or else none is" (seed: u64) {
+  with_server(() => {
+    clerk = log_in("clerk")
+    var rng = random.new(seed)
+    for _ in 0..8 {
+      times = List.filled_by(1 + rng.below(4), _ => random_entry(edit rng))
+      before = minutes_by_trip(clerk)
+      var expected = copy before, has_clash = false
+      for from in areas {
+        for to in areas {
+          stated = stated_times(times, from, to)
+          if stated.min() != stated.max() { has_clash = true }
+          expected[(from, to)] =
+            stated.min() else (stated_times(times, to, from).min() else continue)
+        }
+      }
+
+      expect post_times(clerk, times) == if has_clash { 400 } else { 200 }
+      expect minutes_by_trip(clerk) == if has_clash { before } else { expected }
+    }
+  })
+}
+
+// The listing comes in pages, so a trip and its way back may be sent back separately.
+test "sending back any part of the listing changes no time" (seed: u64) {
+  with_server(() => {
+    clerk = log_in("clerk")
+    var rng = random.new(seed)
+    for _ in 0..6 { _ = post_times(clerk, [random_entry(edit rng)]) }
+
+    (before, listed) = (minutes_by_trip(clerk), listed_times(clerk))
+    expect post_times(clerk, listed[rng.below(listed.size + 1)..]) == 200
+    expect minutes_by_trip(clerk) == before
   })
 }
