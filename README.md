@@ -42,7 +42,7 @@ Bodies are JSON, and `?` marks an optional field. A reply leaves out a field tha
 |-|-|-|
 | `POST /technicians` | `name`, `password` | Adds an account. The clerk knows its password until the technician changes it. |
 | `GET /technicians`, `DELETE /technicians/:id` | | Removing one replies with the `short_days` that have an uncovered visit. |
-| `POST /travel-times`, `GET /travel-times` | `times`: a list of `from`, `to`, `minutes`, `return_minutes?` | Sets the longest drive between two areas, or within one. Replies with `short_days`. |
+| `POST /travel-times`, `GET /travel-times` | `times`: a list of `from`, `to`, `minutes`, `return_minutes?` | Sets the longest drive between two areas, or within one. An entry also sets the way back, to `minutes` unless it or another entry in the list gives that a time. A list that gives one trip two times is refused. Replies with `short_days`. |
 | `POST /jobs`; `GET`, `PATCH`, `DELETE /jobs/:id` | `address`, `area`, `installation_ends`, `permit_expires` | An area may be a town, a neighborhood or one house. |
 | `GET /jobs?status=waiting` | | Or `booked` or `passed`. The permit that expires first comes first. |
 | `POST /jobs/:id/offers`, `DELETE /jobs/:id/offers/:offer` | `date`, `earliest`, `latest`, `inspection_minutes?` (30) | A window in which the inspector would arrive. |
@@ -91,6 +91,7 @@ It's also **proved** that no job ever holds an inspection date on or before its 
 - Which offers are recommended, need extra staff, or are refused for lack of it.
 
 Other tests cover:
+- That travel times are saved as they were entered.
 - Agendas, who gets which chain, and local time.
 - That every route keeps a technician from another's data and from the clerk's, and that a reply about something else doesn't give away another's day off or visit. A technician's own agenda, and the `is_short` in the reply to their day off, do depend on the others'.
 - Races, crashes and disk faults, in simulation.

@@ -17,18 +17,30 @@ pub fn add_routes(edit router: http.Router<Text>) {
 data TravelTime is Json { from: Area, to: Area, minutes: Minutes, return_minutes: Minutes? = none }
 data NewTimes is Json { times: List<TravelTime> }
 
-fn set(clerk: Clerk, request: Request, new: NewTimes) -> Response {
-  database.write(request, clerk, (state, tx) => {
-    for entry in new.times {
-      back = entry.return_minutes else entry.minutes
-      error.check(
-        entry.from != entry.to or back == entry.minutes,
-        "An area has one time within it.",
-      )
-      state.travel.put((entry.from, entry.to), entry.minutes)
-      state.travel.put((entry.to, entry.from), back)
-    }
+// An entry's time is also for the way back, unless the list gives that one a time of its own.
+fn NewTimes.by_trip(self) -> Map<(Text, Text), Minutes> {
+  var trips = Map<(Text, Text), Minutes>()
+  for entry in @times {
+    add_trip(edit trips, entry.from, entry.to, entry.minutes)
+    if entry.return_minutes is some(back) { add_trip(edit trips, entry.to, entry.from, back) }
+  }
 
+  for entry in @times {
+    _ = trips.get_or_insert((entry.to, entry.from), entry.minutes)
+  }
+
+  trips
+}
+
+fn add_trip(edit trips: Map<(Text, Text), Minutes>, from: Str, to: Str, minutes: Minutes) {
+  first_given = trips.get_or_insert((from, to), minutes)
+  error.check(first_given == minutes, "The list gives one trip two different times.")
+}
+
+fn set(clerk: Clerk, request: Request, new: NewTimes) -> Response {
+  trips = new.by_trip()
+  database.write(request, clerk, (state, tx) => {
+    for trip, minutes in trips { state.travel.put(trip, minutes) }
     http.json_of(200, schedule.revise_upcoming(edit state, tx.now))
   })
 }
@@ -40,8 +52,12 @@ data TimesPage is Json { times: List<TravelTime>, next: Text? }
 
 fn list(_: Clerk, request: Request, wanted: Wanted) -> TimesPage {
   database.read(request, state => {
-    page = state.travel.all()
-      .page(wanted.from, page_size, ((from, to), minutes) => TravelTime { from, to, minutes })
+    page = state.travel.all().page(wanted.from, page_size, ((from, to), minutes) => {
+      // Without its own way back, an entry that's sent again would overwrite that.
+      back = state.travel.get((to, from))
+      TravelTime { from, to, minutes, return_minutes: if back == minutes { none } else { back } }
+    })
+
     TimesPage { times: page.items, next: page.next }
   })
 }
