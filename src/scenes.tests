@@ -79,6 +79,16 @@ pub fn book_for_two(date: Str, windows: [Str]) -> (TestClient, Text, Text) {
   (clerk, ann, bo)
 }
 
+// Books Ash, Birch and Cedar for Tuesday, in a chain that only works by way of Birch. Returns the
+// path of Birch.
+pub fn book_by_way_of_birch(clerk: TestClient) -> Text {
+  for area in ["hill", "lake"] { set_travel(clerk, "town", area, 20) }
+  _ = book(clerk, "Ash", tuesday, "08:00-09:00", "hill")
+  birch = book(clerk, "Birch", tuesday, "10:00-11:00")
+  _ = book(clerk, "Cedar", tuesday, "13:00-14:00", "lake")
+  birch
+}
+
 // Describes a day's plan, as in "ann: Ash Birch, nobody: Cedar".
 pub fn chains_on(clerk: TestClient, date: Str) -> Text {
   plan = json.parse(clerk.get("/plans/{date}").body)

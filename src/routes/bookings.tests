@@ -77,6 +77,21 @@ test "a booking that fits keeps the others covered, even where a swap would cove
   })
 }
 
+test "a move is refused if a visit on the day that it leaves couldn't stay covered" {
+  with_server(() => {
+    clerk = open_office(["ann"])
+    birch = scenes.book_by_way_of_birch(clerk)
+    expect try_to_book(clerk, birch, monday, "10:00-11:00") == "no_technician_free"
+    expect clerk.get("{birch}/recommendations").text_at("refused.0.offer.date") == monday
+    expect chains_on(clerk, tuesday) == "ann: Ash Birch Cedar"
+
+    // A cancellation is always accepted, so the clerk can still move it in two steps.
+    expect clerk.delete("{birch}/booking").status() == 204
+    expect try_to_book(clerk, birch, monday, "10:00-11:00") == "booked"
+    expect chains_on(clerk, tuesday) == "ann: Ash, nobody: Cedar"
+  })
+}
+
 test "canceling a booking releases its technician" {
   with_server(() => {
     clerk = open_office(["ann", "bo"])
