@@ -95,17 +95,26 @@ fn Office.expect_revised(edit self, days: [Int]) {
   }
 }
 
-// Offers a house a window and tries to book it. With so few houses, many of these are moves.
+// With so few houses, many of these are moves.
 fn Office.book(edit self) {
   (at, day) = (@rng.below(@houses.size), @rng.below(dates.size))
+  @book_house(at, day, model.random_visit(edit @rng, "", @conditions(day).now).window)
+}
+
+// Offers a house this window, and tries to book it.
+fn Office.book_house(edit self, at: Size, day: Int, window: Window) {
   house = @houses[at]
-  window = model.random_visit(edit @rng, house.id, @conditions(day).now).window
   offer = times_of(window).put("date", dates[day]).put("inspection_minutes", window.duration)
   id = @clerk.post("/jobs/{house.id}/offers", offer.finish()).text_at("id")
   @houses[at].offers[id] = Booking { day, window }
   @expect_right_advice(@houses[at])
 
   reply = @clerk.put("/jobs/{house.id}/booking", json.object().put("offer", id).finish())
+  if not @can_move(house, day) {
+    expect reply.text_at("error") == "no_technician_free"
+    return @expect_revised([])
+  }
+
   if reply.status() != 200 {
     expect reply.text_at("error") == "no_technician_free"
     model.expect_fair_booking(@plans[day], house.visit(window), none, @conditions(day))
@@ -117,9 +126,15 @@ fn Office.book(edit self) {
   model.expect_fair_booking(@plans[day], house.visit(window), plan, @conditions(day))
   @plans[day] = plan
 
-  // For the day that it leaves, a move is a cancellation.
+  // The day that a move leaves is revised as for a cancellation.
   left = house.booking?.day else day
   if left == day { @expect_revised([]) } else { @expect_revised([left]) }
+}
+
+// Whether the day that the house is booked for now, if that's another, could do without it.
+fn Office.can_move(self, house: House, to: Int) -> Bool {
+  left = house.booking?.day else to
+  left == to or model.can_do_without(@plans[left], house.id, @conditions(left))
 }
 
 data ShownOffer { id: Text }
@@ -144,6 +159,7 @@ fn Office.expect_right_advice(self, house: House) {
 fn Office.advice_on(self, house: House, offer: Booking) -> Text {
   conditions = @conditions(offer.day)
   if offer.window.earliest <= conditions.now { return "window_has_opened" }
+  if not @can_move(house, offer.day) { return "no_technician_free" }
   extra = model.extra_staff(@plans[offer.day], house.visit(offer.window), conditions)
     else return "no_technician_free"
   if extra > 0 { "needs_extra_staff" } else { "recommended" }
@@ -265,7 +281,7 @@ fn Office.dismiss(edit self) {
   @expect_revised([0, 1])
 }
 
-// Opens with three technicians, eight houses, most of the travel times and a few bookings.
+// Opens with three technicians, eight houses and most of the travel times.
 fn Office.new(seed: u64) -> Office {
   var office = Office { rng: random.new(seed), clerk: scenes.log_in("clerk") }
   for name in ["ann", "bo", "cy"] { office.hire(name) }
@@ -276,7 +292,6 @@ fn Office.new(seed: u64) -> Office {
   }
 
   for _ in 0..6 { office.set_travel() }
-  for _ in 0..8 { office.book() }
   office
 }
 
@@ -289,6 +304,7 @@ test "whatever is sent, each day uses the fewest technicians and covers the most
   set_time_limit(120s)
   with_server(() => {
     var office = Office(seed)
+    for _ in 0..8 { office.book() }
     office.pass(3 * 60)
     for step in 0..32 {
       office.pass(tick)
@@ -301,6 +317,23 @@ test "whatever is sent, each day uses the fewest technicians and covers the most
         12..=14 => office.change_day_off()
         else => if office.staff.size < 3 { office.hire("new{step}") } else { office.dismiss() }
       }
+    }
+  })
+}
+
+// Short visits make long chains, which often split when one is taken out.
+test "each move answers for the day that it leaves" (seed: u64) {
+  set_time_limit(120s)
+  with_server(() => {
+    var office = Office(seed)
+    if office.rng.below(2) == 0 { office.dismiss() }
+    for day in [1, 0] {
+      for at in 0..office.houses.size {
+        earliest = 8 * 60 + tick * office.rng.below(40)
+        office.book_house(at, day, Window { earliest, latest: earliest, duration: tick })
+      }
+
+      office.change_day_off()
     }
   })
 }

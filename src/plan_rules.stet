@@ -88,6 +88,18 @@ fn bookings_cost_no_cover(before: State, after: State, date: Date) -> Bool {
     or after.plan(date).uncovered_jobs().all(job => were_uncovered.has(job) and not added.has(job))
 }
 
+// The day that a booking leaves is revised to cover the most, so it may swap one visit for several.
+fn moves_cost_no_cover(before: State, after: State) -> Bool {
+  after.jobs.all_changes(before.jobs, (id, was, job) => {
+    left = was?.booked_date() else return true
+    if (job?.booked_date() else left) == left { return true }
+
+    were_uncovered = before.plan(left).uncovered_jobs().filter(other => other != id)
+    uncovered = after.plan(left).uncovered_jobs().filter(other => other != id)
+    uncovered.size < were_uncovered.size or uncovered.all(other => were_uncovered.has(other))
+  })
+}
+
 // A report may pass other visits between technicians, but it leaves their windows and jobs alone.
 fn only_reports_on_own(before: State, after: State, dates: [Date], technician: Str) -> Bool {
   has_own_jobs = after.jobs.all_changes(before.jobs, (id, was, _) => {

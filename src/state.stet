@@ -83,6 +83,11 @@ pub State is saved_state.Stored {
       bookings_match_plans(before, after, dates),
     )
 
+    tx.guard_rule(
+      "a move costs the day that it leaves no cover",
+      moves_cost_no_cover(before, after),
+    )
+
     for date in dates {
       minute = calendar.minutes_into(date, now)
       tx.guard_rule(

@@ -297,6 +297,34 @@ test "a booking is covered, and uncovers no other" {
   }) == rule
 }
 
+// Moves a booking to the day before, without asking what becomes of the day that it leaves.
+fn State.force_move(edit self, id: Str) {
+  offer = Offer { id: "offer", date: day.with_day(1), window: samples.window(800, 900) }
+  schedule.cancel(edit self, id, Moment.epoch())
+  _ = @jobs.update(id, job => {
+    job.set_details(Details { ..job.details, installation_ends: Date { ..day, month: 2 } })
+    job.offers.push(offer)
+  })
+
+  schedule.book(edit self, id, offer, Moment.epoch())
+}
+
+test "a move costs the day that it leaves no cover" {
+  // Ann can only reach Elm by way of Birch.
+  var before = busy_day()
+  before.travel.put(("town", "hill"), 20)
+  before.travel.put(("hill", "lake"), 20)
+  schedule.cancel(edit before, "birch", Moment.epoch())
+  before.jobs.put("birch", job_in("hill"))
+  before.jobs.put("elm", job_in("lake"))
+  before.book("birch", 950, 1100)
+  before.book("elm", 1200, 1300)
+
+  expect broken_at(Moment.epoch(), before, "clerk", state => state.force_move("elm")) is none
+  expect broken_at(Moment.epoch(), before, "clerk", state => state.force_move("birch"))
+    == "a move costs the day that it leaves no cover"
+}
+
 test "a job can be edited on a day that an older build left shorter than it need be" {
   var before = busy_day()
   _ = before.plans.update(day, plan => { plan.chains[1].technician = none })

@@ -186,14 +186,12 @@ pub fn expect_best_revision(before: Plan, after: Plan, conditions: Conditions) {
   expect_to_cover_the_most(before, after, conditions)
 }
 
-// The rest of the day, if it had this booking too.
-fn Outlook.with_booking(day: Plan, new: Visit, conditions: Conditions) -> Outlook {
+// The rest of the day, if this job's booking moved away.
+fn Outlook.without(day: Plan, job: Str, conditions: Conditions) -> Outlook {
   var outlook = Outlook(day, conditions)
-  outlook.ahead = (outlook.ahead.filter(visit => visit.job != new.job) + [new]).sorted_by(
-    visit => visit.window.earliest
-  )
+  outlook.ahead.retain(visit => visit.job != job)
   for edit position in outlook.positions {
-    if position.job == new.job and position.ending is none {
+    if position.job == job and position.ending is none {
       // A booking that moves frees whoever was waiting for it.
       at = conditions.now.clamp(position.window.earliest, worst_end(position))
       position.ending = Ending { outcome: :canceled, at }
@@ -201,6 +199,20 @@ fn Outlook.with_booking(day: Plan, new: Visit, conditions: Conditions) -> Outloo
   }
 
   outlook
+}
+
+// The rest of the day, if it had this booking too.
+fn Outlook.with_booking(day: Plan, new: Visit, conditions: Conditions) -> Outlook {
+  var outlook = Outlook.without(day, new.job, conditions)
+  outlook.ahead = (outlook.ahead + [new]).sorted_by(visit => visit.window.earliest)
+  outlook
+}
+
+// Whether all the other visits that are covered could stay so, if this job moved to another day.
+pub fn can_do_without(day: Plan, job: Str, conditions: Conditions) -> Bool {
+  outlook = Outlook.without(day, job, conditions)
+  covered = outlook.ahead.filter(visit => is_with_someone_on_duty(day, visit.job, conditions))
+  fewest_people(outlook.positions, covered, conditions) <= conditions.available.size
 }
 
 // The jobs that have to be covered if this one is booked.
