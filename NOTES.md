@@ -2,7 +2,8 @@
 
 ## Open questions
 - What if a booking fits with every covered visit, but dropping one of those would now cover more? "Covers as many as it can" and "never costs another visit its cover" can't both hold then. Say that ann alone has Ash 08:00–14:00 and Elm 15:00–16:00, that Birch 08:00–10:00 and Cedar 13:00–16:00 are uncovered, and that Elm moves to 17:00. Here the booking is accepted and ann keeps Ash, though Birch, Cedar and Elm would be one more. The day's next revision that isn't a booking makes that swap.
-- When a booking moves to another day, is that a cancellation for the day that it leaves? It is here. So the move is never refused for that day's sake, and a visit there can lose its cover. Recommendations likewise count only the offer's own day, so a move may be recommended though it splits a chain on the day that it leaves, and isn't recommended for freeing someone there.
+- The same clash can arise on the day that a booking moves away from, and there the other rule wins. If Elm moves to another day, ann is given Birch and Cedar at once, and Ash loses its cover. Should she keep Ash?
+- Should a move that needs another technician on the day that it leaves be recommended? It is here.
 
 ## What must always hold
 1. A technician is at each house when its window opens, even if every earlier inspector came at the last possible minute.
@@ -12,7 +13,7 @@
 5. Nobody is sent out on their day off, or given two chains on one day.
 6. Only the clerk books inspections and edits jobs, travel times and the list of technicians. A technician changes only their own days off, and reports only on their own visits.
 7. Whenever a day's plan is revised, it covers as many visits as the available technicians can, leaving the visits that have begun where they are. After a booking, that's as many as rule 8 allows.
-8. A booking never costs another visit on its day its cover. It's refused with `no_technician_free` exactly when the available technicians can't cover it together with every other visit that's covered that day. Recommendations agree with that.
+8. A booking is refused with `no_technician_free` exactly when the available technicians can't cover it together with every other visit that's covered, on its day and on any day that it moves from. Recommendations agree with that. It never costs another visit its cover, except where the day that it leaves then covers more.
 
 ## Other rules
 - One server serves one installer, in one time zone.

@@ -47,7 +47,7 @@ Bodies are JSON, and `?` marks an optional field. A reply leaves out a field tha
 | `GET /jobs?status=waiting` | | Or `booked` or `passed`. The permit that expires first comes first. |
 | `POST /jobs/:id/offers`, `DELETE /jobs/:id/offers/:offer` | `date`, `earliest`, `latest`, `inspection_minutes?` (30) | A window in which the inspector would arrive. |
 | `GET /jobs/:id/recommendations` | | Sorts the offers into `recommended`, `needs_extra_staff` and `refused`, soonest first. |
-| `PUT`, `DELETE /jobs/:id/booking` | `offer` | Books, moves or cancels the inspection. |
+| `PUT`, `DELETE /jobs/:id/booking` | `offer` | Books, moves or cancels the inspection. A move is refused if it would split a chain that the others can't then cover. To move it anyway, cancel it first. |
 | `GET /plans` | | Each day from today on, with its staff and its `uncovered_jobs`. |
 | `GET /plans/:date` | | That day's `chains`, and the `missing_travel_times` that might link more visits. |
 
@@ -82,12 +82,12 @@ It's also **proved** that no job ever holds an inspection date on or before its 
 - A visit that has begun stays with its technician, and nobody is given one that they should already have left for.
 - Nobody has two chains on one day, or work left on their day off.
 - Where a day's plan, travel times or available technicians change, its covered visits couldn't be done by fewer people, and no uncovered visit that's still to come could be added to them. This doesn't look for a swap that would cover more.
-- A booking to a new day or a window outside its old one is covered, and uncovers no other visit on that day.
+- A booking to a new day or a window outside its old one is covered, and uncovers no other visit on that day. On a day that it leaves, no visit loses its cover unless fewer are then uncovered.
 - A technician narrows or ends only their own visits, and books nothing. They change nobody else's days off, and none of the jobs' details, offers, travel times or technicians.
 
 **Only tested.** Generated days are played on the planner, and through the routes with bookings that move between days (src/office.tests). After each step, the plans are compared with a search of every plan. That covers:
 - That each route revises the days that it should, so that a short day still covers the most, and keeps the most of those that were covered.
-- That a booking is refused for lack of staff exactly when it can't be covered along with that day's covered visits.
+- That a booking is refused for lack of staff exactly when it can't be covered along with the covered visits of that day, and of any day that it leaves.
 - Which offers are recommended, need extra staff, or are refused for lack of it.
 
 Other tests cover:

@@ -10,7 +10,7 @@ pub table Refusal           | message: Literal {
   window_not_open           | "There can't be a result before the window opens."
   window_has_passed         | "That inspection would be over by now. Enter its result instead."
   not_within_window         | "A narrowed window has to run forward, within the booked one."
-  no_technician_free        | "Too few technicians are available to cover that window."
+  no_technician_free        | "Too few technicians are available to cover that window and the visits that are covered now."
   conflicts_with_inspection | "That doesn't fit the inspection that this job has booked or passed."
   visit_under_way           | "This technician is on a visit. It has to end, or be canceled or narrowed to a later start."
   day_has_passed            | "That day has passed."

@@ -15,7 +15,8 @@ const max_bookings = 5_000
 // Books the job in this window, in place of any booking that it has.
 pub fn book(edit state: State, id: Str, offer: Offer, now: Moment) {
   var job = state.job(id)
-  plan = try_booking(state, id, job, offer, now) catch refusal { fail refusal.error() }
+  old_day = old_day_of(state, id, job, now)
+  plan = try_booking(state, id, job, old_day, offer, now) catch refusal { fail refusal.error() }
   if job.booked_date() is some(old_date) and old_date != offer.date {
     revise(edit state, old_date, [:end(id, :canceled)], now)
   }
@@ -25,8 +26,27 @@ pub fn book(edit state: State, id: Str, offer: Offer, now: Moment) {
   state.plans.put(offer.date, plan)
 }
 
+// What would become of the day that a job is booked for, if it moved to another. Taking a visit out
+// splits its chain, unless those on either side can be linked.
+pub data OldDay { date: Date, stays_covered: Bool }
+
+// Returns none unless the job is booked. This is the same for all of its offers.
+pub fn old_day_of(state: State, id: Str, job: Job, now: Moment) -> OldDay? {
+  date = try job.booked_date()
+  covered = Plan { chains: state.plan(date).chains.filter(chain => chain.technician is not none) }
+  rest = covered.revised([:end(id, :canceled)], conditions_on(state, date, covered.visits(), now))
+  OldDay { date, stays_covered: not rest.is_short() }
+}
+
 // Returns the plan that the offer's day would have, or fails with a Refusal.
-pub fn try_booking(state: State, id: Str, job: Job, offer: Offer, now: Moment) -> Plan {
+pub fn try_booking(
+  state: State,
+  id: Str,
+  job: Job,
+  old_day: OldDay?,
+  offer: Offer,
+  now: Moment,
+) -> Plan {
   if job.why_not_bookable(offer.date) is some(refusal) { fail refusal }
   if offer.window.has_opened(calendar.minutes_into(offer.date, now)) {
     fail Refusal.window_has_opened
@@ -43,6 +63,10 @@ pub fn try_booking(state: State, id: Str, job: Job, offer: Offer, now: Moment) -
   // If any plan covers this visit and all that are covered now, the planner has chosen one.
   were_uncovered = state.plan(offer.date).uncovered_jobs()
   if plan.uncovered_jobs().any(uncovered => uncovered == id or not were_uncovered.has(uncovered)) {
+    fail Refusal.no_technician_free
+  }
+
+  if old_day is some(left) and left.date != offer.date and not left.stays_covered {
     fail Refusal.no_technician_free
   }
 
@@ -122,11 +146,15 @@ fn revised(state: State, date: Date, changes: [Change], now: Moment) -> Plan {
     if change is :add(visit) { all_visits.push(visit) }
   }
 
-  plan.revised(changes, Conditions {
+  plan.revised(changes, conditions_on(state, date, all_visits, now))
+}
+
+fn conditions_on(state: State, date: Date, all_visits: [Visit], now: Moment) -> Conditions {
+  Conditions {
     now: calendar.minutes_into(date, now),
     travel: travel_among(state, all_visits),
     available: available_on(state, date),
-  })
+  }
 }
 
 // The minutes at which an inspector could arrive somewhere in one area. Narrowing stays within

@@ -24,7 +24,14 @@ test "at most 5,000 jobs are booked at once, and those can still move" {
   state.jobs.put("last", waiting)
 
   for _ in 0..2 { book(edit state, "last", offer, Moment.epoch()) }
-  expect try_booking(state, "extra", waiting, offer, Moment.epoch()) fails Refusal.too_many_bookings
+  expect try_booking(
+    state,
+    "extra",
+    waiting,
+    none,
+    offer,
+    Moment.epoch(),
+  ) fails Refusal.too_many_bookings
 }
 
 test "a booking is refused just when it can't be covered with all that's covered now" (seed: u64) {
@@ -60,7 +67,10 @@ test "a booking is refused just when it can't be covered with all that's covered
     visit.area = job.details.area
 
     offer = Offer { id: "offer", date: day, window: visit.window }
-    answer: Plan? = try_booking(state, visit.job, job, offer, now) catch :no_technician_free {
+    old_day = old_day_of(state, visit.job, job, now)
+    answer: Plan? = try_booking(
+      state, visit.job, job, old_day, offer, now,
+    ) catch :no_technician_free {
       none
     }
 

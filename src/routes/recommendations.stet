@@ -25,9 +25,10 @@ fn recommend(_: Clerk, request: Request, id: Str) -> Advice {
   now = Clock.now()
   database.read(request, state => {
     job = state.job(id)
+    old_day = schedule.old_day_of(state, id, job, now)
     var advice = Advice {}
     for offer in job.offers.sorted_by(offered => (offered.date, offered.window.earliest)) {
-      plan = schedule.try_booking(state, id, job, offer, now) catch reason {
+      plan = schedule.try_booking(state, id, job, old_day, offer, now) catch reason {
         advice.refused.push(RefusedOffer { offer: OfferView(offer), reason })
         continue
       }
