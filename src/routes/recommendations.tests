@@ -65,6 +65,19 @@ test "a job that's booked already doesn't compete with its own booking" {
   })
 }
 
+test "a move needs extra staff if the day that it leaves would" {
+  with_server(() => {
+    clerk = open_office(["ann", "bo"])
+    birch = scenes.book_by_way_of_birch(clerk)
+    _ = book(clerk, "Elm", monday, "08:00-09:00")
+    _ = offer(clerk, birch, monday, "10:00", "11:00")
+    expect advice_for(clerk, birch).needs_extra_staff.map(opening) == ["2027-03-01 10:00"]
+
+    scenes.set_travel(clerk, "hill", "lake", 40)
+    expect advice_for(clerk, birch).needs_extra_staff.is_empty()
+  })
+}
+
 test "once a day has begun, a window is recommended if whoever is out can still reach it" {
   with_server(() => {
     clerk = open_office(["ann", "bo"])
