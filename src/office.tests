@@ -107,10 +107,11 @@ fn Office.book_house(edit self, at: Size, day: Int, window: Window) {
   offer = times_of(window).put("date", dates[day]).put("inspection_minutes", window.duration)
   id = @clerk.post("/jobs/{house.id}/offers", offer.finish()).text_at("id")
   @houses[at].offers[id] = Booking { day, window }
-  @expect_right_advice(@houses[at])
+  is_recommended = @checked_advice(@houses[at]).recommended.any(shown => shown.id == id)
+  staff_before = @plans.map(plan => plan.technicians_used())
 
   reply = @clerk.put("/jobs/{house.id}/booking", json.object().put("offer", id).finish())
-  if not @can_move(house, day) {
+  if @cost_of_leaving(house, day) is none {
     expect reply.text_at("error") == "no_technician_free"
     return @expect_revised([])
   }
@@ -129,12 +130,22 @@ fn Office.book_house(edit self, at: Size, day: Int, window: Window) {
   // The day that a move leaves is revised as for a cancellation.
   left = house.booking?.day else day
   if left == day { @expect_revised([]) } else { @expect_revised([left]) }
+
+  // A recommendation promises that no day will need more people.
+  expect is_recommended == every each_day in 0..dates.size {
+    @plans[each_day].technicians_used() <= staff_before[each_day]
+  }
 }
 
-// Whether the day that the house is booked for now, if that's another, could do without it.
-fn Office.can_move(self, house: House, to: Int) -> Bool {
+// How many more technicians the day that the house would leave would use, or none if that day can't
+// do without it.
+fn Office.cost_of_leaving(self, house: House, to: Int) -> Int? {
   left = house.booking?.day else to
-  left == to or model.can_do_without(@plans[left], house.id, @conditions(left))
+  if left == to {
+    0
+  } else {
+    model.extra_staff_without(@plans[left], house.id, @conditions(left))
+  }
 }
 
 data ShownOffer { id: Text }
@@ -146,23 +157,24 @@ data ShownAdvice is Json {
   refused: List<ShownRefusal>,
 }
 
-// Every offer that the house has had is sorted as a search of that day's plans would sort it.
-fn Office.expect_right_advice(self, house: House) {
+// Every offer that the house has had is sorted as a search of every plan would sort it.
+fn Office.checked_advice(self, house: House) -> ShownAdvice {
   advice = json.decode<ShownAdvice>(@clerk.get("/jobs/{house.id}/recommendations").body)
   shown = advice.recommended.map(offer => "{offer.id} recommended")
     + advice.needs_extra_staff.map(offer => "{offer.id} needs_extra_staff")
     + advice.refused.map(refused => "{refused.offer.id} {refused.reason}")
   expected = house.offers.map((id, offer) => "{id} {@advice_on(house, offer)}")
   expect shown.sorted() == expected.sorted()
+  advice
 }
 
 fn Office.advice_on(self, house: House, offer: Booking) -> Text {
   conditions = @conditions(offer.day)
   if offer.window.earliest <= conditions.now { return "window_has_opened" }
-  if not @can_move(house, offer.day) { return "no_technician_free" }
+  extra_on_old_day = @cost_of_leaving(house, offer.day) else return "no_technician_free"
   extra = model.extra_staff(@plans[offer.day], house.visit(offer.window), conditions)
     else return "no_technician_free"
-  if extra > 0 { "needs_extra_staff" } else { "recommended" }
+  if extra > 0 or extra_on_old_day > 0 { "needs_extra_staff" } else { "recommended" }
 }
 
 fn times_of(window: Window) -> json.Writer {

@@ -208,11 +208,15 @@ fn Outlook.with_booking(day: Plan, new: Visit, conditions: Conditions) -> Outloo
   outlook
 }
 
-// Whether all the other visits that are covered could stay so, if this job moved to another day.
-pub fn can_do_without(day: Plan, job: Str, conditions: Conditions) -> Bool {
+// How many more technicians the day would use if this job moved to another, or none if the other
+// visits that are covered couldn't all stay so.
+pub fn extra_staff_without(day: Plan, job: Str, conditions: Conditions) -> Int? {
   outlook = Outlook.without(day, job, conditions)
   covered = outlook.ahead.filter(visit => is_with_someone_on_duty(day, visit.job, conditions))
-  fewest_people(outlook.positions, covered, conditions) <= conditions.available.size
+  if fewest_people(outlook.positions, covered, conditions) > conditions.available.size { return none }
+
+  needed = fewest_people(outlook.positions, outlook.ahead, conditions)
+  min(needed, conditions.available.size) - count_used(day, conditions)
 }
 
 // The jobs that have to be covered if this one is booked.
