@@ -3,7 +3,6 @@
 ## Open questions
 - What if a booking fits with every covered visit, but dropping one of those would now cover more? "Covers as many as it can" and "never costs another visit its cover" can't both hold then. Say that ann alone has Ash 08:00–14:00 and Elm 15:00–16:00, that Birch 08:00–10:00 and Cedar 13:00–16:00 are uncovered, and that Elm moves to 17:00. Here the booking is accepted and ann keeps Ash, though Birch, Cedar and Elm would be one more. The day's next revision that isn't a booking makes that swap.
 - The same clash can arise on the day that a booking moves away from, and there the other rule wins. If Elm moves to another day, ann is given Birch and Cedar at once, and Ash loses its cover. Should she keep Ash?
-- Should a move that needs another technician on the day that it leaves be recommended? It is here.
 
 ## What must always hold
 1. A technician is at each house when its window opens, even if every earlier inspector came at the last possible minute.
@@ -23,7 +22,7 @@
 - Technicians get no notice. They make their own way to their first house, and may be given a visit until they'd have to leave for it, even after they were released. Nobody is notified, so they have to check their agendas.
 - There are no shifts or breaks. A chain may span the whole day.
 - A booking is refused if its window has opened.
-- An offer needs extra staff if booking it would have its day use more technicians than it does now. That counts whoever has the job's present booking, and anyone who has finished or gone home.
+- An offer needs extra staff if booking it would have its day, or the day that the job leaves, use more technicians than it does now. That counts whoever has the job's present booking, and anyone who has finished or gone home. Freeing someone on one day doesn't make up for needing someone on the other.
 - While a job is booked or passed, its area is fixed, and its dates can't move so as to rule out that inspection.
 - Two visits for one job need no drive between them, unless its area was changed in between. A new address in the same area counts as the same house.
 - Areas are compared exactly as they're spelled.

@@ -28,14 +28,18 @@ pub fn book(edit state: State, id: Str, offer: Offer, now: Moment) {
 
 // What would become of the day that a job is booked for, if it moved to another. Taking a visit out
 // splits its chain, unless those on either side can be linked.
-pub data OldDay { date: Date, stays_covered: Bool }
+pub data OldDay { date: Date, stays_covered: Bool, needs_extra_staff: Bool }
 
 // Returns none unless the job is booked. This is the same for all of its offers.
 pub fn old_day_of(state: State, id: Str, job: Job, now: Moment) -> OldDay? {
   date = try job.booked_date()
   covered = Plan { chains: state.plan(date).chains.filter(chain => chain.technician is not none) }
   rest = covered.revised([:end(id, :canceled)], conditions_on(state, date, covered.visits(), now))
-  OldDay { date, stays_covered: not rest.is_short() }
+  OldDay {
+    date,
+    stays_covered: not rest.is_short(),
+    needs_extra_staff: rest.technicians_used() > covered.technicians_used(),
+  }
 }
 
 // Returns the plan that the offer's day would have, or fails with a Refusal.

@@ -213,7 +213,9 @@ fn Outlook.with_booking(day: Plan, new: Visit, conditions: Conditions) -> Outloo
 pub fn extra_staff_without(day: Plan, job: Str, conditions: Conditions) -> Int? {
   outlook = Outlook.without(day, job, conditions)
   covered = outlook.ahead.filter(visit => is_with_someone_on_duty(day, visit.job, conditions))
-  if fewest_people(outlook.positions, covered, conditions) > conditions.available.size { return none }
+  if fewest_people(outlook.positions, covered, conditions) > conditions.available.size {
+    return none
+  }
 
   needed = fewest_people(outlook.positions, outlook.ahead, conditions)
   min(needed, conditions.available.size) - count_used(day, conditions)

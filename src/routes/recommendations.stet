@@ -33,10 +33,11 @@ fn recommend(_: Clerk, request: Request, id: Str) -> Advice {
         continue
       }
 
-      if plan.technicians_used() <= state.plan(offer.date).technicians_used() {
-        advice.recommended.push(OfferView(offer))
-      } else {
+      if plan.technicians_used() > state.plan(offer.date).technicians_used()
+          or (old_day is some(left) and left.date != offer.date and left.needs_extra_staff) {
         advice.needs_extra_staff.push(OfferView(offer))
+      } else {
+        advice.recommended.push(OfferView(offer))
       }
     }
 
