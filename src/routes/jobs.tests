@@ -57,3 +57,17 @@ test "a technician who went to the wrong area is given time to drive to the righ
     expect clerk.get("/plans/{monday}").text_at("chains.0.stops.1.leave_by") == "09:30"
   })
 }
+
+test "a technician who went to the wrong house is given time to drive across its area" {
+  with_server(() => {
+    clerk = open_office(["ann"])
+    ash = book(clerk, "Ash", monday, "08:00-12:00")
+    wait(5h)
+    expect clerk.patch(ash, `{"address":"Ash Lane"}`).status() == 200
+
+    // It's 09:00, and houses in town are 20 minutes apart.
+    expect try_to_book(clerk, ash, monday, "09:05-12:00") == "no_technician_free"
+    expect try_to_book(clerk, ash, monday, "09:30-12:00") == "booked"
+    expect clerk.get("/plans/{monday}").text_at("chains.0.stops.1.leave_by") == "09:10"
+  })
+}
