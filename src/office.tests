@@ -26,6 +26,10 @@ type Office {
   staff: List<Employee> = [],
   travel: Travel = Travel {},
   plans: List<Plan> = [Plan {}, Plan {}],  // as they were last shown
+
+  // The area of each of the first day's stops whose job has had a new address since it began. A
+  // stop that has begun keeps its technician and its position, which are the key.
+  old_areas: Map<(Text, Int), Text> = Map(),
 }
 
 fn Office.conditions(self, day: Int) -> Conditions {
@@ -53,7 +57,7 @@ data ShownPlan is Json { chains: List<ShownChain> }
 // Reads the day's plan, which has to have just the visits that the office has booked.
 fn Office.read_plan(self, day: Int) -> Plan {
   shown = json.decode<ShownPlan>(@clerk.get("/plans/{dates[day]}").body)
-  plan = Plan {
+  var plan = Plan {
     chains: shown.chains.map(chain => {
       Chain { technician: chain.technician, stops: chain.stops.map(stop => @read_stop(stop)) }
     }),
@@ -65,7 +69,22 @@ fn Office.read_plan(self, day: Int) -> Plan {
   })
 
   expect plan.booked().sorted_by(visit => visit.job[..]) == booked.sorted_by(visit => visit.job[..])
+  if day == 0 {
+    plan.chains = plan.chains.map(chain => @with_old_addresses(chain))
+  }
+
   plan
+}
+
+fn Office.with_old_addresses(self, chain: Chain) -> Chain {
+  technician = chain.technician else return chain
+  var stops = copy chain.stops
+  for at, edit stop in stops {
+    area = @old_areas.get((technician.id, at)) else continue
+    stop.visit = Visit { ..stop.visit, area, is_at_old_address: true }
+  }
+
+  Chain { technician, stops }
 }
 
 fn Office.read_stop(self, shown: ShownStop) -> Stop {
@@ -235,6 +254,35 @@ fn Office.fail_inspection(edit self) {
   @expect_revised([0])
 }
 
+// Someone turns out to have been sent to the wrong house, which is booked again before or after
+// that's corrected.
+fn Office.send_to_wrong_house(edit self) {
+  begun = @plans[0].visits().filter(visit => visit.window.earliest <= @now)
+  job = @rng.choice(begun)?.job else return
+  at = @houses.find_where(house => house.id == job) else panic("no such job was added")
+  corrects_first = @rng.below(2) == 0
+  if corrects_first { @correct_address(at) }
+  @book_house(at, 0, model.random_visit(edit @rng, job, @now).window)
+  if not corrects_first { @correct_address(at) }
+}
+
+fn Office.correct_address(edit self, at: Size) {
+  house = @houses[at]
+  for chain in @plans[0].chains {
+    technician = chain.technician else continue
+    for position, stop in chain.stops {
+      if stop.visit.job == house.id and stop.visit.window.earliest - stop.drive <= @now {
+        @old_areas[(technician.id, position)] = stop.visit.area
+      }
+    }
+  }
+
+  if house.booking is none { @houses[at].area = model.areas[@rng.below(3)] }
+  details = json.object().put("address", "{@now} High Street").put("area", @houses[at].area)
+  expect @clerk.patch("/jobs/{house.id}", details.finish()).status() == 200
+  @expect_revised([0])
+}
+
 fn Office.set_travel(edit self) {
   (from, to) = (model.areas[@rng.below(3)], model.areas[@rng.below(3)])
   there = tick * @rng.below(5)
@@ -320,13 +368,14 @@ test "whatever is sent, each day uses the fewest technicians and covers the most
     office.pass(3 * 60)
     for step in 0..32 {
       office.pass(tick)
-      match office.rng.below(16) {
+      match office.rng.below(17) {
         0..=4 => office.book()
         5 => office.cancel()
         6..=8 => office.narrow()
         9 => office.fail_inspection()
         10 | 11 => office.set_travel()
         12..=14 => office.change_day_off()
+        15 => office.send_to_wrong_house()
         else => if office.staff.size < 3 { office.hire("new{step}") } else { office.dismiss() }
       }
     }

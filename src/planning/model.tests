@@ -42,7 +42,7 @@ pub fn random_part(edit rng: random.Rng, window: Window) -> Window {
 }
 
 fn drive(from: Visit, to: Visit, travel: Travel) -> Int? {
-  if (from.job, from.area) == (to.job, to.area) { return 0 }
+  if (from.job, from.area) == (to.job, to.area) and not from.is_at_old_address { return 0 }
   try (try travel.minutes.get(from.area)).get(to.area)
 }
 

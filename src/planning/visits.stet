@@ -25,8 +25,9 @@ pub type Outcome = passed | failed | canceled | postponed
 
 pub data Ending { outcome: Outcome, at: Minutes }
 
-// One wait for an inspector at a job's house.
-pub data Visit { job: Text, area: Text, window: Window, ending: Ending? = none }
+// One wait for an inspector at a job's house. It `is_at_old_address` if the job's address was
+// changed after it had begun.
+pub data Visit { job: Text, area: Text, window: Window, ending: Ending? = none, is_at_old_address: Bool = false }
 
 // When the technician is sure to be free to leave.
 pub fn Visit.free_at(self) -> Minutes { @ending?.at else @window.worst_end() }
@@ -46,7 +47,7 @@ pub data Travel { minutes: Map<Text, Map<Text, Minutes>> = Map() }
 
 // Returns none if the clerk hasn't entered that time.
 pub fn Travel.between(self, from: Visit, to: Visit) -> Minutes? {
-  claim if from.job == to.job and from.area == to.area {
+  claim if from.job == to.job and from.area == to.area and not from.is_at_old_address {
     result == 0
   } else if @minutes.get(from.area) is some(times) {
     result == times.get(to.area)
