@@ -24,7 +24,7 @@
 - A booking is refused if its window has opened.
 - An offer needs extra staff if booking it would have its day, or the day that the job leaves, use more technicians than it does now. That counts whoever has the job's present booking, and anyone who has finished or gone home. Freeing someone on one day doesn't make up for needing someone on the other.
 - While a job is booked or passed, its area is fixed, and its dates can't move so as to rule out that inspection.
-- Two visits for one job need no drive between them, unless its area was changed in between. A new address in the same area counts as the same house.
+- Two visits for one job need no drive between them, unless its area or address was changed after the first began. Any edit to the address counts, even of its spelling. A visit that's under way stays with its technician, who has to read the new address in their agenda.
 - Areas are compared exactly as they're spelled.
 - An inspection has to end by midnight. Times are by the wall clock, with no allowance for a clock change during a chain.
 - A visit begins when its technician has to leave the house before, or for a first visit, when its window opens.

@@ -65,7 +65,7 @@ The quotas are 200 bookings a day and 5,000 at once, 100 offers a job, 1,000 day
 ## What's proved, checked and tested
 
 **Proved** of each plan that `Plan.revised` returns, which is what's saved (src/planning/plan.stet):
-- Each drive that's still to be made takes the entered time, and ends by when the next window opens, whenever in its window the inspector before came.
+- Each drive that's still to be made takes the entered time, and ends by when the next window opens, whenever in its window the inspector before came. Two visits that the plan shows at one house need no drive.
 - No available technician has two chains.
 - If the available technicians could cover all of the plan's remaining visits, starting from those that it shows as begun, it covers them all, and no fewer technicians could.
 - Except after a booking, they couldn't cover more of those visits without leaving one that has begun.
@@ -88,6 +88,7 @@ It's also **proved** that no job ever holds an inspection date on or before its 
 **Only tested.** Generated days are played on the planner, and through the routes with bookings that move between days (src/office.tests). After each step, the plans are compared with a search of every plan. That covers:
 - That each route revises the days that it should, so that a short day still covers the most, and keeps the most of those that were covered.
 - That a booking is refused for lack of staff exactly when it can't be covered along with the covered visits of that day, and of any day that it leaves.
+- That a job's visits aren't taken to be at one house once its address has changed.
 - Which offers are recommended, need extra staff, or are refused for lack of it.
 
 Other tests cover:

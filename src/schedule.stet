@@ -2,7 +2,7 @@
 import json { Json }
 import time { Date }
 import ./calendar
-import ./job { Job, Note, Offer, Verdict }
+import ./job { Details, Job, Note, Offer, Verdict }
 import ./planning/plan { Change, Plan }
 import ./planning/visits { Conditions, Minutes, Outcome, Technician, Travel, Visit, Window }
 import ./refusal { Refusal }
@@ -75,6 +75,19 @@ pub fn try_booking(
   }
 
   plan
+}
+
+pub fn set_details(edit state: State, id: Str, details: Details, now: Moment) {
+  var job = state.job(id)
+  is_new_address = details.address != job.details.address
+  job.set_details(details)
+  state.jobs.put(id, job)
+
+  // Only today can a visit that has begun be followed by another.
+  today = calendar.date_of(now)
+  if is_new_address and state.plan(today).visits().any(visit => visit.job == id) {
+    revise(edit state, today, [:new_address(id)], now)
+  }
 }
 
 pub fn cancel(edit state: State, id: Str, now: Moment) {

@@ -1,7 +1,6 @@
 import random
 import settings
 import zone
-import ./job { Details }
 import ./planning/model
 import ./planning/samples
 import ./state { DayOff }

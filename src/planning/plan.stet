@@ -20,7 +20,11 @@ pub data Chain { technician: Technician?, stops: List<Stop> }
 
 pub data Plan { chains: List<Chain> = [] }
 
-pub type Change = add(Visit) | narrow(job: Text, to: Window) | end(job: Text, outcome: Outcome)
+pub type Change =
+  | add(Visit)
+  | narrow(job: Text, to: Window)
+  | end(job: Text, outcome: Outcome)
+  | new_address(job: Text)
 
 pub fn Plan.revised(self, changes: [Change], conditions: Conditions) -> Plan {
   // Everyone is in time for each visit still to come, whenever the inspectors arrive.
@@ -48,6 +52,7 @@ pub fn Plan.revised(self, changes: [Change], conditions: Conditions) -> Plan {
         drafts.push(Draft { technician: none, begun: [], ahead: [visit], is_new: true })
       :narrow(job, window) => for edit draft in drafts { draft.narrow(job, window, now) }
       :end(job, outcome) => for edit draft in drafts { draft.end(job, outcome, now) }
+      :new_address(job) => for edit draft in drafts { draft.mark_old_address(job, now) }
     }
   }
 
@@ -131,7 +136,17 @@ fn Draft.narrow(edit self, job: Str, window: Window, now: Int) {
   } else {
     // There's no need to wait there now, and anyone may take the later window.
     @end(job, :postponed, now)
-    @ahead.insert(0, Visit { ..visit, window })
+    @ahead.insert(0, Visit { ..visit, window, is_at_old_address: false })
+  }
+}
+
+// Whoever has already left for this job may have gone to the wrong house.
+fn Draft.mark_old_address(edit self, job: Str, now: Int) {
+  proved require ends_with_begun(@begun, @technician, now)
+  claim ends_with_begun(@begun, @technician, now)
+
+  for edit stop in @begun {
+    if stop.visit.job == job { stop.visit.is_at_old_address = true }
   }
 }
 

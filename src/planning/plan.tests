@@ -52,6 +52,14 @@ test "a visit that's canceled on the way there is where the next drive starts" {
     == "ann: a b(canceled), bo: c"
 }
 
+test "a visit that's postponed after its address was corrected is at the new one" {
+  changes: List<Change> = [:new_address("a"), :narrow("a", window(1000, 1200))]
+  moved = plan_of([visit("a", 800, 1200)]).revised(changes, conditions(clock(900)))
+  again = moved.revised([:narrow("a", window(1100, 1200))], conditions(clock(1000)))
+  expect again.summary() == "ann: a(postponed) a(postponed) a"
+  expect again.chains[0].stops.map(stop => stop.drive) == [0, 20, 0]
+}
+
 test "a day off hands over a whole chain, or else what the others can fit in" {
   before = plan_of([visit("a", 800, 900), visit("b", 800, 900), visit("c", 1300, 1400)])
   expect before.summary() == "ann: a c, bo: b"

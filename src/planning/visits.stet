@@ -27,7 +27,13 @@ pub data Ending { outcome: Outcome, at: Minutes }
 
 // One wait for an inspector at a job's house. It `is_at_old_address` if the job's address was
 // changed after it had begun.
-pub data Visit { job: Text, area: Text, window: Window, ending: Ending? = none, is_at_old_address: Bool = false }
+pub data Visit {
+  job: Text,
+  area: Text,
+  window: Window,
+  ending: Ending? = none,
+  is_at_old_address: Bool = false,
+}
 
 // When the technician is sure to be free to leave.
 pub fn Visit.free_at(self) -> Minutes { @ending?.at else @window.worst_end() }
@@ -37,9 +43,10 @@ pub fn Visit.is_over(self, now: Int) -> Bool { @ending is not none or @window.wo
 // Whether this is the job's booked inspection, and not the record of an earlier one.
 pub fn Visit.is_booked_for(self, job: Str) -> Bool { @job == job and @ending is none }
 
-// A job's area can be corrected between two of its visits, and the second is then somewhere else.
-pub fn Visit.is_at_same_house(self, other: Visit) -> Bool {
-  @job == other.job and @area == other.area
+// A job's area or address can be corrected between two of its visits, and the later one is then
+// somewhere else.
+pub fn Visit.is_at_same_house(self, later: Visit) -> Bool {
+  @job == later.job and @area == later.area and not @is_at_old_address
 }
 
 // Driving times, by the area that they're from and then the one that they're to.

@@ -64,11 +64,9 @@ fn show(_: Clerk, request: Request, id: Str) -> JobView {
 }
 
 fn change(clerk: Clerk, request: Request, id: Str, patch: http.Patch<Details>) -> Response {
-  database.write(request, clerk, (state, _) => {
-    var job = state.job(id)
-    job.set_details(patch.applied_to(job.details))
-    state.jobs.put(id, job)
-    http.json_of(200, view(id, job))
+  database.write(request, clerk, (state, tx) => {
+    schedule.set_details(edit state, id, patch.applied_to(state.job(id).details), tx.now)
+    http.json_of(200, view(id, state.job(id)))
   })
 }
 
