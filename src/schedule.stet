@@ -1,6 +1,7 @@
 // Keeps the stored jobs and each day's plan in step.
 import json { Json }
 import time { Date }
+import server/http
 import ./calendar
 import ./job { Details, Job, Note, Offer, Verdict }
 import ./planning/plan { Change, Plan }
@@ -8,9 +9,13 @@ import ./planning/visits { Conditions, Minutes, Outcome, Technician, Travel, Vis
 import ./refusal { Refusal }
 import ./state { State }
 
-// These keep the largest change, which revises every day to come, within a request's time.
+// These bound the largest change, which revises every day to come.
 const max_bookings_per_day = 200
 const max_bookings = 5_000
+
+// For the routes that call `revise_upcoming`. At the quotas, that can take longer than the second
+// that a change usually gets.
+pub const revises_every_day = http.Options { cpu: 15s }
 
 // Books the job in this window, in place of any booking that it has.
 pub fn book(edit state: State, id: Str, offer: Offer, now: Moment) {

@@ -11,9 +11,11 @@ import /src/schedule
 import /src/state { database }
 
 pub fn add_routes(edit router: http.Router<Text>) {
-  router.with(members.slow, group => group.write("POST /technicians", add))
   router.read("GET /technicians", list)
-  router.write("DELETE /technicians/:id", remove)
+  router.with(schedule.revises_every_day, group => {
+    group.with(members.slow, hashing => hashing.write("POST /technicians", add))
+    group.write("DELETE /technicians/:id", remove)
+  })
 }
 
 data NewTechnician is Json { name: Text, password: Text }
