@@ -3,6 +3,8 @@
 ## Open questions
 - What if a booking fits with every covered visit, but dropping one of those would now cover more? "Covers as many as it can" and "never costs another visit its cover" can't both hold then. Say that ann alone has Ash 08:00–14:00 and Elm 15:00–16:00, that Birch 08:00–10:00 and Cedar 13:00–16:00 are uncovered, and that Elm moves to 17:00. Here the booking is accepted and ann keeps Ash, though Birch, Cedar and Elm would be one more. The day's next revision that isn't a booking makes that swap.
 - The same clash can arise on the day that a booking moves away from, and there the other rule wins. If Elm moves to another day, ann is given Birch and Cedar at once, and Ash loses its cover. Should she keep Ash?
+- Should a technician who becomes free be sent to an uncovered window that has already opened? If ann withdraws her day off at 09:00, Ash 08:00–12:00 stays uncovered here while she's idle, unless the clerk narrows it to a later start. Sending her would catch most inspectors, but the plan would call a visit covered whose inspector may have come and gone.
+- Are there ever inspections on the night that the clocks change? No allowance is made here. In spring, a chain that spans the skipped hour can be an hour short of time. In autumn, a visit that ended in the repeated hour counts as unfinished again, and if its technician has gone off duty, changes that touch that day fail with 500 until the clock catches up. If there are, times would need their UTC offsets.
 
 ## What must always hold
 1. A technician is at each house when its window opens, even if every earlier inspector came at the last possible minute.
@@ -33,6 +35,7 @@
 - A result can be entered from when the window opens, however late. Until then the job stays booked.
 - After a failure, the clerk can move `installation_ends` to allow for repairs.
 - A technician can't take the day off or be removed while on a visit.
+- A day that has passed can't be taken off, but one that was taken can still be withdrawn.
 - An uncovered window that has opened gets no technician unless it's narrowed to a later start.
 - A chain goes to whoever had its first visit, or else another of its visits, or else to the free technician who was added first.
 - Among equally small plans, one that releases the technicians who have finished is preferred.

@@ -65,7 +65,7 @@ The quotas are 200 bookings a day and 5,000 at once, 100 offers a job, 1,000 day
 ## What's proved, checked and tested
 
 **Proved** of each plan that `Plan.revised` returns, which is what's saved (src/planning/plan.stet):
-- Each drive that's still to be made takes the entered time, and ends by when the next window opens, whenever in its window the inspector before came. Two visits that the plan shows at one house need no drive.
+- Each drive that's still to be made takes the entered time, and ends by when the next window opens, whenever in its window the inspector before came. Two visits for one job need no drive, unless the plan has recorded a change of area or address between them.
 - No available technician has two chains.
 - If the available technicians could cover all of the plan's remaining visits, starting from those that it shows as begun, it covers them all, and no fewer technicians could.
 - Except after a booking, they couldn't cover more of those visits without leaving one that has begun.
@@ -96,3 +96,4 @@ Other tests cover:
 - Agendas, who gets which chain, and local time.
 - That every route keeps a technician from another's data and from the clerk's, and that a reply about something else doesn't give away another's day off or visit. A technician's own agenda, and the `is_short` in the reply to their day off, do depend on the others'.
 - Races, crashes and disk faults, in simulation.
+- That every day can still be revised at the quotas (slow/quotas.stet, which is run by hand).
