@@ -1,11 +1,5 @@
 # Notes
 
-## Open questions
-- What if a booking fits with every covered visit, but dropping one of those would now cover more? "Covers as many as it can" and "never costs another visit its cover" can't both hold then. Say that ann alone has Ash 08:00–14:00 and Elm 15:00–16:00, that Birch 08:00–10:00 and Cedar 13:00–16:00 are uncovered, and that Elm moves to 17:00. Here the booking is accepted and ann keeps Ash, though Birch, Cedar and Elm would be one more. The day's next revision that isn't a booking makes that swap.
-- The same clash can arise on the day that a booking moves away from, and there the other rule wins. If Elm moves to another day, ann is given Birch and Cedar at once, and Ash loses its cover. Should she keep Ash?
-- Should a technician who becomes free be sent to an uncovered window that has already opened? If ann withdraws her day off at 09:00, Ash 08:00–12:00 stays uncovered here while she's idle, unless the clerk narrows it to a later start. Sending her would catch most inspectors, but the plan would call a visit covered whose inspector may have come and gone.
-- Are there ever inspections on the night that the clocks change? No allowance is made here. In spring, a chain that spans the skipped hour can be an hour short of time. In autumn, a visit that ended in the repeated hour counts as unfinished again, and if its technician has gone off duty, changes that touch that day fail with 500 until the clock catches up. If there are, times would need their UTC offsets.
-
 ## What must always hold
 1. A technician is at each house when its window opens, even if every earlier inspector came at the last possible minute.
 2. A day that can be covered uses the fewest technicians that can cover its booked windows, leaving the visits that have begun where they are.
@@ -15,6 +9,9 @@
 6. Only the clerk books inspections and edits jobs, travel times and the list of technicians. A technician changes only their own days off, and reports only on their own visits.
 7. Whenever a day's plan is revised, it covers as many visits as the available technicians can, leaving the visits that have begun where they are. After a booking, that's as many as rule 8 allows.
 8. A booking is refused with `no_technician_free` exactly when the available technicians can't cover it together with every other visit that's covered, on its day and on any day that it moves from. Recommendations agree with that. It never costs another visit its cover, except where the day that it leaves then covers more.
+9. A proposal always fits: booked at once, it's accepted and uses just the staff that it said. If it's called best, no set that fits is better.
+10. A list is booked whole or not at all, and never costs another visit its cover. It's accepted exactly when all of its jobs are waiting and the set fits, in whatever order it's given.
+11. Every rule for plans and inspection dates holds however the bookings were made.
 
 ## Other rules
 - One server serves one installer, in one time zone.
@@ -28,7 +25,8 @@
 - While a job is booked or passed, its area is fixed, and its dates can't move so as to rule out that inspection.
 - Two visits for one job need no drive between them, unless its area or address was changed after the first began. Any edit to the address counts, even of its spelling. A visit that's under way stays with its technician, who has to read the new address in their agenda.
 - Areas are compared exactly as they're spelled.
-- An inspection has to end by midnight. Times are by the wall clock, with no allowance for a clock change during a chain.
+- An inspection has to end by midnight.
+- There are no inspections while the clocks change. Times are by the wall clock, and the service doesn't refuse such a window.
 - A visit begins when its technician has to leave the house before, or for a first visit, when its window opens.
 - A visit that's canceled or narrowed to a later start after it has begun stays in the plan, as `canceled` or `postponed`. Its technician still counts as used that day, and their next drive starts from there.
 - A window only narrows. To widen it, the clerk books again. Offers stay until they're deleted.
@@ -36,8 +34,14 @@
 - After a failure, the clerk can move `installation_ends` to allow for repairs.
 - A technician can't take the day off or be removed while on a visit.
 - A day that has passed can't be taken off, but one that was taken can still be withdrawn.
-- An uncovered window that has opened gets no technician unless it's narrowed to a later start.
+- An uncovered window that has opened gets nobody, even if a technician becomes free, unless it's narrowed to a later start.
+- A day that gains a booking keeps its covered visits, even if dropping one would cover more. Its next revision that isn't a booking makes that swap.
+- A day that a booking leaves may swap at once, uncovering one visit to cover more.
 - A chain goes to whoever had its first visit, or else another of its visits, or else to the free technician who was added first.
 - Among equally small plans, one that releases the technicians who have finished is preferred.
 - Among plans that cover equally many visits, the one chosen keeps covered the most of those that were with a technician who is still available. They may pass to another technician. Any further tie is arbitrary, and takes no account of permit dates.
 - The uncovered visits still to come are shown in as few chains as they can form among themselves.
+- A set of new bookings fits if each meets the rules on dates and opened windows, together they keep the quotas, and on each day the available technicians can cover them all along with every visit that's covered now. Their chains may go by way of a visit that's uncovered now, as for a single booking.
+- The best set books the most urgent jobs, then the most jobs, then leaves the least total of `technicians_used`, and then has the least sum of dates. Any further tie is arbitrary, but the same request on the same data gets the same answer.
+- Only a waiting job is urgent, so one that's booked or passed isn't, whenever its permit expires.
+- A proposal holds nothing for the clerk. Its set may no longer fit by the time that it's booked.

@@ -62,6 +62,8 @@ Everyone uses `POST /login` (`name`, `password`), which gives their `id` and `to
 
 The quotas are 200 bookings a day and 5,000 at once, 100 offers a job, 1,000 days off to come for each technician, and 64 KiB for a request's body.
 
+**There can be no inspections while the clocks change.** Times are by the wall clock, and the service doesn't refuse such a window, so the clerk mustn't book one. A chain that spans the skipped hour in spring could be an hour short of time. After a visit in autumn's repeated hour, changes to that day could fail until the clock catches up.
+
 ## What's proved, checked and tested
 
 **Proved** of each plan that `Plan.revised` returns, which is what's saved (src/planning/plan.stet):
