@@ -84,6 +84,40 @@ test "whatever fails, a booking that moves is on exactly one day" {
   })
 }
 
+test "of lists that race for a job or a technician, one is booked whole and the others not at all" {
+  with_server(() => {
+    clerk = scenes.open_office(["ann"])
+    ash = scenes.new_pick(clerk, "Ash", tuesday, "08:00-12:00")
+    birch = scenes.new_pick(clerk, "Birch", tuesday, "08:00-12:00")
+    own = List.filled_by(3, at => scenes.new_pick(clerk, "Elm", "2027-03-1{at}", "08:00-12:00"))
+    lists = [[own[0], ash], [own[1], ash], [own[2], birch]]
+    statuses = simulate(
+      only: [],
+      () => tasks.map_index(3, at => scenes.book_list(clerk, lists[at]).status()),
+    )
+    expect statuses.sorted() == [200, 409, 409]
+    expect clerk.get("/jobs?status=booked").int_at("jobs.size") == 2
+    for at, status in statuses {
+      expect chains_on(clerk, "2027-03-1{at}") == if status == 200 { "ann: Elm" } else { "" }
+    }
+  })
+}
+
+test "whatever fails, a list is booked whole or not at all" {
+  with_server(() => {
+    clerk = scenes.open_office(["ann"])
+    dates = [tuesday, scenes.wednesday]
+    list = dates.map(date => scenes.new_pick(clerk, "Ash", date, "08:00-12:00"))
+    reply = simulate(() => scenes.book_list(clerk, list))
+
+    booked = clerk.get("/jobs?status=booked").int_at("jobs.size")
+    expect booked == 2 or (booked == 0 and reply.end is not :status(200))
+    for date in dates {
+      expect chains_on(clerk, date) == if booked == 2 { "ann: Ash" } else { "" }
+    }
+  })
+}
+
 // The access test adds technicians of its own. Those who are idle take the day off meanwhile, so
 // that the visit goes to the one at `path`.
 fn book_for(clerk: TestClient, path: Str, job: Str, date: Str, window: Str) {
@@ -119,6 +153,9 @@ fn set_up_technician(name: Str) -> Customer {
   expect technician.put("{job}/window", `{"earliest":"08:00","latest":"11:00"}`).status() == 204
   expect clerk.get("/plans/{tuesday}").status() == 200
 
+  pick = scenes.new_pick(clerk, "{name} Road", "2027-03-04", "08:00-12:00")
+  expect scenes.book_list(clerk, [pick]).status() == 200
+
   Customer {
     people: [technician],
     staff: [clerk],
@@ -128,6 +165,7 @@ fn set_up_technician(name: Str) -> Customer {
       "/jobs/* except /jobs/:id/window /jobs/:id/results",
       "/plans/*",
       "/travel-times",
+      "/bookings",
     ],
     leavers: [(spare, spare.new_request("POST", "/logout", ""))],
   }
@@ -144,6 +182,7 @@ test "a technician can't tell that another has a day off, or a visit" {
     clerk = scenes.open_office([])
     (ann_path, _) = (hire(clerk, "ann"), hire(clerk, "bo"))
     (path, body) = morning_booking(clerk, "Ash")
+    pick = scenes.new_pick(clerk, "Birch", tuesday, "08:00-12:00")
     bo = log_in("bo")
     _ = worlds.secretly(owner: clerk, outsiders: [bo, anonymous()], () => {
       if is_day_off {
@@ -154,10 +193,12 @@ test "a technician can't tell that another has a day off, or a visit" {
     })
 
     _ = bo.post(path.replace("booking", "results"), `{"verdict":"passed"}`)
+    _ = scenes.book_list(bo, [pick])
     _ = bo.post("/password", `{"password":"bo password","new_password":"only mine now"}`)
   })
 }
 
 test "no sequence of requests breaks a rule" (seed: request_search.Seed) {
+  set_time_limit(120s)
   request_search.run(with_server, seed, set_up_technician)
 }

@@ -4,6 +4,7 @@ import error
 pub table Refusal           | message: Literal {
   installation_not_ended    | "An inspection has to be after the last day of installation."
   permit_expired            | "The permit expires before that day."
+  already_booked            | "This job already has a booked inspection."
   already_passed            | "This job has passed its inspection."
   not_booked                | "This job has no booked inspection."
   window_has_opened         | "That window has already opened."

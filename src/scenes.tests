@@ -1,11 +1,12 @@
 // Helpers for the tests that run the real server on a simulated network, disk and clock.
-import json
+import json { Json }
 import server/scenarios { Reply, TestClient, anonymous, as_user }
 import ./main as program
 
 // Scenes start on this Monday, just after 04:00 in New York.
 pub const monday = "2027-03-01"
 pub const tuesday = "2027-03-02"
+pub const wednesday = "2027-03-03"
 
 pub fn with_server(scene: fn()) {
   scenarios.run(
@@ -100,4 +101,41 @@ pub fn chains_on(clerk: TestClient, date: Str) -> Text {
   }
 
   chains.join(", ")
+}
+
+// The ids of a job and of one of its offers.
+pub data Pick { job: Text, offer: Text }
+data Picks is Json { bookings: List<Pick> }
+
+// Offers a window such as "08:00-12:00" to the job at this path.
+pub fn pick(clerk: TestClient, job: Str, date: Str, window: Str) -> Pick {
+  id = offer(clerk, job, date, window[..5], window[6..]).text_at("id")
+  Pick { job: job.trim_prefix("/jobs/"), offer: id }
+}
+
+// Adds a job that has one offer.
+pub fn new_pick(
+  clerk: TestClient,
+  address: Str,
+  date: Str,
+  window: Str,
+  area: Str = "town",
+) -> Pick {
+  pick(clerk, add_job(clerk, address, area), date, window)
+}
+
+pub fn book_list(clerk: TestClient, bookings: [Pick]) -> Reply {
+  clerk.post("/bookings", json.encode(Picks { bookings }))
+}
+
+// Describes each item of a list in the reply, by the values of these fields.
+pub fn listed(reply: Reply, list: Str, fields: [Str]) -> List<Text> {
+  List.filled_by(reply.int_at("{list}.size"), at => {
+    fields.map(field => reply.json_at("{list}.{at}.{field}").replace(`"`, "")).join(" ")
+  })
+}
+
+// Describes the reply's `days`, as in "2027-03-02 0 1".
+pub fn days_in(reply: Reply) -> List<Text> {
+  listed(reply, "days", ["date", "technicians_before", "technicians_after"])
 }

@@ -13,8 +13,8 @@ import ./state { State }
 const max_bookings_per_day = 200
 const max_bookings = 5_000
 
-// For the routes that call `revise_upcoming`. At the quotas, that can take longer than the second
-// that a change usually gets.
+// For the routes that call `revise_upcoming`, or book a list. At the quotas, that can take longer
+// than the second that a change usually gets.
 pub const revises_every_day = http.Options { cpu: 15s }
 
 // Books the job in this window, in place of any booking that it has.
@@ -56,30 +56,40 @@ pub fn try_booking(
   offer: Offer,
   now: Moment,
 ) -> Plan {
-  if job.why_not_bookable(offer.date) is some(refusal) { fail refusal }
-  if offer.window.has_opened(calendar.minutes_into(offer.date, now)) {
-    fail Refusal.window_has_opened
-  }
-
-  if job.status is :waiting and state.count_jobs(:booked) >= max_bookings {
+  if why_not_usable(job, offer, now) is some(refusal) { fail refusal }
+  if (job.status is :waiting and room_in_all(state) < 1)
+      or (job.booked_date() != offer.date and room_in(state.plan(offer.date)) < 1) {
     fail Refusal.too_many_bookings
   }
 
-  visit = Visit { job: id, area: job.details.area, window: offer.window }
-  plan = revised(state, offer.date, [:end(id, :canceled), :add(visit)], now)
-  if plan.booked().size > max_bookings_per_day { fail Refusal.too_many_bookings }
-
-  // If any plan covers this visit and all that are covered now, the planner has chosen one.
-  were_uncovered = state.plan(offer.date).uncovered_jobs()
-  if plan.uncovered_jobs().any(uncovered => uncovered == id or not were_uncovered.has(uncovered)) {
-    fail Refusal.no_technician_free
-  }
-
+  plan = plan_with(state, offer.date, [visit_for(id, job, offer)], now)
+    else fail Refusal.no_technician_free
   if old_day is some(left) and left.date != offer.date and not left.stays_covered {
     fail Refusal.no_technician_free
   }
 
   plan
+}
+
+// Applies the rules on dates and opened windows.
+pub fn why_not_usable(job: Job, offer: Offer, now: Moment) -> Refusal? {
+  if job.why_not_bookable(offer.date) is some(refusal) { return refusal }
+  if offer.window.has_opened(calendar.minutes_into(offer.date, now)) { return :window_has_opened }
+  none
+}
+
+// How many more bookings the quotas allow.
+pub fn room_in_all(state: State) -> Int { max_bookings - state.count_jobs(:booked) }
+pub fn room_in(plan: Plan) -> Int { max_bookings_per_day - plan.booked().size }
+
+pub fn visit_for(id: Str, job: Job, offer: Offer) -> Visit {
+  Visit { job: id, area: job.details.area, window: offer.window }
+}
+
+// Returns the day's plan with these bookings, or none if it has too few technicians for them.
+pub fn plan_with(state: State, date: Date, new: [Visit], now: Moment) -> Plan? {
+  plan = state.plan(date)
+  plan.with_bookings(new, conditions_on(state, date, plan.visits() + new, now))
 }
 
 pub fn set_details(edit state: State, id: Str, details: Details, now: Moment) {

@@ -59,6 +59,17 @@ pub fn Plan.revised(self, changes: [Change], conditions: Conditions) -> Plan {
   relink(drafts, conditions)
 }
 
+// Returns the plan with these visits, each in place of any that its job has booked, or none if they
+// can't all be covered along with those that are covered now.
+pub fn Plan.with_bookings(self, new: [Visit], conditions: Conditions) -> Plan? {
+  moves = new.map(visit => Change.end(visit.job, :canceled))
+  plan = @revised(moves + new.map(visit => Change.add(visit)), conditions)
+
+  // If any plan covers them all, the planner has chosen one.
+  may_be_uncovered = @uncovered_jobs().filter(job => new.all(visit => visit.job != job))
+  if plan.uncovered_jobs().all(job => may_be_uncovered.has(job)) { plan } else { none }
+}
+
 pub fn Plan.visits(self) -> List<Visit> {
   @chains.flat_map(chain => chain.stops.map(stop => stop.visit))
 }

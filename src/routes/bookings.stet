@@ -1,25 +1,31 @@
-// The routes for a job's booked inspection.
+// The routes that book inspections, singly or in a list.
 import error
 import json { Json }
 import server/http { Request, Response }
 import server/verbs { Verbs }
 import /src/access { Clerk }
+import /src/booking_list { Entry, ListRefusal, StaffChange }
+import /src/job { Offer }
+import /src/refusal { Refusal }
 import /src/schedule
-import /src/state { database }
+import /src/state { State, database }
 import ./jobs
 
 pub fn add_routes(edit router: http.Router<Text>) {
   router.write("PUT /jobs/:id/booking", book)
   router.write("DELETE /jobs/:id/booking", cancel)
+  router.with(schedule.revises_every_day, group => group.write("POST /bookings", book_all))
+}
+
+fn find_offer(state: State, job: Str, offer: Str) -> Offer {
+  state.job(job).offers.first_where(offered => offered.id == offer) else fail error.not_found()
 }
 
 data Choice is Json { offer: Text }
 
 fn book(clerk: Clerk, request: Request, id: Str, choice: Choice) -> Response {
   database.write(request, clerk, (state, tx) => {
-    job = state.job(id)
-    offer =
-      job.offers.first_where(offered => offered.id == choice.offer) else fail error.not_found()
+    offer = find_offer(state, id, choice.offer)
     schedule.book(edit state, id, offer, tx.now)
     http.json_of(200, jobs.view(id, state.job(id)))
   })
@@ -29,5 +35,26 @@ fn cancel(clerk: Clerk, request: Request, id: Str) -> Response {
   database.write(request, clerk, (state, tx) => {
     schedule.cancel(edit state, id, tx.now)
     http.empty(204)
+  })
+}
+
+data NewBooking { job: Text, offer: Text }
+data NewList is Json { bookings: List<NewBooking> }
+data Booked is Json { days: List<StaffChange> }
+
+// The usual error, with one more field.
+data Refused is Json { error: Refusal, message: Text, job: Text? }
+
+fn book_all(clerk: Clerk, request: Request, list: NewList) -> Response {
+  booking_list.check_jobs(list.bookings.map(new => new.job))
+  database.write(request, clerk, (state, tx) => {
+    entries =
+      list.bookings.map(new => Entry { job: new.job, offer: find_offer(state, new.job, new.offer) })
+    days = booking_list.book(edit state, entries, tx.now) catch ListRefusal { reason, job } {
+      refused = Refused { error: reason, message: "{reason.message}", job }
+      return http.json(409, json.encode(refused))
+    }
+
+    http.json_of(200, Booked { days })
   })
 }

@@ -1,6 +1,7 @@
 import server/scenarios
 import /src/scenes {
-  add_job, book_for_two, chains_on, monday, open_office, try_to_book, tuesday, with_server,
+  Pick, add_job, book_for_two, book_list, chains_on, days_in, monday, new_pick, open_office, pick,
+  try_to_book, tuesday, wednesday, with_server,
 }
 
 with scenarios
@@ -102,5 +103,91 @@ test "canceling a booking releases its technician" {
     expect chains_on(clerk, tuesday) == "bo: Cedar Birch"
     expect clerk.get(ash).text_at("status") == "waiting"
     expect clerk.delete("{ash}/booking").text_at("error") == "not_booked"
+  })
+}
+
+test "a list is booked in one go, and the reply has its days in order" {
+  with_server(() => {
+    (clerk, _, _) = book_for_two(tuesday, ["08:00-12:00"])
+    reply = book_list(clerk, [
+      new_pick(clerk, "Birch", wednesday, "08:00-12:00"),
+      new_pick(clerk, "Cedar", tuesday, "12:50-16:00"),
+      new_pick(clerk, "Elm", tuesday, "09:00-13:00"),
+    ])
+
+    expect reply.status() == 200 and days_in(reply) == ["{tuesday} 1 2", "{wednesday} 0 1"]
+    expect chains_on(clerk, tuesday) == "ann: Ash Cedar, bo: Elm"
+    expect chains_on(clerk, wednesday) == "ann: Birch"
+    expect clerk.get("/jobs?status=booked").int_at("jobs.size") == 4
+  })
+}
+
+test "a list may fit where a part of it doesn't" {
+  with_server(() => {
+    clerk = open_office(["ann"])
+    for area in ["hill", "lake"] { scenes.set_travel(clerk, "town", area, 20) }
+    ash = new_pick(clerk, "Ash", tuesday, "08:00-09:00", "hill")
+    birch = new_pick(clerk, "Birch", tuesday, "10:00-11:00")
+    cedar = new_pick(clerk, "Cedar", tuesday, "13:00-14:00", "lake")
+    elm = new_pick(clerk, "Elm", monday, "08:00-12:00")
+
+    refused = book_list(clerk, [elm, ash, cedar])
+    expect refused.status() == 409 and refused.text_at("error") == "no_technician_free"
+    expect not refused.contains(`"job"`)
+    expect chains_on(clerk, monday) == "" and clerk.get("/jobs").int_at("jobs.size") == 4
+
+    expect days_in(book_list(clerk, [ash, cedar, birch])) == ["{tuesday} 0 1"]
+    expect chains_on(clerk, tuesday) == "ann: Ash Birch Cedar"
+  })
+}
+
+test "a list that would uncover a visit is refused, even to cover more" {
+  with_server(() => {
+    clerk = open_office(["ann"])
+    _ = scenes.book(clerk, "Ash", tuesday, "08:00-16:00")
+    birch = new_pick(clerk, "Birch", tuesday, "08:00-10:00")
+    cedar = new_pick(clerk, "Cedar", tuesday, "13:00-15:00")
+    expect book_list(clerk, [birch, cedar]).text_at("error") == "no_technician_free"
+    expect chains_on(clerk, tuesday) == "ann: Ash"
+  })
+}
+
+test "a list's refusal names the first entry that's ruled out, ahead of a lack of staff" {
+  with_server(() => {
+    clerk = open_office(["ann"])
+    passed = scenes.book(clerk, "Ash", monday, "04:01-05:00")
+    booked = scenes.book(clerk, "Birch", tuesday, "08:00-12:00")
+    scenarios.wait(2m)
+    expect clerk.post("{passed}/results", `{"verdict":"passed"}`).status() == 204
+
+    clash = new_pick(clerk, "Cedar", tuesday, "08:00-12:00")
+    ruled_out = [
+      (new_pick(clerk, "Elm", monday, "04:02-12:00"), "window_has_opened"),
+      (pick(clerk, booked, "2027-04-01", "08:00-12:00"), "already_booked"),
+      (new_pick(clerk, "Fir", "2027-04-01", "08:00-12:00"), "permit_expired"),
+      (pick(clerk, passed, "2027-04-01", "08:00-12:00"), "already_passed"),
+      (new_pick(clerk, "Oak", "2027-02-26", "08:00-12:00"), "installation_not_ended"),
+    ]
+
+    for at, (first, code) in ruled_out {
+      reply = book_list(clerk, [clash] + ruled_out[at..].map(entry => entry.0))
+      expect reply.status() == 409 and reply.text_at("message") != ""
+      expect reply.text_at("error") == code and reply.text_at("job") == first.job
+    }
+  })
+}
+
+test "a bad list gets 400, and then an unknown job or offer gets 404, ahead of any 409" {
+  with_server(() => {
+    clerk = open_office(["ann"])
+    ash = new_pick(clerk, "Ash", "2027-04-01", "08:00-12:00")
+    birch = new_pick(clerk, "Birch", tuesday, "08:00-12:00")
+    unknown = List.filled_by(31, number => Pick { job: "{number}", offer: birch.offer })
+    expect book_list(scenes.log_in("ann"), [birch]).status() == 403
+    expect book_list(clerk, []).status() == 400
+    expect book_list(clerk, unknown).status() == 400
+    expect book_list(clerk, [birch, ash, Pick { ..birch, offer: "other" }]).status() == 400
+    expect book_list(clerk, [ash] + unknown[..29]).status() == 404
+    expect book_list(clerk, [ash, Pick { ..birch, offer: ash.offer }]).status() == 404
   })
 }
