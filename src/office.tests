@@ -137,13 +137,13 @@ fn Office.book_house(edit self, at: Size, day: Int, window: Window) {
 
   if reply.status() != 200 {
     expect reply.text_at("error") == "no_technician_free"
-    model.expect_fair_booking(@plans[day], house.visit(window), none, @conditions(day))
+    model.expect_fair_booking(@plans[day], [house.visit(window)], none, @conditions(day))
     return @expect_revised([])
   }
 
   @houses[at].booking = Booking { day, window }
   plan = @read_plan(day)
-  model.expect_fair_booking(@plans[day], house.visit(window), plan, @conditions(day))
+  model.expect_fair_booking(@plans[day], [house.visit(window)], plan, @conditions(day))
   @plans[day] = plan
 
   // The day that a move leaves is revised as for a cancellation.
@@ -191,7 +191,7 @@ fn Office.advice_on(self, house: House, offer: Booking) -> Text {
   conditions = @conditions(offer.day)
   if offer.window.earliest <= conditions.now { return "window_has_opened" }
   extra_on_old_day = @cost_of_leaving(house, offer.day) else return "no_technician_free"
-  extra = model.extra_staff(@plans[offer.day], house.visit(offer.window), conditions)
+  extra = model.extra_staff(@plans[offer.day], [house.visit(offer.window)], conditions)
     else return "no_technician_free"
   if extra > 0 or extra_on_old_day > 0 { "needs_extra_staff" } else { "recommended" }
 }

@@ -74,7 +74,7 @@ test "a booking is refused just when it can't be covered with all that's covered
     }
 
     conditions = Conditions { now: minute, travel, available: available_on(state, day) }
-    model.expect_fair_booking(state.plan(day), visit, answer, conditions)
+    model.expect_fair_booking(state.plan(day), [visit], answer, conditions)
     if answer is not none { book(edit state, visit.job, offer, now) }
   }
 }

@@ -186,12 +186,12 @@ pub fn expect_best_revision(before: Plan, after: Plan, conditions: Conditions) {
   expect_to_cover_the_most(before, after, conditions)
 }
 
-// The rest of the day, if this job's booking moved away.
-fn Outlook.without(day: Plan, job: Str, conditions: Conditions) -> Outlook {
+// The rest of the day, if these jobs' bookings moved away.
+fn Outlook.without(day: Plan, jobs: [Text], conditions: Conditions) -> Outlook {
   var outlook = Outlook(day, conditions)
-  outlook.ahead.retain(visit => visit.job != job)
+  outlook.ahead.retain(visit => not jobs.has(visit.job))
   for edit position in outlook.positions {
-    if position.job == job and position.ending is none {
+    if jobs.has(position.job) and position.ending is none {
       // A booking that moves frees whoever was waiting for it.
       at = conditions.now.clamp(position.window.earliest, worst_end(position))
       position.ending = Ending { outcome: :canceled, at }
@@ -201,17 +201,17 @@ fn Outlook.without(day: Plan, job: Str, conditions: Conditions) -> Outlook {
   outlook
 }
 
-// The rest of the day, if it had this booking too.
-fn Outlook.with_booking(day: Plan, new: Visit, conditions: Conditions) -> Outlook {
-  var outlook = Outlook.without(day, new.job, conditions)
-  outlook.ahead = (outlook.ahead + [new]).sorted_by(visit => visit.window.earliest)
+// The rest of the day, if it had these bookings too.
+fn Outlook.with_bookings(day: Plan, new: [Visit], conditions: Conditions) -> Outlook {
+  var outlook = Outlook.without(day, new.map(visit => visit.job), conditions)
+  outlook.ahead = (outlook.ahead + new).sorted_by(visit => visit.window.earliest)
   outlook
 }
 
 // How many more technicians the day would use if this job moved to another, or none if the other
 // visits that are covered couldn't all stay so.
 pub fn extra_staff_without(day: Plan, job: Str, conditions: Conditions) -> Int? {
-  outlook = Outlook.without(day, job, conditions)
+  outlook = Outlook.without(day, [job], conditions)
   covered = outlook.ahead.filter(visit => is_with_someone_on_duty(day, visit.job, conditions))
   if fewest_people(outlook.positions, covered, conditions) > conditions.available.size {
     return none
@@ -221,10 +221,10 @@ pub fn extra_staff_without(day: Plan, job: Str, conditions: Conditions) -> Int? 
   min(needed, conditions.available.size) - count_used(day, conditions)
 }
 
-// The jobs that have to be covered if this one is booked.
-fn Outlook.owed(self, day: Plan, new: Visit, conditions: Conditions) -> Set<Text> {
+// The jobs that have to be covered if these are booked.
+fn Outlook.owed(self, day: Plan, new: [Visit], conditions: Conditions) -> Set<Text> {
   var owed = @covered_in(day, conditions)
-  owed.add(new.job)
+  owed.extend(new.map(visit => visit.job))
   owed
 }
 
@@ -233,9 +233,9 @@ fn Outlook.most_covered(self, owed: Set<Text>, conditions: Conditions) -> Int? {
   @options(conditions).filter(option => option.has_all(owed)).map(option => option.size).max()
 }
 
-// How many more technicians the day would use with this booking, or none if it has to be refused.
-pub fn extra_staff(day: Plan, new: Visit, conditions: Conditions) -> Int? {
-  outlook = Outlook.with_booking(day, new, conditions)
+// How many more technicians the day would use with these bookings, or none if they don't fit.
+pub fn extra_staff(day: Plan, new: [Visit], conditions: Conditions) -> Int? {
+  outlook = Outlook.with_bookings(day, new, conditions)
   needed = fewest_people(outlook.positions, outlook.ahead, conditions)
   if needed > conditions.available.size {
     _ = try outlook.most_covered(outlook.owed(day, new, conditions), conditions)
@@ -244,9 +244,9 @@ pub fn extra_staff(day: Plan, new: Visit, conditions: Conditions) -> Int? {
   min(needed, conditions.available.size) - count_used(day, conditions)
 }
 
-// Judges the answer to a booking, which is the plan `after` it, or none if it was refused.
-pub fn expect_fair_booking(before: Plan, new: Visit, after: Plan?, conditions: Conditions) {
-  outlook = Outlook.with_booking(before, new, conditions)
+// Judges the answer to some bookings, which is the plan `after` them, or none for a refusal.
+pub fn expect_fair_booking(before: Plan, new: [Visit], after: Plan?, conditions: Conditions) {
+  outlook = Outlook.with_bookings(before, new, conditions)
   owed = outlook.owed(before, new, conditions)
   most = outlook.most_covered(owed, conditions)
   expect (after is none) == (most is none)

@@ -70,6 +70,15 @@ pub fn Plan.with_bookings(self, new: [Visit], conditions: Conditions) -> Plan? {
   if plan.uncovered_jobs().all(job => may_be_uncovered.has(job)) { plan } else { none }
 }
 
+// Returns what booking these visits for waiting jobs would start from: the chains that nobody can
+// carry on, and the tasks to link. The new tasks' chains are numbered on from this plan's.
+pub fn Plan.tasks_with(self, new: [Visit], conditions: Conditions) -> (List<Chain>, List<Task>) {
+  claim linking.is_in_order(result.1)
+
+  added = new.map(visit => Draft { technician: none, begun: [], ahead: [visit], is_new: true })
+  find_tasks(@chains.map(chain => chain.split_at(conditions.now)) + added, conditions)
+}
+
 pub fn Plan.visits(self) -> List<Visit> {
   @chains.flat_map(chain => chain.stops.map(stop => stop.visit))
 }
