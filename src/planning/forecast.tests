@@ -21,27 +21,11 @@ test "a visit that joins two chains saves a technician" {
   expect Forecast(day, [visit("Birch", 1000, 1000)], conditions).extra_staff([true]) == -1
 }
 
-// Brief visits make long chains, which often depend on one of them.
-fn draw_visit(edit rng: random.Rng, job: Str, now: Int) -> Visit {
-  var drawn = model.random_visit(edit rng, job, now)
-  if rng.below(3) > 0 { drawn.window.latest = drawn.window.earliest }
-  drawn
-}
-
-// A day that may be under way, and may have lost technicians. The first job's visit has ended.
-pub fn random_day(edit rng: random.Rng) -> (Plan, Conditions) {
-  var conditions = Conditions { ..samples.conditions(0), travel: model.random_travel(edit rng) }
-  booked = List.filled_by(rng.below(7), at => draw_visit(edit rng, "booked {at}", 0))
-  day = Plan {}.revised(booked.map(one => plan.Change.add(one)), conditions)
-  conditions.now = 7 * 60 + model.tick * rng.below(16)
-  conditions.available.truncate(rng.below(4))
-  (day.revised([:end("booked 0", :canceled)], conditions), conditions)
-}
-
 test "each set's forecast agrees with the planner, and with a search of every plan" (seed: u64) {
   var rng = random.new(seed)
-  (day, conditions) = random_day(edit rng)
-  offered = ["booked 0", "a", "b", "c"].map(job => draw_visit(edit rng, job, conditions.now))
+  (day, conditions) = model.random_day(edit rng)
+  offered =
+    ["booked 0", "a", "b", "c"].map(job => model.often_brief_visit(edit rng, job, conditions.now))
   forecast = Forecast(day, offered, conditions)
   for bits in 1..16 {
     taken = List.filled_by(4, at => ((bits >> at) & 1) == 1)

@@ -2,6 +2,7 @@
 // planner's arithmetic.
 import random
 import ./plan { Chain, Change, Plan }
+import ./samples
 import ./visits { Conditions, Ending, Outcome, Technician, Travel, Visit, Window }
 
 pub const areas: List<Text> = ["north", "south", "east"]
@@ -33,6 +34,23 @@ pub fn random_visit(edit rng: random.Rng, job: Str, now: Int) -> Visit {
   }
 
   Visit { job, area: areas[rng.below(3)], window }
+}
+
+// Brief visits make long chains, which often depend on one of them.
+pub fn often_brief_visit(edit rng: random.Rng, job: Str, now: Int) -> Visit {
+  var drawn = random_visit(edit rng, job, now)
+  if rng.below(3) > 0 { drawn.window.latest = drawn.window.earliest }
+  drawn
+}
+
+// A day that may be under way, and may have lost technicians. The first job's visit has ended.
+pub fn random_day(edit rng: random.Rng) -> (Plan, Conditions) {
+  var conditions = Conditions { ..samples.conditions(0), travel: random_travel(edit rng) }
+  booked = List.filled_by(rng.below(7), at => often_brief_visit(edit rng, "booked {at}", 0))
+  day = Plan {}.revised(booked.map(one => Change.add(one)), conditions)
+  conditions.now = 7 * 60 + tick * rng.below(16)
+  conditions.available.truncate(rng.below(4))
+  (day.revised([:end("booked 0", :canceled)], conditions), conditions)
 }
 
 pub fn random_part(edit rng: random.Rng, window: Window) -> Window {
