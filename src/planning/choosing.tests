@@ -2,6 +2,7 @@
 import random
 import ./model
 import ./plan { Plan }
+import ./samples
 import ./visits { Conditions, Visit }
 
 // A day as the model sees it. A visit's job is named by its number.
@@ -18,7 +19,8 @@ fn random_week(seed: u64, job_count: Int, most_offers_a_day: Int) -> Week {
     jobs = List.filled_by(1 + rng.below(most_offers_a_day), _ => JobNumber(rng.below(job_count)))
     offered = jobs.map(job => model.often_brief_visit(edit rng, "{job}", conditions.now))
     room = rng.below(2 * job_count)
-    week.days.push(Day { date, jobs, room, forecast: Forecast(day, offered, conditions) })
+    forecast = Forecast(day, offered, conditions)
+    week.days.push(Day { date, jobs, booked: day.booked().size, room, forecast })
     week.plain.push(PlainDay { plan: day, conditions, offered })
   }
 
@@ -76,4 +78,35 @@ test "no choice that fits is better, whichever jobs are open" (seed: u64) {
     expect rivals.has(chosen)
     expect week.merit(chosen) == rivals.filter_map(choice => week.merit(choice)).max()
   }
+}
+
+// These days have no bookings, and three technicians. Even jobs are offered the morning, and odd
+// ones the afternoon, so that a technician can take one of each.
+fn empty_day(date: Int, jobs: [Int]) -> Day {
+  offered = jobs.map(job => {
+    if job % 2 == 0 {
+      samples.visit("{job}", 800, 1200)
+    } else {
+      samples.visit("{job}", 1300, 1600)
+    }
+  })
+
+  forecast = Forecast(Plan {}, offered, samples.conditions(samples.day_before))
+  Day { date, jobs: jobs.map(job => JobNumber(job)), booked: 0, room: 200, forecast }
+}
+
+test "a search of 12 jobs is full, with 12 offers and 20 bookings on a day" {
+  day = Day { ..empty_day(1, List.filled_by(12, job => job)), booked: 20 }
+  chosen = choose([day], Aims { urgent: just(11), room: 12 }, [List.filled(12, false)])
+  expect chosen.is_best and chosen.choice[0][11]
+  expect chosen.choice[0].count(is_taken => is_taken) == 6
+}
+
+test "with too many jobs for a full search, the urgent ones still get the room, and pair up" {
+  jobs = List.filled_by(14, job => job)
+  days = [empty_day(1, jobs), empty_day(2, jobs[..4]), empty_day(3, jobs[..4])]
+  start: Choice = [jobs.map(job => job < 6), List.filled(4, false), List.filled(4, false)]
+  chosen = choose(days, Aims { urgent: 0b111111 << 8, room: 14 }, start)
+  expect not chosen.is_best
+  expect chosen.choice == [jobs.map(job => job >= 8), List.filled(4, true), List.filled(4, false)]
 }
