@@ -38,6 +38,11 @@ pub fn book(edit state: State, entries: [Entry], now: Moment) -> List<StaffChang
   changes
 }
 
+// Returns what `book` would, or fails as it would.
+pub fn try_out(state: State, entries: [Entry], now: Moment) -> List<StaffChange> {
+  staff_changes(state, plans_with(state, entries, now))
+}
+
 // A day takes its new visits all at once, since one may be the only way between two others.
 fn plans_with(state: State, entries: [Entry], now: Moment) -> List<(Date, Plan)> {
   var added = Map<Date, List<Visit>>()

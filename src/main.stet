@@ -18,6 +18,7 @@ import ./routes/days_off
 import ./routes/jobs
 import ./routes/offers
 import ./routes/plans
+import ./routes/proposals
 import ./routes/recommendations
 import ./routes/reports
 import ./routes/technicians
@@ -36,6 +37,7 @@ fn add_routes(edit router: http.Router<Text>) {
   reports.add_routes(edit router)
   agendas.add_routes(edit router)
   recommendations.add_routes(edit router)
+  proposals.add_routes(edit router)
   router.health("/healthz", () => true)
 }
 

@@ -154,7 +154,8 @@ fn set_up_technician(name: Str) -> Customer {
   expect clerk.get("/plans/{tuesday}").status() == 200
 
   pick = scenes.new_pick(clerk, "{name} Road", "2027-03-04", "08:00-12:00")
-  expect scenes.book_list(clerk, [pick]).status() == 200
+  expect scenes.book_proposal(clerk, scenes.propose(clerk, [pick.job], "2027-03-04")).status()
+    == 200
 
   Customer {
     people: [technician],
@@ -165,6 +166,7 @@ fn set_up_technician(name: Str) -> Customer {
       "/jobs/* except /jobs/:id/window /jobs/:id/results",
       "/plans/*",
       "/travel-times",
+      "/proposals",
       "/bookings",
     ],
     leavers: [(spare, spare.new_request("POST", "/logout", ""))],
@@ -193,6 +195,7 @@ test "a technician can't tell that another has a day off, or a visit" {
     })
 
     _ = bo.post(path.replace("booking", "results"), `{"verdict":"passed"}`)
+    _ = scenes.propose(bo, [pick.job], tuesday)
     _ = scenes.book_list(bo, [pick])
     _ = bo.post("/password", `{"password":"bo password","new_password":"only mine now"}`)
   })

@@ -17,6 +17,7 @@ pub table Refusal           | message: Literal {
   day_has_passed            | "That day has passed."
   too_many_days_off         | "A technician can have at most 1,000 days off to come."
   too_many_bookings         | "At most 200 inspections can be booked for one day, and 5,000 in all."
+  too_many_choices          | "A proposal chooses among at most 100 offers. Ask for fewer jobs, or an earlier date."
   too_many_offers           | "A job holds at most 100 offers. Remove an old one."
 }
 

@@ -128,6 +128,18 @@ pub fn book_list(clerk: TestClient, bookings: [Pick]) -> Reply {
   clerk.post("/bookings", json.encode(Picks { bookings }))
 }
 
+// Each job may be given by its path or its id.
+pub fn propose(clerk: TestClient, jobs: [Text], through: Str) -> Reply {
+  ids = jobs.map(job => job.replace("/jobs/", ""))
+  clerk.post("/proposals", json.object().put("jobs", ids).put("through", through).finish())
+}
+
+pub fn picks_in(proposal: Reply) -> List<Pick> { json.decode<Picks>(proposal.body).bookings }
+
+pub fn book_proposal(clerk: TestClient, proposal: Reply) -> Reply {
+  book_list(clerk, picks_in(proposal))
+}
+
 // Describes each item of a list in the reply, by the values of these fields.
 pub fn listed(reply: Reply, list: Str, fields: [Str]) -> List<Text> {
   List.filled_by(reply.int_at("{list}.size"), at => {

@@ -181,7 +181,7 @@ fn revised(state: State, date: Date, changes: [Change], now: Moment) -> Plan {
   plan.revised(changes, conditions_on(state, date, all_visits, now))
 }
 
-fn conditions_on(state: State, date: Date, all_visits: [Visit], now: Moment) -> Conditions {
+pub fn conditions_on(state: State, date: Date, all_visits: [Visit], now: Moment) -> Conditions {
   Conditions {
     now: calendar.minutes_into(date, now),
     travel: travel_among(state, all_visits),

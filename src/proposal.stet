@@ -1,0 +1,115 @@
+// Works out which of their offers a list of jobs should be booked in.
+import json { Json }
+import time { Date }
+import ./booking_list { Entry, StaffChange }
+import ./job { Job, Offer }
+import ./planning/choosing { Day }
+import ./planning/forecast { Forecast }
+import ./planning/tally { Aims, JobNumber, just }
+import ./planning/visits { Visit }
+import ./refusal { Refusal }
+import ./schedule
+import ./state { State }
+
+const max_choices = 100
+
+pub type Reason = already_booked | already_passed | no_usable_offer | no_room
+pub data LeftOut is Json { job: Text, address: Text, is_urgent: Bool, reason: Reason }
+
+pub data Proposal {
+  bookings: List<Entry>,
+  left_out: List<LeftOut>,
+  days: List<StaffChange>,
+  is_best: Bool,
+}
+
+// An offer that could be chosen. Its job's `number` is that job's position in the request.
+type Candidate { number: JobNumber, offer: Offer, visit: Visit }
+
+pub fn propose(state: State, ids: [Text], through: Date, now: Moment) -> Proposal {
+  jobs = ids.map(id => state.job(id))
+  candidates = find_candidates(ids, jobs, through, now)
+  if candidates.size > max_choices { fail Refusal.too_many_choices.error() }
+
+  var aims = Aims { urgent: 0, room: schedule.room_in_all(state) }
+  for number, job in jobs {
+    if is_urgent(job, through) { aims.urgent |= just(number) }
+  }
+
+  (chosen, is_best) = choose(state, candidates, aims, now)
+  var left_out = List<LeftOut>()
+  for number, job in jobs {
+    if chosen.any(candidate => candidate.number == number) { continue }
+    left_out.push(LeftOut {
+      job: ids[number],
+      address: job.details.address,
+      is_urgent: is_urgent(job, through),
+      reason: why_left_out(job, candidates.any(candidate => candidate.number == number)),
+    })
+  }
+
+  // The staff comes from the code that would book the list, and not from the search's forecast.
+  bookings = chosen.map(candidate => Entry { job: candidate.visit.job, offer: candidate.offer })
+  days = booking_list.try_out(state, bookings, now) catch _ { panic("a proposal fits") }
+  Proposal { bookings, left_out, days, is_best }
+}
+
+fn is_urgent(job: Job, through: Date) -> Bool {
+  job.status is :waiting and job.details.permit_expires <= through
+}
+
+fn why_left_out(job: Job, has_usable_offer: Bool) -> Reason {
+  match job.status {
+    :booked => :already_booked
+    :passed => :already_passed
+    :waiting => if has_usable_offer { :no_room } else { :no_usable_offer }
+  }
+}
+
+// The soonest window comes first, as in a job's recommendations.
+fn find_candidates(ids: [Text], jobs: [Job], through: Date, now: Moment) -> List<Candidate> {
+  var found = List<Candidate>()
+  for number, job in jobs {
+    if job.status is not :waiting { continue }
+    for offer in job.offers {
+      if offer.date <= through and schedule.why_not_usable(job, offer, now) is none {
+        found.push(Candidate { number, offer, visit: schedule.visit_for(ids[number], job, offer) })
+      }
+    }
+  }
+
+  found.sorted_by(candidate => (candidate.offer.date, candidate.offer.window.earliest))
+}
+
+// Returns those to book, in the order of their jobs, and whether they're known to be the best.
+fn choose(
+  state: State,
+  candidates: [Candidate],
+  aims: Aims,
+  now: Moment,
+) -> (List<Candidate>, Bool) {
+  by_date = candidates.group_by(candidate => candidate.offer.date)
+  days = by_date.map((date, offered) => day_for(state, date, offered, now))
+  start = days.map(day => List.filled(day.jobs.size, false))
+  found = choosing.choose(days, aims, start)
+
+  var chosen = List<Candidate>()
+  for day, offered in by_date.values() {
+    for at, candidate in offered {
+      if found.choice[day][at] { chosen.push(candidate) }
+    }
+  }
+
+  (chosen.sorted_by(candidate => candidate.number), found.is_best)
+}
+
+fn day_for(state: State, date: Date, offered: [Candidate], now: Moment) -> Day {
+  (plan, new) = (state.plan(date), offered.map(candidate => candidate.visit))
+  Day {
+    date: date.day_number(),
+    jobs: offered.map(candidate => candidate.number),
+    booked: plan.booked().size,
+    room: schedule.room_in(plan),
+    forecast: Forecast(plan, new, schedule.conditions_on(state, date, plan.visits() + new, now)),
+  }
+}
