@@ -62,7 +62,7 @@ fn plans_with(state: State, entries: [Entry], now: Moment) -> List<(Date, Plan)>
   }
 
   added.keys().sorted().map(date => {
-    plan = schedule.plan_with(state, date, added[date], now)
+    plan = schedule.plan_with(state, date, state.plan(date), added[date], now)
       else fail ListRefusal { reason: :no_technician_free }
     (date, plan)
   })

@@ -5,6 +5,7 @@ import ./booking_list { Entry, StaffChange }
 import ./job { Job, Offer }
 import ./planning/choosing { Day }
 import ./planning/forecast { Forecast }
+import ./planning/plan { Plan }
 import ./planning/tally { Aims, JobNumber, just }
 import ./planning/visits { Visit }
 import ./refusal { Refusal }
@@ -90,7 +91,8 @@ fn choose(
 ) -> (List<Candidate>, Bool) {
   by_date = candidates.group_by(candidate => candidate.offer.date)
   days = by_date.map((date, offered) => day_for(state, date, offered, now))
-  start = days.map(day => List.filled(day.jobs.size, false))
+  to_beat = one_at_a_time(state, candidates, now)
+  start = by_date.map((_, offered) => offered.map(candidate => to_beat.has(candidate)))
   found = choosing.choose(days, aims, start)
 
   var chosen = List<Candidate>()
@@ -112,4 +114,40 @@ fn day_for(state: State, date: Date, offered: [Candidate], now: Moment) -> Day {
     room: schedule.room_in(plan),
     forecast: Forecast(plan, new, schedule.conditions_on(state, date, plan.visits() + new, now)),
   }
+}
+
+// Returns what the clerk would book by following each job's recommendations in turn. This needs the
+// planner and not a forecast, since a booking may cover a visit that later ones then have to keep.
+fn one_at_a_time(state: State, candidates: [Candidate], now: Moment) -> List<Candidate> {
+  by_job = candidates.group_by(candidate => candidate.number)
+  var booked = List<Candidate>(), plans = Map<Date, Plan>()
+  for number in by_job.keys().sorted() {
+    if booked.size >= schedule.room_in_all(state) { break }
+    (candidate, plan) = first_advised(state, plans, by_job[number], now) else continue
+    plans[candidate.offer.date] = plan
+    booked.push(candidate)
+  }
+
+  booked
+}
+
+// Returns the first offer that needs no extra staff, or else the first that fits, with its day's
+// plan. `plans` has the days that differ from those saved.
+fn first_advised(
+  state: State,
+  plans: Map<Date, Plan>,
+  offered: [Candidate],
+  now: Moment,
+) -> (Candidate, Plan)? {
+  var first_to_fit: (Candidate, Plan)? = none
+  for candidate in offered {
+    date = candidate.offer.date
+    before = plans.get(date) else state.plan(date)
+    if schedule.room_in(before) < 1 { continue }
+    after = schedule.plan_with(state, date, before, [candidate.visit], now) else continue
+    if after.technicians_used() <= before.technicians_used() { return (candidate, after) }
+    if first_to_fit is none { first_to_fit = (candidate, after) }
+  }
+
+  first_to_fit
 }

@@ -62,7 +62,7 @@ pub fn try_booking(
     fail Refusal.too_many_bookings
   }
 
-  plan = plan_with(state, offer.date, [visit_for(id, job, offer)], now)
+  plan = plan_with(state, offer.date, state.plan(offer.date), [visit_for(id, job, offer)], now)
     else fail Refusal.no_technician_free
   if old_day is some(left) and left.date != offer.date and not left.stays_covered {
     fail Refusal.no_technician_free
@@ -86,9 +86,8 @@ pub fn visit_for(id: Str, job: Job, offer: Offer) -> Visit {
   Visit { job: id, area: job.details.area, window: offer.window }
 }
 
-// Returns the day's plan with these bookings, or none if it has too few technicians for them.
-pub fn plan_with(state: State, date: Date, new: [Visit], now: Moment) -> Plan? {
-  plan = state.plan(date)
+// Returns the plan with these bookings, or none if its day has too few technicians for them.
+pub fn plan_with(state: State, date: Date, plan: Plan, new: [Visit], now: Moment) -> Plan? {
   plan.with_bookings(new, conditions_on(state, date, plan.visits() + new, now))
 }
 

@@ -1,0 +1,89 @@
+import random
+import settings
+import zone
+import ./job { Details }
+import ./planning/model
+import ./sample_states { add_waiting, march, nearly_full }
+import ./state { DayOff }
+
+with settings.Given = settings.give(zone.Zone.new_utc())
+
+const long_before = Moment.epoch()
+
+test "a proposal keeps a day's quota, and the one on all days" {
+  (in_all, day) = each((30, 3), (1, 4))
+  var state = nearly_full(in_all, 1)
+  for name in ["ann", "bo"] { state.technicians.put(name, name) }
+  ids = List.filled_by(each(2, 13), number => "job {number}")
+  for id in ids { _ = add_waiting(edit state, id, [day]) }
+  expect propose(state, ids, march(31), long_before).bookings.size == 1
+}
+
+// Books the job by the calls that its own routes make. Returns the offer's id.
+fn follow_advice(edit state: State, id: Str) -> Text? {
+  job = state.job(id)
+  var recommended = List<Offer>(), needs_extra_staff = List<Offer>()
+  for offer in job.offers.sorted_by(one => (one.date, one.window.earliest)) {
+    after = schedule.try_booking(state, id, job, none, offer, long_before) catch _ { continue }
+    if after.technicians_used() > state.plan(offer.date).technicians_used() {
+      needs_extra_staff.push(offer)
+    } else {
+      recommended.push(offer)
+    }
+  }
+
+  advised = recommended + needs_extra_staff
+  schedule.book(edit state, id, try advised.first(), long_before)
+  advised[0].id
+}
+
+// Returns three days with bookings, of which some are short, and 14 jobs that are waiting.
+fn busy_office(seed: u64) -> (State, List<Text>) {
+  var rng = random.new(seed), state = State {}
+  for from, times in model.random_travel(edit rng).minutes {
+    for to, minutes in times { state.travel.put((from, to), minutes) }
+  }
+
+  for name in ["ann", "bo", "cy"] { state.technicians.put(name, name) }
+  ids = List.filled_by(22, number => "job {number}")
+  for id in ids {
+    (area, permit_expires) = (model.areas[rng.below(3)], march(4 + rng.below(3)))
+    var job = Job(Details { address: id, area, installation_ends: march(1), permit_expires })
+    job.offers = List.filled_by(1 + rng.below(3), at => Offer {
+      id: "{id} offer {at}",
+      date: march(2 + rng.below(3)),
+      window: model.often_brief_visit(edit rng, id, 0).window,
+    })
+
+    state.jobs.put(id, job)
+  }
+
+  for id in ids[14..] { _ = follow_advice(edit state, id) }
+  state.days_off.put(("ann", march(2)), DayOff {})
+  for name in ["ann", "bo"] { state.days_off.put((name, march(3)), DayOff {}) }
+  _ = schedule.revise_upcoming(edit state, long_before)
+  (state, ids[..14])
+}
+
+// The greatest is best, for a proposal through March 4.
+fn merit(state: State, ids: [Text]) -> (Int, Int, Int, Int) {
+  booked = ids.map(id => state.job(id)).filter(job => job.status is :booked)
+  staff = [2, 3, 4].sum(day => state.plan(march(day)).technicians_used())
+  dates = booked.filter_map(job => job.inspection_date).sum(date => Int(date.day))
+  (booked.count(job => job.details.permit_expires == march(4)), booked.size, -staff, -dates)
+}
+
+test "past a full search, a proposal is no worse than following the recommendations" (seed: u64) {
+  (state, ids) = busy_office(seed)
+  var advised = copy state, proposed = copy state
+  offers = ids.filter_map(id => follow_advice(edit advised, id))
+
+  // The search would hide most mistakes in where it starts from.
+  candidates = find_candidates(ids, ids.map(id => state.job(id)), march(4), long_before)
+  expect one_at_a_time(state, candidates, long_before).map(candidate => candidate.offer.id)
+    == offers
+
+  found = propose(state, ids, march(4), long_before)
+  expect booking_list.book(edit proposed, found.bookings, long_before) == found.days
+  expect merit(proposed, ids) >= merit(advised, ids)
+}
