@@ -7,7 +7,7 @@ import ./clock_time { ClockTime }
 import ./planning/model { tick }
 import ./planning/plan { Chain, Plan, Stop }
 import ./planning/visits { Conditions, Ending, Outcome, Technician, Travel, Visit, Window }
-import ./scenes { monday, tuesday, with_server }
+import ./scenes { Pick, monday, tuesday, with_server }
 
 with scenarios
 
@@ -120,12 +120,18 @@ fn Office.book(edit self) {
   @book_house(at, day, model.random_visit(edit @rng, "", @conditions(day).now).window)
 }
 
+// Returns the offer's id.
+fn Office.add_offer(edit self, at: Size, day: Int, window: Window) -> Text {
+  offer = times_of(window).put("date", dates[day]).put("inspection_minutes", window.duration)
+  id = @clerk.post("/jobs/{@houses[at].id}/offers", offer.finish()).text_at("id")
+  @houses[at].offers[id] = Booking { day, window }
+  id
+}
+
 // Offers a house this window, and tries to book it.
 fn Office.book_house(edit self, at: Size, day: Int, window: Window) {
   house = @houses[at]
-  offer = times_of(window).put("date", dates[day]).put("inspection_minutes", window.duration)
-  id = @clerk.post("/jobs/{house.id}/offers", offer.finish()).text_at("id")
-  @houses[at].offers[id] = Booking { day, window }
+  id = @add_offer(at, day, window)
   is_recommended = @checked_advice(@houses[at]).recommended.any(shown => shown.id == id)
   staff_before = @plans.map(plan => plan.technicians_used())
 
@@ -194,6 +200,99 @@ fn Office.advice_on(self, house: House, offer: Booking) -> Text {
   extra = model.extra_staff(@plans[offer.day], [house.visit(offer.window)], conditions)
     else return "no_technician_free"
   if extra > 0 or extra_on_old_day > 0 { "needs_extra_staff" } else { "recommended" }
+}
+
+// A house's position, and one of its offers.
+data Wish { house: Size, offer: Text, booking: Booking }
+
+// Gives a new offer to each of up to four waiting houses.
+fn Office.offer_to_waiting(edit self) -> List<Wish> {
+  var waiting = List.filled_by(@houses.size, at => Size(at))
+  waiting.retain(at => @houses[at].booking is none)
+  @rng.shuffle(edit waiting)
+  var wishes = List<Wish>()
+  for house in waiting.first_items(4) {
+    day = @rng.below(dates.size)
+    window = model.often_brief_visit(edit @rng, "", @conditions(day).now).window
+    wishes.push(Wish {
+      house,
+      offer: @add_offer(house, day, window),
+      booking: Booking { day, window },
+    })
+  }
+
+  wishes
+}
+
+fn Office.visits_on(self, day: Int, wishes: [Wish]) -> List<Visit> {
+  wishes
+    .filter(wish => wish.booking.day == day)
+    .map(wish => @houses[wish.house].visit(wish.booking.window))
+}
+
+fn Office.picks(self, wishes: [Wish]) -> List<Pick> {
+  wishes.map(wish => Pick { job: @houses[wish.house].id, offer: wish.offer })
+}
+
+// The greatest is best. Returns none if the set doesn't fit. No house is urgent.
+fn Office.merit(self, wishes: [Wish]) -> (Int, Int, Int)? {
+  var staff = 0
+  for day, plan in @plans {
+    staff += try model.extra_staff(plan, @visits_on(day, wishes), @conditions(day))
+  }
+
+  (wishes.size, -staff, -wishes.sum(wish => wish.booking.day))
+}
+
+// Tries to book a list. Returns the reply's days, unless it's refused.
+fn Office.book_list(edit self, wishes: [Wish]) -> List<Text>? {
+  if wishes.is_empty() { return List<Text>() }
+  reply = scenes.book_list(@clerk, @picks(wishes))
+  if @merit(wishes) is none {
+    expect reply.text_at("error") == "no_technician_free"
+    @expect_revised([])
+    return none
+  }
+
+  for wish in wishes { @houses[wish.house].booking = wish.booking }
+  var days = List<Text>()
+  for day, date in dates {
+    new = @visits_on(day, wishes)
+    if new.is_empty() { continue }
+    plan = @read_plan(day)
+    model.expect_fair_booking(@plans[day], new, plan, @conditions(day))
+    days.push("{date} {@plans[day].technicians_used()} {plan.technicians_used()}")
+    @plans[day] = plan
+  }
+
+  expect scenes.days_in(reply) == days
+  @expect_revised([])
+  days
+}
+
+fn Office.book_any_list(edit self) {
+  wishes = @offer_to_waiting()
+  _ = @book_list(wishes)
+}
+
+// Compares a proposal with every set of the offers that its houses have had, and then books it.
+fn Office.book_proposal(edit self) {
+  asked = @offer_to_waiting().map(wish => wish.house)
+  if asked.is_empty() { return }
+  var sets = List.filled(1, List<Wish>())
+  for house in asked {
+    usable = @houses[house].offers
+      .map((offer, booking) => Wish { house, offer, booking })
+      .filter(wish => wish.booking.window.earliest > @conditions(wish.booking.day).now)
+    sets += sets.flat_map(set => usable.map(wish => set + [wish]))
+  }
+
+  reply = scenes.propose(@clerk, asked.map(house => @houses[house].id), tuesday)
+  expect reply.json_at("is_best") == "true"
+  picks = scenes.picks_in(reply)
+  proposed = sets.first_where(set => @picks(set) == picks) else panic("it has an unusable offer")
+  expect @merit(proposed) == sets.filter_map(set => @merit(set)).max()
+  expect @book_list(proposed) == scenes.days_in(reply)
 }
 
 fn times_of(window: Window) -> json.Writer {
@@ -368,7 +467,7 @@ test "whatever is sent, each day uses the fewest technicians and covers the most
     office.pass(3 * 60)
     for step in 0..32 {
       office.pass(tick)
-      match office.rng.below(17) {
+      match office.rng.below(20) {
         0..=4 => office.book()
         5 => office.cancel()
         6..=8 => office.narrow()
@@ -376,6 +475,8 @@ test "whatever is sent, each day uses the fewest technicians and covers the most
         10 | 11 => office.set_travel()
         12..=14 => office.change_day_off()
         15 => office.send_to_wrong_house()
+        16 => office.book_any_list()
+        17 | 18 => office.book_proposal()
         else => if office.staff.size < 3 { office.hire("new{step}") } else { office.dismiss() }
       }
     }
@@ -395,6 +496,23 @@ test "each move answers for the day that it leaves" (seed: u64) {
       }
 
       office.change_day_off()
+    }
+  })
+}
+
+// Cancellations keep several houses waiting, so that the lists are longer.
+test "each proposal is the best, and each list is booked just if it fits" (seed: u64) {
+  set_time_limit(120s)
+  with_server(() => {
+    var office = Office(seed)
+    office.pass(3 * 60)
+    for _ in 0..5 {
+      office.book_any_list()
+      office.change_day_off()
+      office.book_proposal()
+      office.pass(4 * tick)
+      office.fail_inspection()
+      for _ in 0..5 { office.cancel() }
     }
   })
 }
