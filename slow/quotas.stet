@@ -1,5 +1,6 @@
-// Fills the built server to its quotas, in the way that's slowest to plan, and then makes each
-// change that revises every day. This takes a few minutes, so run it by hand after `stet build`:
+// Fills the built server to its quotas, in the way that's slowest to plan, ending with the largest
+// proposal. Then it makes each change that revises every day. This takes a few minutes, so run it
+// by hand after `stet build`:
 //
 //     PROGRAM=tmp/main PORT=8091 URL=http://127.0.0.1:8091 DATA=$(mktemp -d) stet run slow/quotas.stet
 import exec
@@ -26,7 +27,7 @@ fn main() {
   }
 
   for day in 1..=days {
-    for house in 0..visits_per_day {
+    for house in 0..visits_per_day - 1 {
       hour = (house / technician_count).zero_pad(2)
       window = Offer {
         date: "2999-06-{day.zero_pad(2)}",
@@ -37,6 +38,18 @@ fn main() {
       if built.book(clerk, area(house), window) != 200 { panic("a booking was refused") }
     }
   }
+
+  // Each day has room for one more, at 19:00. A job's earlier offers have to be tried first.
+  jobs = List.filled_by(30, job => {
+    date = "2999-06-{(1 + job % days).zero_pad(2)}"
+    windows = List.filled_by(if job < 10 { 4 } else { 3 }, at => {
+      Offer { date, earliest: "{19 - at}:00", latest: "{19 - at}:15" }
+    })
+
+    built.add_job(clerk, area(visits_per_day - 1), windows).0
+  })
+
+  if built.propose_and_book(clerk, jobs).bookings.size != days { panic("a day wasn't filled") }
 
   // Each of these fails unless it gets a 2xx, and leaves every day short.
   for id in technicians[..2] {

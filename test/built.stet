@@ -52,18 +52,38 @@ pub fn set_travel(clerk: web.Client, times: [TravelTime]) {
   _ = clerk.post_json<json.RawJson>("/travel-times", json.encode(TravelTimes { times }))
 }
 
-// Adds a job in this area, and books it for June 2999. Returns the reply's status.
-pub fn book(clerk: web.Client, area: Str, window: Offer) -> Int {
+// Adds a job in this area, which is offered these windows in June 2999. Returns its id, and theirs.
+pub fn add_job(clerk: web.Client, area: Str, windows: [Offer]) -> (Text, List<Text>) {
   job = Job {
     address: "1 Main Street",
     area,
     installation_ends: "2999-05-31",
-    permit_expires: window.date,
+    permit_expires: "2999-06-30",
   }
 
   id = clerk.post_json<Added>("/jobs", json.encode(job)).id
-  offer = clerk.post_json<Added>("/jobs/{id}/offers", json.encode(window)).id
-  request = web.Request { method: "PUT", body: :json(json.encode(Booking { offer })) }
+  (id, windows.map(window => clerk.post_json<Added>("/jobs/{id}/offers", json.encode(window)).id))
+}
+
+// Adds a job, and books it. Returns the reply's status.
+pub fn book(clerk: web.Client, area: Str, window: Offer) -> Int {
+  (id, offers) = add_job(clerk, area, [window])
+  request = web.Request { method: "PUT", body: :json(json.encode(Booking { offer: offers[0] })) }
   :response(response) = clerk.send("/jobs/{id}/booking", request) else panic("no reply came")
   response.status
+}
+
+data Wanted is Json { jobs: List<Text>, through: Text }
+pub data Pick { job: Text, offer: Text }
+pub data Day { date: Text, technicians_before: Int, technicians_after: Int }
+pub data Proposal is Json { bookings: List<Pick>, days: List<Day>, is_best: Bool }
+data Picks is Json { bookings: List<Pick> }
+data Booked is Json { days: List<Day> }
+
+pub fn propose_and_book(clerk: web.Client, jobs: [Text]) -> Proposal {
+  wanted = Wanted { jobs, through: "2999-06-30" }
+  proposal = clerk.post_json<Proposal>("/proposals", json.encode(wanted))
+  booked = clerk.post_json<Booked>("/bookings", json.encode(Picks { bookings: proposal.bookings }))
+  if booked.days != proposal.days { panic("a proposal didn't use the staff that it said") }
+  proposal
 }

@@ -32,7 +32,7 @@ const full_search_work_per_day = (1 << 12) * 20 * 20
 const partial_search_jobs = 8
 const partial_search_sets_per_day = 128
 const max_partial_searches = 200
-const max_partial_work = 200_000_000
+const max_partial_work = 50_000_000
 
 pub data Chosen { choice: Choice, is_best: Bool }
 
