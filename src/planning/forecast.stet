@@ -47,13 +47,26 @@ pub fn Forecast.extra_staff(self, taken: [Bool]) -> Int? {
 // its successors. The stand-in either stays with that visit, or else a real chain ends there, and
 // the stand-in's is the rest of it. Either way, there's one more chain than is really needed.
 fn add_stand_ins(successors: [List<Size>], uncovered: [Size]) -> List<List<Size>> {
-  var rest = copy successors
-  for node in uncovered { rest[node] = [] }
-  stand_ins = uncovered.map(node => [node] + successors[node])
-  (stand_ins + rest).map(followers => shifted(followers, uncovered.size))
+  proved require leads_forward(successors)
+  claim leads_forward(result)
+
+  count = uncovered.size
+  List.filled_by(count + successors.size, node => {
+    if node < count {
+      shifted([uncovered[node]] + successors[uncovered[node]], count)
+    } else if uncovered.has(node - count) {
+      List<Size>()
+    } else {
+      shifted(successors[node - count], count)
+    }
+  })
 }
 
-fn shifted(nodes: [Size], by: Size) -> List<Size> { nodes.map(node => Size(node + by)) }
+fn shifted(nodes: [Size], by: Size) -> List<Size> {
+  claim result.size == nodes.size and every at in 0..nodes.size { result[at] == nodes[at] + by }
+
+  nodes.map(node => Size(node + by))
+}
 
 // `offers` has each offered visit's node. `planned` has the fewest paths with no offer taken, from
 // which each count has only a few links to find.
