@@ -12,6 +12,10 @@ pub fn just(job: JobNumber) -> Jobs { u32(1) << job }
 
 pub fn overlap(a: Jobs, b: Jobs) -> Bool { (a & b) != 0 }
 
+claim every a: JobNumber {
+  just(a).count_ones() == 1 and every b: JobNumber { overlap(just(a), just(b)) == (a == b) }
+}
+
 // The jobs that are booked, the technician-days that this adds, and the sum of their dates.
 pub data Tally { jobs: Jobs = 0, staff: Int = 0, dates: Int = 0 }
 
