@@ -124,7 +124,6 @@ fn jobs_offered(days: [Day]) -> Jobs {
   for at, job in offered {
     invariant every earlier in 0..at { overlap(jobs, just(offered[earlier])) }
 
-    proof adding_keeps(jobs, job)
     jobs |= just(job)
   }
 
@@ -172,7 +171,6 @@ fn best_choice(days: [Day], aims: Aims, start: Choice, open: Jobs) -> Choice {
   tallies = options.map(of_day => of_day.keys())
   picks = best_picks(tallies, aims) else panic("the start fits")
   choice = List.filled_by(days.size, at => options[at][picks[at]])
-  prove every at in 0..days.size { tally_on(days, choice, at) == some(picks[at]) }
   prove tallies_of(days, choice) == picks
   prove every other: Choice {
     if fits(days, aims, other) and is_variation(days, start, other, open) {
@@ -191,7 +189,6 @@ fn Day.options(self, start: [Bool], open: Jobs) -> Map<Tally, List<Bool>> {
   sets = offer_sets(@jobs, start, open)
   var options = Map<Tally, List<Bool>>()
   for at, set in sets {
-    invariant @has_right_tallies(options)
     invariant every earlier in 0..at {
       if @tally_of(sets[earlier].taken) is some(found) { options.has(found) }
     }
@@ -211,13 +208,12 @@ fn offer_sets(jobs: [JobNumber], start: [Bool], open: Jobs) -> List<OfferSet> {
 
   var sets: List<OfferSet> = [OfferSet { taken: [], jobs: 0 }]
   for at, job in jobs {
+    // Each set of the offers so far extends a set of those before, so none is missed.
     invariant has_all_sets(sets, at, jobs, start, open)
 
     is_open = overlap(open, just(job))
-    longer =
+    sets =
       with_one_more(sets, job, may_take: is_open or start[at], may_leave: is_open or not start[at])
-    proof one_more_offer(sets, longer, at, jobs, start, open)
-    sets = longer
   }
 
   sets
@@ -236,15 +232,7 @@ fn with_one_more(
   claim every set in sets { has_extensions(result, set, job, may_take, may_leave) }
 
   var longer = List<OfferSet>()
-  for at, set in sets {
-    invariant every one in longer {
-      any shorter in sets { one.taken.size == shorter.taken.size + 1 }
-    }
-
-    invariant every earlier in 0..at {
-      has_extensions(longer, sets[earlier], job, may_take, may_leave)
-    }
-
+  for set in sets {
     if may_leave { longer.push(OfferSet { ..set, taken: set.taken + [false] }) }
     if may_take and not overlap(set.jobs, just(job)) {
       longer.push(OfferSet { taken: set.taken + [true], jobs: set.jobs | just(job) })

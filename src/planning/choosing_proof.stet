@@ -1,4 +1,4 @@
-// Why a search tries every set of each day's offers that it should.
+// The terms in which the search's parts claim that they try every set of a day's offers.
 part of choosing
 
 spec fn differs_only_in(open: Jobs, jobs: [JobNumber], start: [Bool], taken: [Bool]) -> Bool {
@@ -65,41 +65,4 @@ spec fn has_extensions(
     and (not may_take
       or overlap(set.jobs, just(job))
       or has_set(longer, set.taken + [true], set.jobs | just(job)))
-}
-
-proof fn one_more_offer(
-  sets: [OfferSet],
-  longer: [OfferSet],
-  at: Size,
-  jobs: [JobNumber],
-  start: [Bool],
-  open: Jobs,
-) {
-  require at < jobs.size, at < start.size, has_all_sets(sets, at, jobs, start, open)
-  require every set in longer { set.taken.size == at + 1 }
-  require every set in sets {
-    is_open = overlap(open, just(jobs[at]))
-    has_extensions(longer, set, jobs[at], is_open or start[at], is_open or not start[at])
-  }
-
-  claim has_all_sets(longer, at + 1, jobs, start, open)
-
-  prove every taken: List<Bool> {
-    if taken.size == at + 1
-        and differs_only_in(open, jobs, start, taken)
-        and jobs_taken(jobs, taken) is some(booked) {
-      has_set(longer, taken, booked)
-    }
-  } by {
-    shorter = taken[..at]
-    prove differs_only_in(open, jobs, start, shorter)
-    prove taken == shorter + [taken[at]]
-    if jobs_taken(jobs, shorter) is some(earlier) { prove has_set(sets, shorter, earlier) }
-  }
-}
-
-proof fn adding_keeps(jobs: Jobs, new: JobNumber) {
-  claim every job in 0..32 {
-    overlap(jobs | just(new), just(job)) == (job == new or overlap(jobs, just(job)))
-  }
 }

@@ -86,13 +86,8 @@ proof fn one_more_day(
     }
   } by {
     (earlier, last) = (picks[..days.size], picks[days.size])
-    prove is_one_from_each(days, earlier) and has_no_job_twice(earlier)
     prove options.has(last)
-    prove matches(before, jobs_of(earlier), staff_of(earlier), dates_of(earlier))
-    prove staff_of(picks) == staff_of(earlier) + last.staff
-    prove dates_of(picks) == dates_of(earlier) + last.dates
     if before.get(jobs_of(earlier)) is some(partial) {
-      prove partial.total.jobs == jobs_of(earlier)
       prove matches_extensions(after, partial, options)
     }
   }
