@@ -1,6 +1,6 @@
 # Solar Inspection Standby
 
-An HTTP service for a solar installer, who must have someone waiting at each house when the town's inspector comes. It links each day's inspections into as few technicians' chains as possible, recommends the offered windows that need no extra staff, and releases time as windows narrow and results come in.
+An HTTP service for a solar installer, who must have someone waiting at each house when the town's inspector comes. It links each day's inspections into as few technicians' chains as possible, recommends the offered windows that need no extra staff, chooses a week's dates together, and releases time as windows narrow and results come in.
 
 One visit can follow another if **the latest arrival + the inspection + the drive** is no later than the next window opens.
 
@@ -48,6 +48,7 @@ Bodies are JSON, and `?` marks an optional field. A reply leaves out a field tha
 | `POST /jobs/:id/offers`, `DELETE /jobs/:id/offers/:offer` | `date`, `earliest`, `latest`, `inspection_minutes?` (30) | A window in which the inspector would arrive. |
 | `GET /jobs/:id/recommendations` | | Sorts the offers into `recommended`, `needs_extra_staff` and `refused`, soonest first. |
 | `PUT`, `DELETE /jobs/:id/booking` | `offer` | Books, moves or cancels the inspection. A move is refused if it would split a chain that the others can't then cover. To move it anyway, cancel it first. |
+| `POST /proposals` | `jobs` (1 to 30 ids), `through` (a date) | Chooses the jobs' dates together, and changes nothing. See below. |
 | `POST /bookings` | `bookings`: a list of `job`, `offer` | Books 1 to 30 waiting jobs, all or none. Replies with the `days` that gain a booking, each with its `date`, `technicians_before` and `technicians_after`. A 409 names the first `job` that's ruled out by its status, its dates or an opened window. Failing that, it's `too_many_bookings`, or else `no_technician_free`. |
 | `GET /plans` | | Each day from today on, with its staff and its `uncovered_jobs`. |
 | `GET /plans/:date` | | That day's `chains`, and the `missing_travel_times` that might link more visits. |
@@ -65,6 +66,20 @@ The quotas are 200 bookings a day and 5,000 at once, 100 offers a job, 1,000 day
 
 **There can be no inspections while the clocks change.** Times are by the wall clock, and the service doesn't refuse such a window, so the clerk mustn't book one. A chain that spans the skipped hour in spring could be an hour short of time. After a visit in autumn's repeated hour, changes to that day could fail until the clock catches up.
 
+## Proposals
+
+A set of new bookings **fits** if each meets the rules on dates and opened windows, together they keep the quotas, and on each day the available technicians can cover them all along with every visit that's covered now. `POST /bookings` takes any set that fits, in any order.
+
+`POST /proposals` chooses a set that fits, with at most one offer up to `through` for each waiting job. A waiting job is urgent if its permit expires by `through`. The best set books the most urgent jobs, then the most jobs, then leaves the least total of `technicians_used`, and then has the earliest dates by their sum. The reply has:
+- `bookings`, in the order of `jobs`: `job`, `offer`, `address`, `date`, `earliest`, `latest`. To book them, send just each `job` and `offer` to `POST /bookings`.
+- `left_out`, in that order too: `job`, `address`, `is_urgent`, and a `reason` of `already_booked`, `already_passed`, `no_usable_offer` or `no_room`.
+- `days`, as `POST /bookings` would give them.
+- `is_best`, which is true only if no set that fits is better.
+
+`is_best` is always true for up to 12 jobs, if no day has more than 12 of their offers or 20 bookings already. Beyond that it may be false. The set then starts from what following each job's recommendations in turn would book, and is improved a few jobs at a time. Over 100 usable offers get 409 `too_many_choices`.
+
+An ordinary week takes well under a second. With 100 offers on 25 days that are nearly full, a proposal can take about 10 seconds.
+
 ## What's proved, checked and tested
 
 **Proved** of each plan that `Plan.revised` returns, which is what's saved (src/planning/plan.stet):
@@ -76,6 +91,13 @@ The quotas are 200 bookings a day and 5,000 at once, 100 offers a job, 1,000 day
 These say that a plan is the best for the visits that it has, given the time, the travel times and who is available. It isn't proved that those are the right visits or the right facts, or that a route revises a day when it should. That's checked and tested, as below.
 
 On a short day, these proofs rest on a choice of visits that's **checked each time it's made**, by a check that's proved to accept only a best choice that works (`choose` in src/planning/triage.stet). Best means keeping more of the visits that have begun, then covering more visits, and then keeping more of those that were covered. For a booking, covering it and those that were covered comes before covering more. That the check always passes is only tested. If it didn't, the request would fail and change nothing.
+
+**Proved** of a proposal's search (`choose` in src/planning/choosing.stet), going by each day's forecast of which sets of offers can be covered, and by how many people:
+- Its set has no job twice, has no more bookings than there's room for, and can be covered on each day.
+- If it's called best, no other such set is better.
+- It's no worse than the set that it started from, if that one fits.
+
+The forecasts are only tested, and so is what the search is given: the usable offers, the urgent jobs, the room under the quotas and the set to start from. But it's **checked on every proposal** that the set would be accepted, by the code that books a list, which also gives its `days`. If it wouldn't, the request would fail.
 
 It's also **proved** that no job ever holds an inspection date on or before its last day of installation, or after its permit expires (`Job` in src/job.stet).
 
@@ -93,10 +115,14 @@ It's also **proved** that no job ever holds an inspection date on or before its 
 - That a booking is refused for lack of staff exactly when it can't be covered along with the covered visits of that day, and of any day that it leaves.
 - That a job's visits aren't taken to be at one house once its address has changed.
 - Which offers are recommended, need extra staff, or are refused for lack of it.
+- That a list is booked exactly when it fits, and that a proposal is the best and uses the staff that it said.
 
 Other tests cover:
+- That a day's forecast agrees with the planner and with a search of every plan.
+- That `is_best` is true where it's promised, and that any proposal is no worse than following the recommendations.
+- That a list is booked whole or not at all. It's one change to the store.
 - That travel times are saved as they were entered.
 - Agendas, who gets which chain, and local time.
 - That every route keeps a technician from another's data and from the clerk's, and that a reply about something else doesn't give away another's day off or visit. A technician's own agenda, and the `is_short` in the reply to their day off, do depend on the others'.
 - Races, crashes and disk faults, in simulation.
-- That every day can still be revised at the quotas (slow/quotas.stet, which is run by hand).
+- That the largest proposal is answered and booked, and every day can still be revised, at the quotas (slow/quotas.stet, which is run by hand).
