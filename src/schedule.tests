@@ -3,6 +3,7 @@ import settings
 import zone
 import ./planning/model
 import ./planning/samples
+import ./sample_states { add_waiting, nearly_full }
 import ./state { DayOff }
 
 with settings.Given = settings.give(zone.Zone.new_utc())
@@ -31,6 +32,17 @@ test "at most 5,000 jobs are booked at once, and those can still move" {
     offer,
     Moment.epoch(),
   ) fails Refusal.too_many_bookings
+}
+
+test "a full day takes no other job, but one of its own can move within it" {
+  var state = nearly_full(2, 1)
+  for name in ["ann", "bo"] { state.technicians.put(name, name) }
+  offer = add_waiting(edit state, "last", [3])[0].offer
+  _ = add_waiting(edit state, "extra", [3])
+
+  for _ in 0..2 { book(edit state, "last", offer, Moment.epoch()) }
+  extra = state.job("extra")
+  expect try_booking(state, "extra", extra, none, offer, Moment.epoch()) fails :too_many_bookings
 }
 
 test "a booking is refused just when it can't be covered with all that's covered now" (seed: u64) {
