@@ -1,5 +1,9 @@
 # Notes
 
+## Open questions
+- Should a town's move be able to take an inspection past its permit, or back into its installation? The ticket that added it doesn't list those refusals. Here rule 3 stands, so the whole move is refused, and the reply names that job.
+- Should a single booking be able to leave a chain that would then only work by way of a visit that's uncovered now? Say that ann has Ash, Birch and Cedar, and that the uncovered Elm could take Birch's place between them. Moving Birch's town is accepted, and she gets Elm. Rebooking Birch by itself is refused with `no_technician_free`, though rule 8 can be read to allow it.
+
 ## What must always hold
 1. A technician is at each house when its window opens, even if every earlier inspector came at the last possible minute.
 2. A day that can be covered uses the fewest technicians that can cover its booked windows, leaving the visits that have begun where they are.
@@ -12,6 +16,9 @@
 9. A proposal always fits: booked at once, it's accepted and uses just the staff that it said. If it's called best, no set that fits is better.
 10. A list is booked whole or not at all, and never costs another visit its cover. It's accepted exactly when all of its jobs are waiting and the set fits, in whatever order it's given.
 11. Every rule for plans and inspection dates holds however the bookings were made.
+12. A town's move is made whole or not at all, and every other inspection keeps its date and window. A refused move adds no offers.
+13. A moved inspection keeps its times, and has a technician on its new day.
+14. A town's move is refused with `no_technician_free` exactly when nothing else rules it out, and the available technicians can't cover all that move together with every other visit that's covered now on either day.
 
 ## Other rules
 - One server serves one installer, in one time zone.
@@ -45,3 +52,8 @@
 - The best set books the most urgent jobs, then the most jobs, then leaves the least total of `technicians_used`, and then has the least sum of dates. Any further tie is arbitrary, but the same request on the same data gets the same answer.
 - Only a waiting job is urgent, so one that's booked or passed isn't, whenever its permit expires.
 - A proposal holds nothing for the clerk. Its set may no longer fit by the time that it's booked.
+- A town's move gives a job's `permit_expired` or `installation_not_ended` only if that job's window hasn't opened on the new date, and it has room for the offer.
+- In a town's move, the chains on either day may go by way of a visit that's uncovered now.
+- A moved job already has the same offer only if the date, both times and the inspection's length all match.
+- Moved inspections whose windows open together are listed in the order that their jobs were added.
+- A town can be moved from a day that has passed, which takes the inspections that never got a result.
