@@ -90,13 +90,19 @@ fn bookings_cost_no_cover(before: State, after: State, date: Date) -> Bool {
 
 // The day that a booking leaves is revised to cover the most, so it may swap one visit for several.
 fn moves_cost_no_cover(before: State, after: State) -> Bool {
-  after.jobs.all_changes(before.jobs, (id, was, job) => {
-    left = was?.booked_date() else return true
-    if (job?.booked_date() else left) == left { return true }
+  var days_left = Set<Date>()
+  _ = after.jobs.all_changes(before.jobs, (_, was, job) => {
+    if was?.booked_date() is some(left) and job?.booked_date() is some(date) and date != left {
+      days_left.add(left)
+    }
 
-    were_uncovered = before.plan(left).uncovered_jobs().filter(other => other != id)
-    uncovered = after.plan(left).uncovered_jobs().filter(other => other != id)
-    uncovered.size < were_uncovered.size or uncovered.all(other => were_uncovered.has(other))
+    true
+  })
+
+  days_left.all(left => {
+    were_uncovered = before.plan(left).uncovered_jobs().filter(id => after.is_booked_on(id, left))
+    uncovered = after.plan(left).uncovered_jobs()
+    uncovered.size < were_uncovered.size or uncovered.all(id => were_uncovered.has(id))
   })
 }
 

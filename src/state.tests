@@ -309,20 +309,41 @@ fn State.force_move(edit self, id: Str) {
   schedule.book(edit self, id, offer, Moment.epoch())
 }
 
-test "a move costs the day that it leaves no cover" {
-  // Ann can only reach Elm by way of Birch.
-  var before = busy_day()
-  before.travel.put(("town", "hill"), 20)
-  before.travel.put(("hill", "lake"), 20)
-  schedule.cancel(edit before, "birch", Moment.epoch())
-  before.jobs.put("birch", job_in("hill"))
-  before.jobs.put("elm", job_in("lake"))
-  before.book("birch", 950, 1100)
-  before.book("elm", 1200, 1300)
+// Ann can only reach Elm by way of Birch.
+fn by_way_of_birch() -> State {
+  var state = busy_day()
+  state.travel.put(("town", "hill"), 20)
+  state.travel.put(("hill", "lake"), 20)
+  schedule.cancel(edit state, "birch", Moment.epoch())
+  state.jobs.put("birch", job_in("hill"))
+  state.jobs.put("elm", job_in("lake"))
+  state.book("birch", 950, 1100)
+  state.book("elm", 1200, 1300)
+  state
+}
 
+test "a move costs the day that it leaves no cover" {
+  before = by_way_of_birch()
   expect broken_at(Moment.epoch(), before, "clerk", state => state.force_move("elm")) is none
   expect broken_at(Moment.epoch(), before, "clerk", state => state.force_move("birch"))
     == "a move costs the day that it leaves no cover"
+}
+
+test "uncovered visits that move away don't make up for one that loses its cover" {
+  var before = by_way_of_birch()
+  for (id, technician) in [("fir", "cy"), ("oak", "di"), ("yew", "ed")] {
+    before.technicians.put(technician, technician)
+    before.book(id, 700, 1500)
+    before.take_day_off(technician)
+  }
+
+  expect before.plan(day).uncovered_jobs() == ["fir", "oak", "yew"]
+  (last, broken) = each(("elm", false), ("birch", true))
+  rule = broken_at(Moment.epoch(), before, "clerk", state => {
+    for id in ["fir", "oak", "yew", last] { state.force_move(id) }
+  })
+
+  expect rule == if broken { "a move costs the day that it leaves no cover" } else { none }
 }
 
 test "a job can be edited on a day that an older build left shorter than it need be" {
