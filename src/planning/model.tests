@@ -251,6 +251,12 @@ fn Outlook.most_covered(self, owed: Set<Text>, conditions: Conditions) -> Int? {
   @options(conditions).filter(option => option.has_all(owed)).map(option => option.size).max()
 }
 
+// Whether the other visits that are covered could all stay so, if these jobs moved to another day.
+pub fn can_do_without(day: Plan, jobs: [Text], conditions: Conditions) -> Bool {
+  outlook = Outlook.without(day, jobs, conditions)
+  outlook.most_covered(outlook.covered_in(day, conditions), conditions) is not none
+}
+
 // How many more technicians the day would use with these bookings, or none if they don't fit.
 pub fn extra_staff(day: Plan, new: [Visit], conditions: Conditions) -> Int? {
   outlook = Outlook.with_bookings(day, new, conditions)
@@ -325,6 +331,18 @@ test "every plan through a day works, and no smaller one does" (seed: u64) { pla
 
 test "with few technicians, every plan covers as many visits as any could" (seed: u64) {
   play_day(seed, names[..2])
+}
+
+test "a day can do without some visits just if a plan keeps the rest covered" (seed: u64) {
+  var rng = random.new(seed)
+  for _ in 0..10 {
+    (day, conditions) = random_day(edit rng)
+    jobs = day.booked().map(visit => visit.job)
+    for one in jobs {
+      leaving = jobs.filter(job => job == one or rng.below(4) == 0)
+      expect day.can_do_without(leaving, conditions) == can_do_without(day, leaving, conditions)
+    }
+  }
 }
 
 fn play_day(seed: u64, hired: [Text]) {

@@ -70,6 +70,21 @@ pub fn Plan.with_bookings(self, new: [Visit], conditions: Conditions) -> Plan? {
   if plan.uncovered_jobs().all(job => may_be_uncovered.has(job)) { plan } else { none }
 }
 
+// Whether the other visits that are covered now could all stay so, if these jobs' bookings left.
+// Their chains may go by way of a visit that's uncovered now.
+pub fn Plan.can_do_without(self, jobs: [Text], conditions: Conditions) -> Bool {
+  var drafts = @chains.map(chain => chain.split_at(conditions.now))
+  for edit draft in drafts {
+    for job in jobs { draft.end(job, :canceled, conditions.now) }
+
+    // As if it were being booked, so that keeping it comes before covering more.
+    draft.is_new = draft.technician is not none
+  }
+
+  were_uncovered = @uncovered_jobs()
+  relink(drafts, conditions).uncovered_jobs().all(job => were_uncovered.has(job))
+}
+
 // Returns what booking these visits for waiting jobs would start from: the chains that nobody can
 // carry on, and the tasks to link. The new tasks' chains are numbered on from this plan's.
 pub fn Plan.tasks_with(self, new: [Visit], conditions: Conditions) -> (List<Chain>, List<Task>) {

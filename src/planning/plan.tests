@@ -86,3 +86,28 @@ test "a result stays in the plan if the clock is set back" {
   ended = two_mornings().revised([:end("a", :passed)], conditions(clock(805)))
   expect ended.revised([], conditions(clock(755))) == ended
 }
+
+test "a day can do without the middle of a chain only if another visit can take its place" {
+  // There's no travel time within the hill, so the way between its houses is through town.
+  ends = [visit("a", 800, 800, "hill"), visit("c", 1300, 1300, "hill")]
+  (middle, other) = (visit("b", 1000, 1000), visit("d", 1000, 1000))
+  alone = conditions(day_before, ["ann"])
+  expect not plan_of(ends + [middle]).revised([], alone).can_do_without(["b"], alone)
+
+  short = plan_of(ends + [middle, other]).revised([], alone)
+  expect short.summary() == "ann: a b c, nobody: d"
+  expect short.can_do_without(["b"], alone) and short.can_do_without(["b", "c", "d"], alone)
+  expect not short.can_do_without(["b", "d"], alone)
+}
+
+test "a day can do without a visit if it could keep the rest, though a swap would cover more" {
+  alone = conditions(day_before, ["ann"])
+  stops = [visit("a", 800, 1400), visit("b", 1700, 1800)].map(one => Stop { visit: one, drive: 20 })
+  uncovered = [visit("c", 800, 900), visit("d", 1300, 1400)].map(one => {
+    Chain { technician: none, stops: [Stop { visit: one, drive: 0 }] }
+  })
+
+  short = Plan { chains: [Chain { technician: alone.available[0], stops }] + uncovered }
+  expect short.can_do_without(["b"], alone)
+  expect short.revised([:end("b", :canceled)], alone).uncovered_jobs() == ["a"]
+}
