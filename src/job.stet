@@ -19,6 +19,8 @@ pub data Details is Json {
   permit_expires: Date,
 }
 
+const max_offers = 100
+
 pub data Offer { id: Text, date: Date, window: Window }
 
 pub type Verdict = passed | failed
@@ -46,6 +48,12 @@ pub fn Job.new(details: Details) -> Job { Job { details } }
 
 pub fn Job.booked_date(self) -> Date? {
   if @status is :booked { @inspection_date } else { none }
+}
+
+pub fn Job.has_room_for_offer(self) -> Bool { @offers.size < max_offers }
+
+pub fn Job.has_offer(self, date: Date, window: Window) -> Bool {
+  @offers.any(offer => offer.date == date and offer.window == window)
 }
 
 pub fn Job.set_details(edit self, details: Details) {

@@ -156,6 +156,7 @@ fn set_up_technician(name: Str) -> Customer {
   pick = scenes.new_pick(clerk, "{name} Road", "2027-03-04", "08:00-12:00")
   expect scenes.book_proposal(clerk, scenes.propose(clerk, [pick.job], "2027-03-04")).status()
     == 200
+  expect scenes.move_town(clerk, "2027-03-04", ["town"], "2027-03-05").status() == 200
 
   Customer {
     people: [technician],
@@ -197,6 +198,7 @@ test "a technician can't tell that another has a day off, or a visit" {
     _ = bo.post(path.replace("booking", "results"), `{"verdict":"passed"}`)
     _ = scenes.propose(bo, [pick.job], tuesday)
     _ = scenes.book_list(bo, [pick])
+    _ = scenes.move_town(bo, tuesday, ["town"], scenes.wednesday)
     _ = bo.post("/password", `{"password":"bo password","new_password":"only mine now"}`)
   })
 }

@@ -140,6 +140,10 @@ pub fn book_proposal(clerk: TestClient, proposal: Reply) -> Reply {
   book_list(clerk, picks_in(proposal))
 }
 
+pub fn move_town(clerk: TestClient, from: Str, areas: [Text], to: Str) -> Reply {
+  clerk.post("/plans/{from}/move", json.object().put("areas", areas).put("to", to).finish())
+}
+
 // Describes each item of a list in the reply, by the values of these fields.
 pub fn listed(reply: Reply, list: Str, fields: [Str]) -> List<Text> {
   List.filled_by(reply.int_at("{list}.size"), at => {

@@ -13,8 +13,8 @@ import ./state { State }
 const max_bookings_per_day = 200
 const max_bookings = 5_000
 
-// For the routes that call `revise_upcoming`, or book a list. At the quotas, that can take longer
-// than the second that a change usually gets.
+// For the routes that call `revise_upcoming`, book a list or move a town. At the quotas, that can
+// take longer than the second that a change usually gets.
 pub const revises_every_day = http.Options { cpu: 15s }
 
 // Books the job in this window, in place of any booking that it has.

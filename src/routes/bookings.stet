@@ -1,20 +1,26 @@
-// The routes that book inspections, singly or in a list.
+// The routes that book inspections, singly or in a list, and that move a town's.
 import error
 import json { Json }
+import time { Date }
 import server/http { Request, Response }
 import server/verbs { Verbs }
 import /src/access { Clerk }
 import /src/booking_list { Entry, ListRefusal, StaffChange }
+import /src/clock_time { ClockTime }
 import /src/job { Offer }
 import /src/refusal { Refusal }
 import /src/schedule
 import /src/state { State, database }
+import /src/town_move
 import ./jobs
 
 pub fn add_routes(edit router: http.Router<Text>) {
   router.write("PUT /jobs/:id/booking", book)
   router.write("DELETE /jobs/:id/booking", cancel)
-  router.with(schedule.revises_every_day, group => group.write("POST /bookings", book_all))
+  router.with(schedule.revises_every_day, group => {
+    group.write("POST /bookings", book_all)
+    group.write("POST /plans/:date/move", move_town)
+  })
 }
 
 fn find_offer(state: State, job: Str, offer: Str) -> Offer {
@@ -45,16 +51,52 @@ data Booked is Json { days: List<StaffChange> }
 // The usual error, with one more field.
 data Refused is Json { error: Refusal, message: Text, job: Text? }
 
+fn refuse(refusal: ListRefusal) -> Response {
+  ListRefusal { reason, job } = refusal
+  http.json(409, json.encode(Refused { error: reason, message: "{reason.message}", job }))
+}
+
 fn book_all(clerk: Clerk, request: Request, list: NewList) -> Response {
   booking_list.check_jobs(list.bookings.map(new => new.job))
   database.write(request, clerk, (state, tx) => {
     entries =
       list.bookings.map(new => Entry { job: new.job, offer: find_offer(state, new.job, new.offer) })
-    days = booking_list.book(edit state, entries, tx.now) catch ListRefusal { reason, job } {
-      refused = Refused { error: reason, message: "{reason.message}", job }
-      return http.json(409, json.encode(refused))
+    days = booking_list.book(edit state, entries, tx.now) catch ListRefusal(refusal) {
+      return refuse(refusal)
     }
 
     http.json_of(200, Booked { days })
+  })
+}
+
+data NewMove is Json { areas: List<Text>, to: Date }
+data MovedVisit { job: Text, address: Text, earliest: ClockTime, latest: ClockTime }
+data Moved is Json { moved: List<MovedVisit>, days: List<StaffChange> }
+
+fn move_town(clerk: Clerk, request: Request, date: Date, new: NewMove) -> Response {
+  error.check(not new.areas.is_empty(), "A move has to name an area.")
+  error.check(new.to != date, "A move has to be to another day.")
+  areas = Set.of(new.areas)
+  database.write(request, clerk, (state, tx) => {
+    now = tx.now
+    move = town_move.move(
+      edit state,
+      date,
+      areas,
+      new.to,
+      now,
+      () => tx.new_id(),
+    ) catch ListRefusal(refusal) {
+      return refuse(refusal)
+    }
+
+    moved = move.moved.map(visit => MovedVisit {
+      job: visit.job,
+      address: state.job(visit.job).details.address,
+      earliest: ClockTime(visit.window.earliest),
+      latest: ClockTime(visit.window.latest),
+    })
+
+    http.json_of(200, Moved { moved, days: move.days })
   })
 }

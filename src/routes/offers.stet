@@ -16,8 +16,6 @@ pub fn add_routes(edit router: http.Router<Text>) {
   router.write("DELETE /jobs/:id/offers/:offer", withdraw)
 }
 
-const max_offers = 100
-
 pub data OfferView is Json {
   id: Text,
   date: Date,
@@ -60,7 +58,7 @@ fn add(clerk: Clerk, request: Request, id: Str, new: NewOffer) -> Response {
   window = new.window()
   database.write(request, clerk, (state, tx) => {
     var job = state.job(id)
-    if job.offers.size >= max_offers { fail Refusal.too_many_offers.error() }
+    if not job.has_room_for_offer() { fail Refusal.too_many_offers.error() }
     offer = Offer { id: tx.new_id(), date: new.date, window }
     job.offers.push(offer)
     state.jobs.put(id, job)
