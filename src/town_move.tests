@@ -1,9 +1,13 @@
 import json
+import settings
+import zone
 import server/scenarios { Reply, TestClient, wait }
+import ./sample_states { add_waiting, march, nearly_full }
 import ./scenes {
   add_job, book, chains_on, days_in, hire, listed, log_in, monday, move_town, set_travel, tuesday,
   with_server,
 }
+import ./state { DayOff }
 
 with scenarios
 
@@ -197,4 +201,109 @@ test "a move takes no inspection past its permit, or back into its installation"
     expect days_in(move_town(clerk, "2027-03-11", ["Acton"], "2027-03-09"))
       == ["2027-03-09 0 1", "2027-03-11 1 0"]
   })
+}
+
+test "an offer that differs in its date, either time or its length isn't the same one" {
+  with_server(() => {
+    (clerk, _, _) = open_in_two_towns()
+    (ash, _, _) = book_monday(clerk)
+    for times in ["08:01-12:00", "08:00-12:01"] { _ = scenes.pick(clerk, ash, tuesday, times) }
+    window = json.object().put("date", tuesday).put("earliest", "08:00").put("latest", "12:00")
+    _ = clerk.post("{ash}/offers", window.put("inspection_minutes", 31).finish())
+    expect to_tuesday(clerk, ["Acton"]).status() == 200
+    expect booking_of(clerk, ash) == (tuesday, 5)
+  })
+}
+
+test "a refusal names the first job that's a cause, ahead of a lack of staff" {
+  with_server(() => {
+    (clerk, ann, bo) = open_in_two_towns()
+    (ash, birch, cedar) = book_monday(clerk)
+    both: List<Text> = ["Acton", "Concord"]
+    for technician in [ann, bo] { _ = clerk.put("{technician}/days-off/{tuesday}", "") }
+    expect refusal_in(to_tuesday(clerk, both)) == "no_technician_free"
+    fill_with_offers(clerk, birch)
+    expect refusal_in(to_tuesday(clerk, both)) == "too_many_offers {birch}"
+    _ = clerk.patch(cedar, json.object().put("permit_expires", monday).finish())
+    expect refusal_in(to_tuesday(clerk, both)) == "permit_expired {cedar}"
+    fill_with_offers(clerk, cedar)
+    expect refusal_in(to_tuesday(clerk, both)) == "too_many_offers {cedar}"
+
+    // That day has passed, and is also before the installation ended.
+    fill_with_offers(clerk, ash)
+    expect refusal_in(move_town(clerk, monday, both, "2027-02-25")) == "window_has_opened {ash}"
+  })
+}
+
+test "the old day's chain may be mended by a visit that was uncovered" {
+  with_server(() => {
+    clerk = scenes.open_office(["ann"])
+    bo = hire(clerk, "bo")
+    birch = scenes.book_by_way_of_birch(clerk)
+    for area in ["hill", "lake"] { set_travel(clerk, "mill", area, 20) }
+    _ = book(clerk, "Elm", tuesday, "10:00-11:00", "mill")
+    _ = clerk.put("{bo}/days-off/{tuesday}", "")
+    expect chains_on(clerk, tuesday) == "ann: Ash Birch Cedar, nobody: Elm"
+
+    // NOTES.md asks whether a single booking should be as free to leave.
+    expect scenes.try_to_book(clerk, birch, monday, "10:00-11:00") == "no_technician_free"
+    expect move_town(clerk, tuesday, ["town"], monday).status() == 200
+    expect chains_on(clerk, tuesday) == "ann: Ash Elm Cedar"
+  })
+}
+
+test "a day that has passed gives up the inspections that never got a result" {
+  with_server(() => {
+    (clerk, _, bo) = open_in_two_towns()
+    _ = book_monday(clerk)
+    _ = clerk.put("{bo}/days-off/{monday}", "")
+    expect chains_on(clerk, monday) == "ann: Ash Birch, nobody: Cedar"
+    wait(24h)
+    expect days_in(to_tuesday(clerk, ["Acton", "Concord"])) == ["{monday} 1 1", "{tuesday} 0 2"]
+    expect chains_on(clerk, tuesday) == "ann: Ash Birch, bo: Cedar"
+    expect clerk.get("/plans/{monday}").json_at("uncovered_jobs") == "[]"
+  })
+}
+
+test "a visit whose address was corrected under way moves to the new address" {
+  with_server(() => {
+    (clerk, _, _) = open_in_two_towns()
+    ash = book(clerk, "Ash", monday, "08:00-12:00", "Acton")
+    wait(5h)
+    _ = clerk.patch(ash, `{"address":"Aspen"}`)
+    expect moved_in(to_tuesday(clerk, ["Acton"])) == ["Aspen 08:00 12:00"]
+
+    // Whoever waits there needs no drive to come back later.
+    wait(24h)
+    expect clerk.put("{ash}/window", `{"earliest":"09:05","latest":"12:00"}`).status() == 204
+    expect chains_on(clerk, tuesday) == "ann: Aspen Aspen"
+  })
+}
+
+test "a move may be of over 30 jobs, and has to keep the new day's quota"
+    with settings.Given = settings.give(zone.Zone.new_utc()) {
+  (room, is_staffed) = each((39, false), (40, false), (40, true))
+  var state = nearly_full(40, room)
+  ids = List.filled_by(40, number => "job {number.zero_pad(2)}")
+  for id in ids { state.technicians.put(id, id) }
+  entries = ids.reversed().flat_map(id => add_waiting(edit state, id, [2]))
+  _ = booking_list.book(edit state, entries, Moment.epoch())
+  if not is_staffed { state.days_off.put((ids[0], march(3)), DayOff {}) }
+
+  areas = Set.of<Text>(["town"])
+  made = move(
+    edit state,
+    march(2),
+    areas,
+    march(3),
+    Moment.epoch(),
+    () => "new",
+  ) catch ListRefusal(refusal) {
+    reason: Refusal = if room < 40 { :too_many_bookings } else { :no_technician_free }
+    expect not is_staffed and refusal == ListRefusal { reason }
+    return
+  }
+
+  expect is_staffed and made.moved.map(visit => visit.job) == ids
+  expect state.plan(march(3)).booked().size == 200 and state.count_jobs(:booked) == 5_000
 }
