@@ -118,6 +118,54 @@ test "whatever fails, a list is booked whole or not at all" {
   })
 }
 
+test "of moves that race for a town or a technician, one is made whole and the others not at all" {
+  with_server(() => {
+    clerk = scenes.open_office(["ann"])
+    (first, second) = ("2027-03-10", "2027-03-11")
+    for date in [first, second] {
+      for window in ["08:00-12:00", "13:00-16:00"] { _ = book(clerk, "Ash", date, window) }
+    }
+
+    sources = [first, first, second]
+    replies = simulate(
+      only: [],
+      () => tasks.map_index(3, at => scenes.move_town(clerk, sources[at], ["town"], tuesday)),
+    )
+
+    has_moved = replies.map(reply => reply.status() == 200 and reply.int_at("moved.size") > 0)
+    winner = has_moved.find(true) else panic("one of them has room")
+    expect has_moved.count(it => it) == 1 and chains_on(clerk, tuesday) == "ann: Ash Ash"
+    for at, date in sources {
+      is_emptied = date == sources[winner]
+      expect replies[at].status() == if is_emptied { 200 } else { 409 }
+      expect chains_on(clerk, date) == if is_emptied { "" } else { "ann: Ash Ash" }
+    }
+  })
+}
+
+test "whatever fails, a town is moved whole or not at all" {
+  with_server(() => {
+    clerk = scenes.open_office(["ann"])
+    jobs = ["08:00-12:00", "13:00-16:00"].map(window => book(clerk, "Ash", tuesday, window))
+    reply = simulate(() => scenes.move_town(clerk, tuesday, ["town"], scenes.wednesday))
+
+    has_moved = chains_on(clerk, tuesday) == ""
+    if reply.end is :status(200) { expect has_moved }
+    (date, other) = if has_moved {
+      (scenes.wednesday, tuesday)
+    } else {
+      (tuesday, scenes.wednesday)
+    }
+
+    expect chains_on(clerk, date) == "ann: Ash Ash" and chains_on(clerk, other) == ""
+    for job in jobs {
+      shown = clerk.get(job)
+      expect shown.text_at("inspection_date") == date
+      expect shown.int_at("offers.size") == if has_moved { 2 } else { 1 }
+    }
+  })
+}
+
 // The access test adds technicians of its own. Those who are idle take the day off meanwhile, so
 // that the visit goes to the one at `path`.
 fn book_for(clerk: TestClient, path: Str, job: Str, date: Str, window: Str) {

@@ -295,6 +295,59 @@ fn Office.book_proposal(edit self) {
   expect @book_list(proposed) == scenes.days_in(reply)
 }
 
+// Tries to move some areas' inspections to the other day.
+fn Office.move_town(edit self) {
+  from = @rng.below(dates.size)
+  (to, one) = (1 - from, model.areas[@rng.below(3)])
+  areas = model.areas.filter(area => area == one or @rng.below(4) == 0)
+  leaving = @houses
+    .filter(house => house.booking?.day == from and areas.has(house.area))
+    .filter_map(house => house.visit((try house.booking).window))
+    .sorted_by(visit => (visit.window.earliest, visit.job[..]))
+  jobs = leaving.map(visit => visit.job)
+
+  reply = scenes.move_town(@clerk, dates[from], areas, dates[to])
+  if leaving.is_empty() {
+    expect reply.body == `{"moved":[],"days":[]}`
+    return @expect_revised([])
+  }
+
+  if leaving.first_where(visit => visit.window.earliest <= @conditions(to).now) is some(opened) {
+    expect reply.text_at("error") == "window_has_opened" and reply.text_at("job") == opened.job
+    return @expect_revised([])
+  }
+
+  if not model.can_do_without(@plans[from], jobs, @conditions(from))
+      or model.extra_staff(@plans[to], leaving, @conditions(to)) is none {
+    expect reply.text_at("error") == "no_technician_free"
+    return @expect_revised([])
+  }
+
+  expect scenes.listed(reply, "moved", ["job"]) == jobs
+  for visit in leaving {
+    @record_move(visit.job, Booking { day: to, window: visit.window })
+  }
+
+  staff_before = @plans.map(plan => plan.technicians_used())
+  plan = @read_plan(to)
+  model.expect_fair_booking(@plans[to], leaving, plan, @conditions(to))
+  @plans[to] = plan
+  @expect_revised([from])
+  expect scenes.days_in(reply) == List.filled_by(dates.size, day => {
+    "{dates[day]} {staff_before[day]} {@plans[day].technicians_used()}"
+  })
+}
+
+// The job has gained an offer, unless it had the same one.
+fn Office.record_move(edit self, job: Str, booking: Booking) {
+  shown = scenes.listed(@clerk.get("/jobs/{job}"), "offers", ["id"])
+  edit house = @houses.first_where(other => other.id == job) else panic("no such job was added")
+  gained = shown.filter(id => not house.offers.has(id))
+  expect gained.size == if house.offers.values().has(booking) { 0 } else { 1 }
+  for id in gained { house.offers[id] = booking }
+  house.booking = booking
+}
+
 fn times_of(window: Window) -> json.Writer {
   json.object()
     .put("earliest", "{ClockTime(window.earliest)}")
@@ -467,7 +520,7 @@ test "whatever is sent, each day uses the fewest technicians and covers the most
     office.pass(3 * 60)
     for step in 0..32 {
       office.pass(tick)
-      match office.rng.below(20) {
+      match office.rng.below(22) {
         0..=4 => office.book()
         5 => office.cancel()
         6..=8 => office.narrow()
@@ -477,6 +530,7 @@ test "whatever is sent, each day uses the fewest technicians and covers the most
         15 => office.send_to_wrong_house()
         16 => office.book_any_list()
         17 | 18 => office.book_proposal()
+        19 | 20 => office.move_town()
         else => if office.staff.size < 3 { office.hire("new{step}") } else { office.dismiss() }
       }
     }
@@ -496,6 +550,27 @@ test "each move answers for the day that it leaves" (seed: u64) {
       }
 
       office.change_day_off()
+    }
+  })
+}
+
+test "a town is moved just if both days can be covered, before and while they're worked" (
+  seed: u64,
+) {
+  set_time_limit(120s)
+  with_server(() => {
+    var office = Office(seed)
+    for at in 0..office.houses.size {
+      window = model.often_brief_visit(edit office.rng, "", office.now).window
+      office.book_house(at, min(office.rng.below(4), 1), window)
+    }
+
+    office.pass(3 * 60)
+    for _ in 0..6 {
+      office.change_day_off()
+      for _ in 0..2 { office.move_town() }
+      office.pass(2 * tick)
+      office.narrow()
     }
   })
 }
