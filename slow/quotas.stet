@@ -1,6 +1,6 @@
 // Fills the built server to its quotas, in the way that's slowest to plan, ending with the largest
-// proposal. Then it makes each change that revises every day. This takes a few minutes, so run it
-// by hand after `stet build`:
+// proposal. Then it moves a full day, makes each change that revises every day, and moves half of
+// a short day. This takes a few minutes, so run it by hand after `stet build`:
 //
 //     PROGRAM=tmp/main PORT=8091 URL=http://127.0.0.1:8091 DATA=$(mktemp -d) stet run slow/quotas.stet
 import exec
@@ -51,6 +51,11 @@ fn main() {
 
   if built.propose_and_book(clerk, jobs).bookings.size != days { panic("a day wasn't filled") }
 
+  areas = List.filled_by(visits_per_day, house => area(house))
+  if built.move_town(clerk, "2999-06-01", areas, "2999-06-29") != visits_per_day {
+    panic("a full day didn't move")
+  }
+
   // Each of these fails unless it gets a 2xx, and leaves every day short.
   for id in technicians[..2] {
     _ = clerk.request("/technicians/{id}", web.Request { method: "DELETE" })
@@ -58,6 +63,11 @@ fn main() {
 
   built.set_travel(clerk, [TravelTime { from: area(0), to: area(10), minutes: 16 }])
   _ = built.hire(clerk, "substitute")
+
+  half = List.filled_by(visits_per_day / 2, at => area(2 * at))
+  if built.move_town(clerk, "2999-06-02", half, "2999-06-30") != half.size {
+    panic("half of a short day didn't move")
+  }
 
   if exec.stop(server, :term, 10s) is not :exited(0) { panic("the server didn't stop cleanly") }
 }

@@ -87,3 +87,11 @@ pub fn propose_and_book(clerk: web.Client, jobs: [Text]) -> Proposal {
   if booked.days != proposal.days { panic("a proposal didn't use the staff that it said") }
   proposal
 }
+
+data NewMove is Json { areas: List<Text>, to: Text }
+data Moved is Json { moved: List<json.RawJson> }
+
+// Returns how many inspections moved.
+pub fn move_town(clerk: web.Client, from: Str, areas: [Text], to: Str) -> Int {
+  clerk.post_json<Moved>("/plans/{from}/move", json.encode(NewMove { areas, to })).moved.size
+}

@@ -1,5 +1,5 @@
-// Books the fullest day that the built server allows, reads its plan back after a kill, and then
-// leaves it short.
+// Books the fullest day that the built server allows, reads its plan back after a kill, leaves it
+// short, and then moves it all to the next day.
 import exec
 import json { Json }
 import web
@@ -10,6 +10,7 @@ data Plan is Json { technicians_used: Int, uncovered_jobs: List<Text>, chains: L
 
 const fullest_day = 200
 const date = "2999-06-03"
+const next_date = "2999-06-04"
 const technician_count = 10
 
 // Every house is its own area, which takes the most travel times.
@@ -55,6 +56,12 @@ fn main() {
 
   uncovered = clerk.get_json<Plan>("/plans/{date}").uncovered_jobs
   if uncovered.size != fullest_day / 2 { panic("a short day doesn't cover all that it can") }
+
+  areas = List.filled_by(fullest_day, house => "{house}")
+  if built.move_town(clerk, date, areas, next_date) != fullest_day { panic("a visit didn't move") }
+  if clerk.get_json<Plan>("/plans/{next_date}").technicians_used != technician_count {
+    panic("the new day's plan isn't the smallest")
+  }
 
   if exec.stop(server, :term, 10s) is not :exited(0) { panic("the server didn't stop cleanly") }
 }
