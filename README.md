@@ -1,6 +1,6 @@
 # Solar Inspection Standby
 
-An HTTP service for a solar installer, who must have someone waiting at each house when the town's inspector comes. It links each day's inspections into as few technicians' chains as possible, recommends the offered windows that need no extra staff, chooses a week's dates together, and releases time as windows narrow and results come in.
+An HTTP service for a solar installer, who must have someone waiting at each house when the town's inspector comes. It links each day's inspections into as few technicians' chains as possible, recommends the offered windows that need no extra staff, chooses a week's dates together, moves a town's inspections to another day, and releases time as windows narrow and results come in.
 
 One visit can follow another if **the latest arrival + the inspection + the drive** is no later than the next window opens.
 
@@ -52,6 +52,7 @@ Bodies are JSON, and `?` marks an optional field. A reply leaves out a field tha
 | `POST /bookings` | `bookings`: a list of `job`, `offer` | Books 1 to 30 waiting jobs, all or none. Replies with the `days` that gain a booking, each with its `date`, `technicians_before` and `technicians_after`. A 409 names the first `job` that's ruled out by its status, its dates or an opened window. Failing that, it's `too_many_bookings`, or else `no_technician_free`. |
 | `GET /plans` | | Each day from today on, with its staff and its `uncovered_jobs`. |
 | `GET /plans/:date` | | That day's `chains`, and the `missing_travel_times` that might link more visits. |
+| `POST /plans/:date/move` | `areas` (a list), `to` (another date) | Moves that day's inspections in those areas, all or none. See below. |
 
 | For the clerk, or the technician concerned | Body | |
 |-|-|-|
@@ -79,6 +80,14 @@ A set of new bookings **fits** if each meets the rules on dates and opened windo
 `is_best` is always true for up to 12 jobs, if no day has more than 12 of their offers or 20 bookings already. Beyond that it may be false. The set then starts from what following each job's recommendations in turn would book, and is improved a few jobs at a time. Over 100 usable offers get 409 `too_many_choices`.
 
 An ordinary week takes well under a second. With 100 offers on 25 days that are nearly full, a proposal can take about 10 seconds.
+
+## Moving a town
+
+`POST /plans/:date/move` moves every inspection that's booked for that day in the `areas`, including any that's uncovered, or whose window has opened without a result. Each keeps its length and its window as narrowed, and its job gains that as an offer for the new date, unless it has the same one. Empty `areas`, or a `to` that's the same day, gets 400. The reply has two lists, which are empty if there's nothing to move:
+- `moved`, with the window that opens first coming first: `job`, `address`, `earliest`, `latest`.
+- `days`, for both days, soonest first: `date`, `technicians_before`, `technicians_after`.
+
+A 409 changes nothing. It names the first `job` in that order that can't move, with the first of `window_has_opened`, `too_many_offers`, `installation_not_ended` and `permit_expired` that applies to it. Failing that, it's `too_many_bookings`, or else `no_technician_free` if the available technicians can't cover all that move, together with every other visit that's covered now on either day.
 
 ## What's proved, checked and tested
 
@@ -116,13 +125,15 @@ It's also **proved** that no job ever holds an inspection date on or before its 
 - That a job's visits aren't taken to be at one house once its address has changed.
 - Which offers are recommended, need extra staff, or are refused for lack of it.
 - That a list is booked exactly when it fits, and that a proposal is the best and uses the staff that it said.
+- That a town's move takes just its areas' inspections, at the same times, and is refused for lack of staff exactly when either day couldn't be covered.
 
 Other tests cover:
 - That a day's forecast agrees with the planner and with a search of every plan.
 - That `is_best` is true where it's promised, and that any proposal is no worse than following the recommendations.
-- That a list is booked whole or not at all. It's one change to the store.
+- That a list is booked, and a town is moved, whole or not at all. Each is one change to the store.
+- A move's other refusals, and their order.
 - That travel times are saved as they were entered.
 - Agendas, who gets which chain, and local time.
 - That every route keeps a technician from another's data and from the clerk's, and that a reply about something else doesn't give away another's day off or visit. A technician's own agenda, and the `is_short` in the reply to their day off, do depend on the others'.
 - Races, crashes and disk faults, in simulation.
-- That the largest proposal is answered and booked, and every day can still be revised, at the quotas (slow/quotas.stet, which is run by hand).
+- That the largest proposal is answered and booked, a full day can be moved, and every day can still be revised, at the quotas (slow/quotas.stet, which is run by hand).
