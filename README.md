@@ -91,24 +91,26 @@ A 409 changes nothing. It names the first `job` in that order that can't move, w
 
 ## What's proved, checked and tested
 
-**Proved** of each plan that `Plan.revised` returns, which is what's saved (src/planning/plan.stet):
-- Each drive that's still to be made takes the entered time, and ends by when the next window opens, whenever in its window the inspector before came. Two visits for one job need no drive, unless the plan has recorded a change of area or address between them.
+**Proved** of each day's plan, when it's made (`Plan.revised` in src/planning/plan.stet):
+- A technician has time for each drive that they haven't yet started, however late in its window the inspector before comes. Getting to their first house isn't counted. Two visits for one job need no drive, unless its area or address changed between them.
 - No available technician has two chains.
-- If the available technicians could cover all of the plan's remaining visits, starting from those that it shows as begun, it covers them all, and no fewer technicians could.
-- Except after a booking, they couldn't cover more of those visits without leaving one that has begun.
+- If the available technicians could cover all the visits still to come, the plan covers them all, and with as few of them as possible.
+- Otherwise it covers as many as they could. This isn't promised of a day that has just gained a booking, whether singly, in a list or by a town's move.
 
-These say that a plan is the best for the visits that it has, given the time, the travel times and who is available. It isn't proved that those are the right visits or the right facts, or that a route revises a day when it should. That's checked and tested, as below.
+The last two leave each visit that has begun where it is. So they say nothing of an uncovered visit whose window has opened, which gets nobody.
 
-On a short day, these proofs rest on a choice of visits that's **checked each time it's made**, by a check that's proved to accept only a best choice that works (`choose` in src/planning/triage.stet). Best means keeping more of the visits that have begun, then covering more visits, and then keeping more of those that were covered. For a booking, covering it and those that were covered comes before covering more. That the check always passes is only tested. If it didn't, the request would fail and change nothing.
+On a short day, they also rest on a choice of visits that's **checked each time it's made** (`choose` in src/planning/triage.stet). The check is proved to accept only a best choice that works. That it always passes is only tested. If it didn't, the request would fail and change nothing.
 
-**Proved** of a proposal's search (`choose` in src/planning/choosing.stet), going by each day's forecast of which sets of offers can be covered, and by how many people:
-- Its set has no job twice, has no more bookings than there's room for, and can be covered on each day.
-- If it's called best, no other such set is better.
+All four take the plan's visits as given, along with the time, the travel times and who is available. It isn't proved that those are right, or that the plan is right about which visits have begun and which addresses have changed. Nor is it proved that a day is revised when it should be, or that replies show the plan as it is. Those are checked or tested, as below.
+
+**Proved** of the search for a proposal (`choose` in src/planning/choosing.stet):
+- The set that it picks has no job twice, keeps the quotas, and can be covered on each day.
+- If it's called best, no other such set is better. If it isn't, it may leave out an urgent job that could have been booked.
 - It's no worse than the set that it started from, if that one fits.
 
-The forecasts are only tested, and so is what the search is given: the usable offers, the urgent jobs, the room under the quotas and the set to start from. But it's **checked on every proposal** that the set would be accepted, by the code that books a list, which also gives its `days`. If it wouldn't, the request would fail.
+The search takes as given the usable offers, the urgent jobs, the room under the quotas, the set to start from, and a forecast of how many people each day would need. Working those out is only tested, and so is turning its answer into the reply. But it's **checked on every proposal** that the set could be booked, by the code that books a list, which also gives its `days`. If it couldn't, the request would fail.
 
-It's also **proved** that no job ever holds an inspection date on or before its last day of installation, or after its permit expires (`Job` in src/job.stet).
+It's also **proved** that a job's inspection date is always after its last day of installation, and no later than the day its permit expires (`Job` in src/job.stet). That its visit is planned for that date is checked, as below.
 
 **Checked on every change,** which is refused if it would break one of these (src/state.stet):
 - Each booking is in its day's plan exactly once, in its job's area. Its window is within the one that it had, or else is one of the job's offers for that day and hasn't opened.
