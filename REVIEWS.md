@@ -22,3 +22,22 @@ README.md or NOTES.md allows or names each of these but the last, and each could
 7. **Should a wrong `passed` be correctable?** After one, a second result and a cancellation get `not_booked`, and a new booking gets `already_passed`. The clerk can only delete the job, with its offers and results, and enter it again.
 
 Two limits that the owner has already settled behave as described. An uncovered window that has opened gets nobody when a technician comes back, and a chain across the skipped hour in spring is accepted.
+
+## 2027-01-08, a second review, at 5965f9b
+**No bug found.** This looked where the review above didn't, on the built server:
+- About 170,000 random steps on 180 servers, on the real clock, with windows a few minutes long. One set ran through midnight. They had urgent jobs, corrected addresses and areas, deleted jobs, removed technicians, and reports by technicians. Plans, agendas, refusals, recommendations, proposals and who is released all agreed with a search of every plan, written for this review.
+- Data saved by the first release (1167f54), with short days and begun visits. It read back the same, and could be booked, proposed for and moved.
+- Data files cut short, missing, or reached through a link, and a second server on the same folder. The server either had every job or refused to start.
+- Proposals at the edge of the promise on `is_best`, with room for just three more bookings, eight at once, and after a restart.
+- 5,000 bookings, nearly all on days of their own. Recommendations for 100 offers on a nearly full, short day took up to 6 s, or 13 s with six at once.
+- Changing a password, logging out, odd passwords, idempotency keys, odd `PATCH` bodies, and README.md's example.
+
+### For the owner to decide
+The seven questions above are still open. Each of these could hurt a user too, and the worst come first. Inspections take 30 minutes.
+
+8. **Should a missed inspection be brought to the clerk's attention?** Ash is booked for Friday, and also offered Monday, when its permit expires. ann, who is alone, takes Friday off, and no result is entered. On Saturday, `GET /plans` and `GET /jobs` are both empty. A proposal through Monday leaves Ash out as `already_booked`, with `is_urgent: false`. The clerk has to look at Friday's plan or the list of booked jobs, or the permit will run out.
+9. **Should a result be accepted for a visit that was moved after it opened?** Ash is booked for Friday 08:00–12:00, and passes early. At 09:27, before ann reports that, the clerk moves its town to Monday. The result now gets `window_not_open`, from her or the clerk. Moving back gets `window_has_opened`, and after a cancellation the result gets `not_booked`. So the pass can only be entered on Monday, under Monday's date, and until then a technician is held for it.
+10. **Should there be a way to shut out a clerk who has left?** After a restart with `CLERK_NAME=sam`, the old clerk, pat, can still log in and add technicians. sam's `DELETE /technicians/:id` for pat gets 404. A restart with a new `CLERK_PASSWORD` for pat leaves the old one working. So that account can only be taken back by someone who knows its password.
+11. **Should correcting a job's area also correct where its technician is?** Drives take 10 minutes within Acton, and 60 from Concord. Ash is in Concord, but was entered as Acton. At 09:27, while ann waits there, the clerk cancels it and corrects its area, leaving its address alone. Birch (Acton, 09:42–09:57) is then booked for ann with a drive of 10 minutes. She'd arrive at 10:27.
+12. **Should booking the same offer again change the plan?** bo has Birch, and ann, who was added first, is free. Repeating Birch's `PUT /jobs/:id/booking` with no idempotency key gives it to ann, though NOTES.md says that a chain goes to whoever had its first visit. If its technician is already driving there, the repeat shows Birch twice in the plan, first as `canceled`.
+13. **Should changes still work after the clock is set back?** README.md names this gap for autumn, but correcting a wrong `TIME_ZONE` does it too. ann has visits at 08:00, 09:00 and 10:00, 10 minutes apart, and the last gets a result at 10:48. The server restarts in a zone where it's 07:48. Raising that drive to 15 minutes, and ann's taking the day off, both get 500.
