@@ -64,6 +64,32 @@ fn post_times(clerk: TestClient, times: [TravelTime]) -> Int {
   clerk.post("/travel-times", json.encode(NewTimes { times })).status()
 }
 
+test "entering the way back leaves a longer way there as it was" {
+  with_server(() => {
+    clerk = log_in("clerk")
+    _ = scenes.hire(clerk, "ann")
+    set_travel(clerk, "A", "B", 60)
+    set_travel(clerk, "B", "A", 40)
+    expect minutes_by_trip(clerk).values() == [60, 40]
+
+    _ = book(clerk, "Ash", tuesday, "08:00-09:00", "A")
+    birch = add_job(clerk, "Birch", "B")
+    expect try_to_book(clerk, birch, tuesday, "10:29-11:00") == "no_technician_free"
+    expect try_to_book(clerk, birch, tuesday, "10:30-11:00") == "booked"
+
+    set_travel(clerk, "A", "B", 50)
+    expect minutes_by_trip(clerk).values() == [50, 50]
+    set_travel(clerk, "A", "B", 30)
+    expect minutes_by_trip(clerk).values() == [30, 50]
+    both_ways = TravelTime { from: "A", to: "B", minutes: 30, return_minutes: 30 }
+    expect post_times(clerk, [both_ways]) == 200
+    expect minutes_by_trip(clerk).values() == [30, 30]
+
+    for minutes in [15, 10] { set_travel(clerk, "A", "A", minutes) }
+    expect minutes_by_trip(clerk)[("A", "A")] == 10
+  })
+}
+
 // With so few areas and times, the entries of a list often agree or clash.
 fn random_entry(edit rng: random.Rng) -> TravelTime {
   TravelTime {
