@@ -120,13 +120,32 @@ test "each time in a list is saved as it was entered, or else none is" (seed: u6
         for to in areas {
           stated = stated_times(times, from, to)
           if stated.min() != stated.max() { has_clash = true }
-          expected[(from, to)] =
-            stated.min() else (stated_times(times, to, from).min() else continue)
+          implied = stated_times(times, to, from)
+            .min()
+            .map(back => { max(back, before.get((from, to)) else back) })
+
+          expected[(from, to)] = stated.min() else (implied else continue)
         }
       }
 
       expect post_times(clerk, times) == if has_clash { 400 } else { 200 }
       expect minutes_by_trip(clerk) == if has_clash { before } else { expected }
+    }
+  })
+}
+
+test "a time only gets shorter when that direction is given a shorter one" (seed: u64) {
+  with_server(() => {
+    clerk = log_in("clerk")
+    var rng = random.new(seed)
+    for _ in 0..12 {
+      times = List.filled_by(1 + rng.below(2), _ => random_entry(edit rng))
+      before = minutes_by_trip(clerk)
+      _ = post_times(clerk, times)
+      after = minutes_by_trip(clerk)
+      for (from, to), was in before {
+        expect after[(from, to)] >= was or stated_times(times, from, to).has(after[(from, to)])
+      }
     }
   })
 }
