@@ -19,6 +19,7 @@
 12. A town's move is made whole or not at all, and every other inspection keeps its date and window. A refused move adds no offers.
 13. A moved inspection keeps its times, and has a technician on its new day.
 14. A town's move is refused with `no_technician_free` exactly when nothing else rules it out, and the available technicians can't cover all that move together with every other visit that's covered now on either day.
+15. A travel time only gets shorter when the clerk gives that direction a shorter time.
 
 ## Other rules
 - One server serves one installer, in one time zone.

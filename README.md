@@ -42,7 +42,7 @@ Bodies are JSON, and `?` marks an optional field. A reply leaves out a field tha
 |-|-|-|
 | `POST /technicians` | `name`, `password` | Adds an account. The clerk knows its password until the technician changes it. |
 | `GET /technicians`, `DELETE /technicians/:id` | | Removing one replies with the `short_days` that have an uncovered visit. |
-| `POST /travel-times`, `GET /travel-times` | `times`: a list of `from`, `to`, `minutes`, `return_minutes?` | Sets the longest drive between two areas, or within one. An entry also sets the way back, to `minutes` unless it or another entry in the list gives that a time. A list that gives one trip two times is refused. Replies with `short_days`. |
+| `POST /travel-times`, `GET /travel-times` | `times`: a list of `from`, `to`, `minutes`, `return_minutes?` | Sets the longest drive between two areas, or within one. A time that's given for a direction always replaces the old one. If the list gives none for the way back, that gets `minutes` too, unless it already has a longer time. So to shorten both, send `return_minutes`. A list that gives one trip two times is refused. Replies with `short_days`. |
 | `POST /jobs`; `GET`, `PATCH`, `DELETE /jobs/:id` | `address`, `area`, `installation_ends`, `permit_expires` | An area may be a town, a neighborhood or one house. |
 | `GET /jobs?status=waiting` | | Or `booked` or `passed`. The permit that expires first comes first. |
 | `POST /jobs/:id/offers`, `DELETE /jobs/:id/offers/:offer` | `date`, `earliest`, `latest`, `inspection_minutes?` (30) | A window in which the inspector would arrive. |
@@ -134,7 +134,7 @@ Other tests cover:
 - That `is_best` is true where it's promised, and that any proposal is no worse than following the recommendations.
 - That a list is booked, and a town is moved, whole or not at all. Each is one change to the store.
 - A move's other refusals, and their order.
-- That travel times are saved as they were entered.
+- That travel times are saved as they were entered, and that one only gets shorter when its direction is given a shorter time.
 - Agendas, who gets which chain, and local time.
 - That every route keeps a technician from another's data and from the clerk's, and that a reply about something else doesn't give away another's day off or visit. A technician's own agenda, and the `is_short` in the reply to their day off, do depend on the others'.
 - Races, crashes and disk faults, in simulation.

@@ -17,16 +17,12 @@ pub fn add_routes(edit router: http.Router<Text>) {
 data TravelTime is Json { from: Area, to: Area, minutes: Minutes, return_minutes: Minutes? = none }
 data NewTimes is Json { times: List<TravelTime> }
 
-// An entry's time is also for the way back, unless the list gives that one a time of its own.
+// The times that the list gives. A way back is only here if it has one of its own.
 fn NewTimes.by_trip(self) -> Map<(Text, Text), Minutes> {
   var trips = Map<(Text, Text), Minutes>()
   for entry in @times {
     add_trip(edit trips, entry.from, entry.to, entry.minutes)
     if entry.return_minutes is some(back) { add_trip(edit trips, entry.to, entry.from, back) }
-  }
-
-  for entry in @times {
-    _ = trips.get_or_insert((entry.to, entry.from), entry.minutes)
   }
 
   trips
@@ -40,7 +36,14 @@ fn add_trip(edit trips: Map<(Text, Text), Minutes>, from: Str, to: Str, minutes:
 fn set(clerk: Clerk, request: Request, new: NewTimes) -> Response {
   trips = new.by_trip()
   database.write(request, clerk, (state, tx) => {
-    for trip, minutes in trips { state.travel.put(trip, minutes) }
+    for (from, to), minutes in trips {
+      state.travel.put((from, to), minutes)
+
+      // A way back that isn't given is taken to be at least as long.
+      if trips.has((to, from)) { continue }
+      state.travel.put((to, from), max(minutes, state.travel.get((to, from)) else minutes))
+    }
+
     http.json_of(200, schedule.revise_upcoming(edit state, tx.now))
   })
 }
@@ -53,7 +56,7 @@ data TimesPage is Json { times: List<TravelTime>, next: Text? }
 fn list(_: Clerk, request: Request, wanted: Wanted) -> TimesPage {
   database.read(request, state => {
     page = state.travel.all().page(wanted.from, page_size, ((from, to), minutes) => {
-      // Without its own way back, an entry that's sent again would overwrite that.
+      // Without its own way back, an entry that's sent again could lengthen that.
       back = state.travel.get((to, from))
       TravelTime { from, to, minutes, return_minutes: if back == minutes { none } else { back } }
     })
