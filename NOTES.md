@@ -1,6 +1,7 @@
 # Notes
 
 ## Open questions
+- Should replacing the clerk also reset the technicians' passwords? The clerk chooses each one, so an old clerk can log in as any technician who hasn't changed theirs, and act as that technician. Here the technicians' accounts stay as they are, as the ticket that added this asks.
 - Should a town's move be able to take an inspection past its permit, or back into its installation? The ticket that added it doesn't list those refusals. Here rule 3 stands, so the whole move is refused, and the reply names that job.
 - Should a single booking be able to leave a chain that would then only work by way of a visit that's uncovered now? Say that ann has Ash, Birch and Cedar, and that the uncovered Elm could take Birch's place between them. Moving Birch's town is accepted, and she gets Elm. Rebooking Birch by itself is refused with `no_technician_free`, though rule 8 can be read to allow it.
 
@@ -20,6 +21,7 @@
 13. A moved inspection keeps its times, and has a technician on its new day.
 14. A town's move is refused with `no_technician_free` exactly when nothing else rules it out, and the available technicians can't cover all that move together with every other visit that's covered now on either day.
 15. A travel time only gets shorter when the clerk gives that direction a shorter time.
+16. Once a clerk is replaced, their password and tokens can read and change nothing.
 
 ## Other rules
 - One server serves one installer, in one time zone.
@@ -58,3 +60,4 @@
 - A moved job already has the same offer only if the date, both times and the inspection's length all match.
 - Moved inspections whose windows open together are listed in the order that their jobs were added.
 - A town can be moved from a day that has passed, which takes the inspections that never got a result.
+- Data from an earlier release may have several clerks. They all keep their access until a start adds a new one.

@@ -13,6 +13,8 @@ On a day with too few technicians, the plan covers as many visits as they can, a
 
 `TIME_ZONE` is required, and all dates and times are local to it. The clerk's account is made on the first start. `HOST` and `PORT` default to 127.0.0.1 and 8080, and `DATA` to the folder data/.
 
+**To replace the clerk,** start with a new `CLERK_NAME` and its `CLERK_PASSWORD`. Every earlier clerk's password and tokens then get 401, and jobs, plans and technicians stay as they are. A start that adds no clerk shuts nobody out, as when the name is unset, is a technician's or was used before, or the password won't do. A new `CLERK_PASSWORD` alone changes nothing. The old clerk still knows any technician's password that they chose, so have each technician change theirs.
+
 This books a morning, and asks about an afternoon at a second house:
 
 ```sh
@@ -137,5 +139,6 @@ Other tests cover:
 - That travel times are saved as they were entered, and that one only gets shorter when its direction is given a shorter time.
 - Agendas, who gets which chain, and local time.
 - That every route keeps a technician from another's data and from the clerk's, and that a reply about something else doesn't give away another's day off or visit. A technician's own agenda, and the `is_short` in the reply to their day off, do depend on the others'.
+- That after any series of starts, only the clerk who was added last can get in.
 - Races, crashes and disk faults, in simulation.
 - That the largest proposal is answered and booked, a full day can be moved, and every day can still be revised, at the quotas (slow/quotas.stet, which is run by hand).

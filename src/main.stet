@@ -56,7 +56,7 @@ pub fn main() {
   // Check the settings first, since opening the data may upgrade it, and that can't be undone.
   http_config.validate(host)
   with settings.Given = settings.give(local_zone), saved_state.Store = database.open() {
-    members.add_admin_from_env("CLERK_NAME", "CLERK_PASSWORD", database, clerk_role)
+    accounts.appoint_clerk()
     cores.each(config.core_count(port), _ => {
       http.serve(
         host,

@@ -4,6 +4,7 @@ import server/account
 import server/http { Anyone, NoLimit, Request, Response, SignedIn }
 import server/members
 import server/verbs { Verbs }
+import /src/access { clerk_role }
 import /src/state { database }
 
 pub fn add_routes(edit router: http.Router<Text>) {
@@ -14,6 +15,25 @@ pub fn add_routes(edit router: http.Router<Text>) {
     group.write("POST /login", log_in)
     group.write("POST /password", change_password)
   })
+}
+
+// Adds the clerk that the settings name, unless that name is taken or was used before. The same
+// change removes every earlier clerk, so that a crash can't leave two, or none.
+pub fn appoint_clerk() {
+  members.add_admin_from_env_with(
+    "CLERK_NAME",
+    "CLERK_PASSWORD",
+    database,
+    clerk_role,
+    (draft, clerk) => {
+      for member in draft.tx.members.list().items {
+        if member.role < clerk_role or member.id == clerk.id { continue }
+
+        // Whoever starts the server decides this, and no clerk outranks another.
+        members.remove_account(edit draft.tx, member.id, members.allowed_by_app(), database)
+      }
+    },
+  )
 }
 
 // server/members limits guesses itself.
