@@ -93,6 +93,32 @@ test "a move is refused if a visit on the day that it leaves couldn't stay cover
   })
 }
 
+test "the day that a booking leaves may keep its chain by way of a visit that's uncovered now" {
+  is_linked = each(true, false)
+  with_server(() => {
+    (clerk, _, bo) = book_for_two(tuesday, [])
+    birch = scenes.book_by_way_of_birch(clerk)
+    scenes.set_travel(clerk, "farm", "lake", 20)
+    if is_linked { scenes.set_travel(clerk, "hill", "farm", 20) }
+    _ = scenes.book(clerk, "Elm", tuesday, "10:00-11:00", "farm")
+    _ = clerk.put("{bo}/days-off/{tuesday}", "")
+    expect chains_on(clerk, tuesday) == "ann: Ash Birch Cedar, nobody: Elm"
+
+    offer = pick(clerk, birch, wednesday, "10:00-11:00").offer
+    advice = clerk.get("{birch}/recommendations")
+    reply = clerk.put("{birch}/booking", json.object().put("offer", offer).finish())
+    if is_linked {
+      expect reply.status() == 200 and chains_on(clerk, tuesday) == "ann: Ash Elm Cedar"
+      expect scenes.listed(advice, "needs_extra_staff", ["id"]) == [offer]
+    } else {
+      expect reply.text_at("error") == "no_technician_free"
+      expect scenes.listed(advice, "refused", ["offer.id", "reason"])
+        == ["{offer} no_technician_free"]
+      expect chains_on(clerk, tuesday) == "ann: Ash Birch Cedar, nobody: Elm"
+    }
+  })
+}
+
 test "canceling a booking releases its technician" {
   with_server(() => {
     clerk = open_office(["ann", "bo"])
