@@ -91,6 +91,48 @@ test "a booking is refused just when it can't be covered with all that's covered
   }
 }
 
+// Books brief visits for three technicians, of whom one or two then take the day off. Half of the
+// travel times are missing, so that a chain often depends on one visit.
+fn sparse_short_day(edit rng: random.Rng) -> (State, Conditions) {
+  var state = State {}, travel = Travel {}
+  for from in model.areas {
+    for to in model.areas {
+      if rng.below(2) == 0 { continue }
+      state.travel.put((from, to), model.tick)
+      travel.minutes.get_or_insert(from, Map())[to] = model.tick
+    }
+  }
+
+  for name in ["ann", "bo", "cy"] { state.technicians.put(name, name) }
+  for number in 0..7 {
+    earliest = 60 * (8 + rng.below(5))
+    window = visits.Window { earliest, latest: earliest, duration: 30 }
+    state.jobs.put("{number}", waiting_job(model.areas[rng.below(3)]))
+    book(edit state, "{number}", Offer { id: "offer", date: day, window }, Moment.epoch()) catch _ {
+      continue
+    }
+  }
+
+  for name in ["bo", "cy"][rng.below(2)..] { state.days_off.put((name, day), DayOff {}) }
+  revise(edit state, day, [], Moment.epoch())
+  (state, Conditions { now: samples.day_before, travel, available: available_on(state, day) })
+}
+
+test "a booking may leave a day just if some plan keeps the rest covered, as a town may" (
+  seed: u64,
+) {
+  var rng = random.new(seed)
+  for _ in 0..20 {
+    (state, conditions) = sparse_short_day(edit rng)
+    for Visit { job: id, .. } in state.plan(day).booked() {
+      left = old_day_of(state, id, state.job(id), Moment.epoch()) else panic("it's booked")
+      extra_staff = model.extra_staff_without(state.plan(day), id, conditions)
+      expect left.stays_covered == (extra_staff is not none)
+      if extra_staff is some(extra) { expect left.needs_extra_staff == (extra > 0) }
+    }
+  }
+}
+
 test "a trip is looked up if narrowing or a result could make it work" {
   var state = State {}
   state.travel.put(("town", "hill"), 0)

@@ -229,12 +229,8 @@ fn Outlook.with_bookings(day: Plan, new: [Visit], conditions: Conditions) -> Out
 // How many more technicians the day would use if this job moved to another, or none if the other
 // visits that are covered couldn't all stay so.
 pub fn extra_staff_without(day: Plan, job: Str, conditions: Conditions) -> Int? {
+  if not can_do_without(day, [job], conditions) { return none }
   outlook = Outlook.without(day, [job], conditions)
-  covered = outlook.ahead.filter(visit => is_with_someone_on_duty(day, visit.job, conditions))
-  if fewest_people(outlook.positions, covered, conditions) > conditions.available.size {
-    return none
-  }
-
   needed = fewest_people(outlook.positions, outlook.ahead, conditions)
   min(needed, conditions.available.size) - count_used(day, conditions)
 }
