@@ -2,8 +2,6 @@
 
 ## Open questions
 - Should replacing the clerk also reset the technicians' passwords? The clerk chooses each one, so an old clerk can log in as any technician who hasn't changed theirs, and act as that technician. Here the technicians' accounts stay as they are, as the ticket that added this asks.
-- Should a town's move be able to take an inspection past its permit, or back into its installation? The ticket that added it doesn't list those refusals. Here rule 3 stands, so the whole move is refused, and the reply names that job.
-- Should a single booking be able to leave a chain that would then only work by way of a visit that's uncovered now? Say that ann has Ash, Birch and Cedar, and that the uncovered Elm could take Birch's place between them. Moving Birch's town is accepted, and she gets Elm. Rebooking Birch by itself is refused with `no_technician_free`, though rule 8 can be read to allow it.
 
 ## What must always hold
 1. A technician is at each house when its window opens, even if every earlier inspector came at the last possible minute.
@@ -56,7 +54,7 @@
 - Only a waiting job is urgent, so one that's booked or passed isn't, whenever its permit expires.
 - A proposal holds nothing for the clerk. Its set may no longer fit by the time that it's booked.
 - A town's move gives a job's `permit_expired` or `installation_not_ended` only if that job's window hasn't opened on the new date, and it has room for the offer.
-- In a town's move, the chains on either day may go by way of a visit that's uncovered now.
+- When a booking or a town moves, the chains on either day may go by way of a visit that's uncovered now.
 - A moved job already has the same offer only if the date, both times and the inspection's length all match.
 - Moved inspections whose windows open together are listed in the order that their jobs were added.
 - A town can be moved from a day that has passed, which takes the inspections that never got a result.

@@ -49,7 +49,7 @@ Bodies are JSON, and `?` marks an optional field. A reply leaves out a field tha
 | `GET /jobs?status=waiting` | | Or `booked` or `passed`. The permit that expires first comes first. |
 | `POST /jobs/:id/offers`, `DELETE /jobs/:id/offers/:offer` | `date`, `earliest`, `latest`, `inspection_minutes?` (30) | A window in which the inspector would arrive. |
 | `GET /jobs/:id/recommendations` | | Sorts the offers into `recommended`, `needs_extra_staff` and `refused`, soonest first. |
-| `PUT`, `DELETE /jobs/:id/booking` | `offer` | Books, moves or cancels the inspection. A move is refused if it would split a chain that the others can't then cover. To move it anyway, cancel it first. |
+| `PUT`, `DELETE /jobs/:id/booking` | `offer` | Books, moves or cancels the inspection. A move is refused if the other covered visits on the day that it leaves couldn't all stay covered. To move it anyway, cancel it first. |
 | `POST /proposals` | `jobs` (1 to 30 ids), `through` (a date) | Chooses the jobs' dates together, and changes nothing. See below. |
 | `POST /bookings` | `bookings`: a list of `job`, `offer` | Books 1 to 30 waiting jobs, all or none. Replies with the `days` that gain a booking, each with its `date`, `technicians_before` and `technicians_after`. A 409 names the first `job` that's ruled out by its status, its dates or an opened window. Failing that, it's `too_many_bookings`, or else `no_technician_free`. |
 | `GET /plans` | | Each day from today on, with its staff and its `uncovered_jobs`. |

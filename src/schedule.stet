@@ -38,12 +38,13 @@ pub data OldDay { date: Date, stays_covered: Bool, needs_extra_staff: Bool }
 // Returns none unless the job is booked. This is the same for all of its offers.
 pub fn old_day_of(state: State, id: Str, job: Job, now: Moment) -> OldDay? {
   date = try job.booked_date()
-  covered = Plan { chains: state.plan(date).chains.filter(chain => chain.technician is not none) }
-  rest = covered.revised([:end(id, :canceled)], conditions_on(state, date, covered.visits(), now))
+  plan = state.plan(date)
+  conditions = conditions_on(state, date, plan.visits(), now)
+  rest = plan.revised([:end(id, :canceled)], conditions)
   OldDay {
     date,
-    stays_covered: not rest.is_short(),
-    needs_extra_staff: rest.technicians_used() > covered.technicians_used(),
+    stays_covered: plan.can_do_without([id], conditions),
+    needs_extra_staff: rest.technicians_used() > plan.technicians_used(),
   }
 }
 

@@ -245,8 +245,6 @@ test "the old day's chain may be mended by a visit that was uncovered" {
     _ = clerk.put("{bo}/days-off/{tuesday}", "")
     expect chains_on(clerk, tuesday) == "ann: Ash Birch Cedar, nobody: Elm"
 
-    // NOTES.md asks whether a single booking should be as free to leave.
-    expect scenes.try_to_book(clerk, birch, monday, "10:00-11:00") == "no_technician_free"
     expect move_town(clerk, tuesday, ["town"], monday).status() == 200
     expect chains_on(clerk, tuesday) == "ann: Ash Elm Cedar"
   })
