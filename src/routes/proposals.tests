@@ -90,6 +90,23 @@ test "one urgent job comes before two others" {
   })
 }
 
+test "a large proposal books an urgent job before any that can wait, wherever it's listed" {
+  place = each(0, 9, 19)
+  with_server(() => {
+    clerk = open_office(["ann"])
+    var jobs = List.filled_by(19, _ => offered(clerk, "Ash", "08:00-10:00", [monday]))
+    for job in jobs {
+      for window in ["11:00-13:00", "14:00-16:00"] { _ = scenes.pick(clerk, job, monday, window) }
+    }
+
+    jobs.insert(place, offered(clerk, "Elm", "08:00-16:00", [monday]))
+    expire(clerk, jobs[place], monday)
+    reply = scenes.propose(clerk, jobs, monday)
+    expect dates_in(reply) == ["Elm {monday}"]
+    expect left_out_of(reply) == List.filled(19, "Ash false no_room")
+  })
+}
+
 test "a job that's booked, or has no usable offer, is left out" {
   with_server(() => {
     clerk = open_office(["ann", "bo"])
