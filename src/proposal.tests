@@ -87,3 +87,43 @@ test "past a full search, a proposal is no worse than following the recommendati
   expect booking_list.book(edit proposed, found.bookings, long_before) == found.days
   expect merit(proposed, ids) >= merit(advised, ids)
 }
+
+// Returns up to 30 jobs that compete for a day or two. Those that are urgent have long windows, so
+// that one takes the room of several others. There may be too many of them for a full search.
+fn crowded_office(seed: u64) -> (State, List<Text>) {
+  var rng = random.new(seed), state = State {}
+  state.travel.put(("town", "town"), model.tick)
+  for name in ["ann", "bo"][rng.below(2)..] { state.technicians.put(name, name) }
+  ids = List.filled_by(13 + rng.below(18), number => "job {number}")
+  (day_count, urgent_in_ten) = (1 + rng.below(2), 1 + rng.below(7))
+  for id in ids {
+    is_due = rng.below(10) < urgent_in_ten
+    permit_expires = march(if is_due { 4 } else { 31 })
+    var job =
+      Job(Details { address: id, area: "town", installation_ends: march(1), permit_expires })
+    job.offers = List.filled_by(if is_due { rng.below(3) } else { 3 }, at => {
+      var window = model.often_brief_visit(edit rng, id, 0).window
+      if is_due { window.latest += 60 * rng.below(6) }
+      Offer { id: "{id} offer {at}", date: march(4 - rng.below(day_count)), window }
+    })
+
+    state.jobs.put(id, job)
+  }
+
+  (state, ids)
+}
+
+test "jobs that can wait never cost a proposal an urgent one" (seed: u64) {
+  set_time_limit(120s)
+  (state, ids) = crowded_office(seed)
+  urgent = ids.filter(id => state.job(id).details.permit_expires == march(4))
+  found = propose(state, ids, march(4), long_before)
+  expect found.bookings.count(entry => urgent.has(entry.job))
+    >= propose(state, urgent, march(4), long_before).bookings.size
+
+  // Its other promises stand.
+  var advised = copy state, proposed = copy state
+  for id in ids { _ = follow_advice(edit advised, id) }
+  expect booking_list.book(edit proposed, found.bookings, long_before) == found.days
+  expect merit(proposed, ids) >= merit(advised, ids)
+}
