@@ -12,7 +12,7 @@
 6. Only the clerk books inspections and edits jobs, travel times and the list of technicians. A technician changes only their own days off, and reports only on their own visits.
 7. Whenever a day's plan is revised, it covers as many visits as the available technicians can, leaving the visits that have begun where they are. After a booking, that's as many as rule 8 allows.
 8. A booking is refused with `no_technician_free` exactly when the available technicians can't cover it together with every other visit that's covered, on its day and on any day that it moves from. Recommendations agree with that. It never costs another visit its cover, except where the day that it leaves then covers more.
-9. A proposal always fits: booked at once, it's accepted and uses just the staff that it said. If it's called best, no set that fits is better.
+9. A proposal always fits: booked at once, it's accepted and uses just the staff that it said. If it's called best, no set that fits is better. Either way, it books at least as many urgent jobs as a proposal for just those, in the same order.
 10. A list is booked whole or not at all, and never costs another visit its cover. It's accepted exactly when all of its jobs are waiting and the set fits, in whatever order it's given.
 11. Every rule for plans and inspection dates holds however the bookings were made.
 12. A town's move is made whole or not at all, and every other inspection keeps its date and window. A refused move adds no offers.

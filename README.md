@@ -79,7 +79,7 @@ A set of new bookings **fits** if each meets the rules on dates and opened windo
 - `days`, as `POST /bookings` would give them.
 - `is_best`, which is true only if no set that fits is better.
 
-`is_best` is always true for up to 12 jobs, if no day has more than 12 of their offers or 20 bookings already. Beyond that it may be false. The set then starts from what following each job's recommendations in turn would book, and is improved a few jobs at a time. Over 100 usable offers get 409 `too_many_choices`.
+`is_best` is always true for up to 12 jobs, if no day has more than 12 of their offers or 20 bookings already. Beyond that it may be false, and the set is improved a few jobs at a time. It's still no worse than following each job's recommendations in turn, and books at least as many urgent jobs as a proposal for just those, in the same order, would. Over 100 usable offers get 409 `too_many_choices`.
 
 An ordinary week takes well under a second. With 100 offers on 25 days that are nearly full, a proposal can take about 10 seconds.
 
@@ -133,7 +133,7 @@ It's also **proved** that a job's inspection date is always after its last day o
 
 Other tests cover:
 - That a day's forecast agrees with the planner and with a search of every plan.
-- That `is_best` is true where it's promised, and that any proposal is no worse than following the recommendations.
+- That `is_best` is true where it's promised, and that any proposal is no worse than following the recommendations, and books as many urgent jobs as one for just those.
 - That a list is booked, and a town is moved, whole or not at all. Each is one change to the store.
 - A move's other refusals, and their order.
 - That travel times are saved as they were entered, and that one only gets shorter when its direction is given a shorter time.

@@ -44,7 +44,7 @@ pub fn try_out(state: State, entries: [Entry], now: Moment) -> List<StaffChange>
 }
 
 // A day takes its new visits all at once, since one may be the only way between two others.
-fn plans_with(state: State, entries: [Entry], now: Moment) -> List<(Date, Plan)> {
+pub fn plans_with(state: State, entries: [Entry], now: Moment) -> List<(Date, Plan)> {
   var added = Map<Date, List<Visit>>()
   for Entry { job: id, offer } in entries {
     job = state.job(id)

@@ -27,17 +27,14 @@ pub data Proposal {
 // An offer that could be chosen. Its job's `number` is that job's position in the request.
 type Candidate { number: JobNumber, offer: Offer, visit: Visit }
 
+fn Candidate.entry(self) -> Entry { Entry { job: @visit.job, offer: @offer } }
+
 pub fn propose(state: State, ids: [Text], through: Date, now: Moment) -> Proposal {
   jobs = ids.map(id => state.job(id))
   candidates = find_candidates(ids, jobs, through, now)
   if candidates.size > max_choices { fail Refusal.too_many_choices.error() }
 
-  var aims = Aims { urgent: 0, room: schedule.room_in_all(state) }
-  for number, job in jobs {
-    if is_urgent(job, through) { aims.urgent |= just(number) }
-  }
-
-  (chosen, is_best) = choose(state, candidates, aims, now)
+  (chosen, is_best) = choose(state, ids, through, now)
   var left_out = List<LeftOut>()
   for number, job in jobs {
     if chosen.any(candidate => candidate.number == number) { continue }
@@ -50,7 +47,7 @@ pub fn propose(state: State, ids: [Text], through: Date, now: Moment) -> Proposa
   }
 
   // The staff comes from the code that would book the list, and not from the search's forecast.
-  bookings = chosen.map(candidate => Entry { job: candidate.visit.job, offer: candidate.offer })
+  bookings = chosen.map(candidate => candidate.entry())
   days = booking_list.try_out(state, bookings, now) catch _ { panic("a proposal fits") }
   Proposal { bookings, left_out, days, is_best }
 }
@@ -83,15 +80,21 @@ fn find_candidates(ids: [Text], jobs: [Job], through: Date, now: Moment) -> List
 }
 
 // Returns those to book, in the order of their jobs, and whether they're known to be the best.
-fn choose(
-  state: State,
-  candidates: [Candidate],
-  aims: Aims,
-  now: Moment,
-) -> (List<Candidate>, Bool) {
+fn choose(state: State, ids: [Text], through: Date, now: Moment) -> (List<Candidate>, Bool) {
+  jobs = ids.map(id => state.job(id))
+  var aims = Aims { urgent: 0, room: schedule.room_in_all(state) }
+  for number, job in jobs {
+    if is_urgent(job, through) { aims.urgent |= just(number) }
+  }
+
+  candidates = find_candidates(ids, jobs, through, now)
   by_date = candidates.group_by(candidate => candidate.offer.date)
   days = by_date.map((date, offered) => day_for(state, date, offered, now))
-  to_beat = one_at_a_time(state, candidates, now)
+  var to_beat = one_at_a_time(state, [], candidates, now)
+  if not choosing.can_try_all(days) {
+    to_beat = with_urgent_first(state, ids, candidates, to_beat, through, now)
+  }
+
   start = by_date.map((_, offered) => offered.map(candidate => to_beat.has(candidate)))
   found = choosing.choose(days, aims, start)
 
@@ -105,6 +108,29 @@ fn choose(
   (chosen.sorted_by(candidate => candidate.number), found.is_best)
 }
 
+// A partial search frees only a few jobs at a time, so it may never clear the room that an urgent
+// one needs. This books what a proposal for just the urgent jobs would, and then fits the others
+// around them. Returns `advised` if that has as many urgent jobs already.
+fn with_urgent_first(
+  state: State,
+  ids: [Text],
+  candidates: [Candidate],
+  advised: [Candidate],
+  through: Date,
+  now: Moment,
+) -> List<Candidate> {
+  urgent = ids.filter(id => is_urgent(state.job(id), through))
+  booked = advised.count(candidate => urgent.has(candidate.visit.job))
+  bookable = urgent.count(id => candidates.any(candidate => candidate.visit.job == id))
+  if urgent.size == ids.size or booked == bookable { return advised }
+
+  alone = choose(state, urgent, through, now).0.map(candidate => candidate.entry())
+  if alone.size <= booked { return advised }
+  first = candidates.filter(candidate => alone.has(candidate.entry()))
+  others = candidates.filter(candidate => not urgent.has(candidate.visit.job))
+  one_at_a_time(state, first, others, now)
+}
+
 fn day_for(state: State, date: Date, offered: [Candidate], now: Moment) -> Day {
   (plan, new) = (state.plan(date), offered.map(candidate => candidate.visit))
   Day {
@@ -116,11 +142,21 @@ fn day_for(state: State, date: Date, offered: [Candidate], now: Moment) -> Day {
   }
 }
 
-// Returns what the clerk would book by following each job's recommendations in turn. This needs the
-// planner and not a forecast, since a booking may cover a visit that later ones then have to keep.
-fn one_at_a_time(state: State, candidates: [Candidate], now: Moment) -> List<Candidate> {
-  by_job = candidates.group_by(candidate => candidate.number)
-  var booked = List<Candidate>(), plans = Map<Date, Plan>()
+// Returns what the clerk would book by taking `first` as a list, which has to fit, and then
+// following each other job's recommendations in turn. This needs the planner and not a forecast,
+// since a booking may cover a visit that later ones then have to keep.
+fn one_at_a_time(
+  state: State,
+  first: [Candidate],
+  others: [Candidate],
+  now: Moment,
+) -> List<Candidate> {
+  listed = booking_list.plans_with(state, first.map(candidate => candidate.entry()), now) catch _ {
+    panic("the first bookings fit")
+  }
+
+  by_job = others.group_by(candidate => candidate.number)
+  var booked = copy first, plans = Map.of_pairs(listed)
   for number in by_job.keys().sorted() {
     if booked.size >= schedule.room_in_all(state) { break }
     (candidate, plan) = first_advised(state, plans, by_job[number], now) else continue

@@ -79,6 +79,12 @@ const partial_search_sets_per_day = 128
 const max_partial_searches = 200
 const max_partial_work = 50_000_000
 
+pub fn can_try_all(days: [Day]) -> Bool {
+  offered = jobs_offered(days)
+  offered.count_ones() <= full_search_jobs
+    and days.all(day => day.work(offered) <= full_search_work_per_day)
+}
+
 pub data Chosen { choice: Choice, is_best: Bool }
 
 // Returns a choice that's at least as good as `start`, which has to fit. If there are too many to
@@ -93,8 +99,7 @@ pub fn choose(days: [Day], aims: Aims, start: Choice) -> Chosen {
   }
 
   offered = jobs_offered(days)
-  if offered.count_ones() <= full_search_jobs
-      and days.all(day => day.work(offered) <= full_search_work_per_day) {
+  if can_try_all(days) {
     return Chosen { choice: best_choice(days, aims, start, offered), is_best: true }
   }
 
