@@ -8,16 +8,16 @@ import ./packing { is_selection, nodes_of }
 import ./visits { Conditions, Visit, Window }
 
 // A visit that's still to come, or the one that a technician on duty is at or is driving to.
-pub spec data Duty { visit: Visit, has_begun: Bool }
+pub spec data Duty { visit: Visit, is_fixed: Bool }
 
-pub spec fn duty_of(task: Task) -> Duty { Duty { visit: task.visit, has_begun: task.has_begun } }
+pub spec fn duty_of(task: Task) -> Duty { Duty { visit: task.visit, is_fixed: task.is_fixed } }
 
 pub spec fn duties_of(tasks: [Task]) -> [Duty] { tasks.map(task => duty_of(task)) }
 
 // One person can do these in turn, whenever the inspectors arrive.
 pub spec fn is_round(round: [Duty], conditions: Conditions) -> Bool {
   every at in 1..round.size {
-    not round[at].has_begun and is_in_time(round[at - 1].visit, round[at].visit, conditions)
+    not round[at].is_fixed and is_in_time(round[at - 1].visit, round[at].visit, conditions)
   }
 }
 
@@ -36,11 +36,11 @@ pub spec fn is_part_of(part: [Duty], whole: [Duty]) -> Bool {
   every duty in part { part.count_of(duty) <= whole.count_of(duty) }
 }
 
-pub spec fn count_begun(work: [Duty]) -> Int { work.count(duty => duty.has_begun) }
+pub spec fn count_fixed(work: [Duty]) -> Int { work.count(duty => duty.is_fixed) }
 
-// The available technicians could take these rounds, and would leave no visit that has begun.
+// The available technicians could take these rounds, and would leave no visit that's fixed.
 pub spec fn is_rival(rounds: [List<Duty>], work: [Duty], conditions: Conditions) -> Bool {
   does_some(rounds, work, conditions)
     and rounds.size <= conditions.available.size
-    and count_begun(all_in(rounds)) == count_begun(work)
+    and count_fixed(all_in(rounds)) == count_fixed(work)
 }

@@ -5,7 +5,7 @@ part of duties
 pub spec fn duty_at(tasks: [Task], at: Size) -> Duty {
   if at < tasks.size { return duty_of(tasks[at]) }
   window = Window { earliest: 0, latest: 0, duration: 1 }
-  Duty { visit: Visit { job: "", area: "", window }, has_begun: false }
+  Duty { visit: Visit { job: "", area: "", window }, is_fixed: false }
 }
 
 pub spec fn duties_at(tasks: [Task], positions: [Size]) -> List<Duty> {
@@ -166,9 +166,9 @@ pub proof fn same_positions_same_duties(tasks: [Task], a: [Size], b: [Size]) {
   permutation_map(a, b, at => duty_at(tasks, at))
 }
 
-pub proof fn reordering_keeps_begun(a: [Duty], b: [Duty]) {
+pub proof fn reordering_keeps_fixed(a: [Duty], b: [Duty]) {
   require is_permutation(a, b)
-  claim count_begun(a) == count_begun(b) and a.size == b.size
+  claim count_fixed(a) == count_fixed(b) and a.size == b.size
 }
 
 pub proof fn cover_has_each_duty(tasks: [Task], chains: [List<Size>]) {

@@ -3,20 +3,20 @@ import ./cover { fewest_paths, has_each_once }
 import ./duties { Duty, does_all, duties_of }
 import ./visits { Conditions, Technician, Visit }
 
-// A visit to link, with the chain and the technician that had it until now. One that `has_begun`
+// A visit to link, with the chain and the technician that had it until now. One that `is_fixed`
 // is where its technician is now, or is driving to, so nothing can be put before it. One that
 // `is_new` is being booked.
 pub data Task {
   visit: Visit,
-  has_begun: Bool,
+  is_fixed: Bool,
   chain: Size,
   technician: Technician?,
   is_new: Bool = false,
-} where has_begun or visit.ending is none
+} where is_fixed or visit.ending is none
 
 // In this order, a task can only follow one that comes before it.
 pub fn Task.rank(self) -> Int {
-  if @has_begun { -1 } else { @visit.window.earliest }
+  if @is_fixed { -1 } else { @visit.window.earliest }
 }
 
 // Whenever the first inspector comes, the technician can see that inspection through, and drive to
@@ -37,7 +37,7 @@ pub spec fn one_can_cover(tasks: [Task], conditions: Conditions, chain: [Size]) 
   every at in 1..chain.size {
     tasks.get(chain[at - 1]) is some(first)
       and tasks.get(chain[at]) is some(next)
-      and not next.has_begun
+      and not next.is_fixed
       and is_in_time(first.visit, next.visit, conditions)
   }
 }
@@ -106,10 +106,10 @@ pub fn find_successors(tasks: [Task], conditions: Conditions) -> List<List<Size>
 }
 
 fn can_follow(first: Task, next: Task, conditions: Conditions) -> Bool {
-  claim result == (not next.has_begun and is_in_time(first.visit, next.visit, conditions))
+  claim result == (not next.is_fixed and is_in_time(first.visit, next.visit, conditions))
   claim if result { first.rank() < next.rank() }
 
-  if next.has_begun or first.visit.free_at() > next.visit.window.earliest { return false }
+  if next.is_fixed or first.visit.free_at() > next.visit.window.earliest { return false }
   drive = conditions.travel.between(first.visit, next.visit) else return false
   leave_by = next.visit.window.earliest - drive
   first.visit.free_at() <= leave_by and conditions.now < leave_by

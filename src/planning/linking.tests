@@ -4,7 +4,7 @@ fn chains_of(booked: [Visit], now: Int = day_before) -> List<List<Size>> {
   tasks = List.filled_by(booked.size, at => {
     Task {
       visit: booked[at],
-      has_begun: booked[at].window.has_opened(now),
+      is_fixed: booked[at].window.has_opened(now),
       chain: at,
       technician: none,
     }
@@ -48,7 +48,7 @@ test "a chain stays with its technician, and is left uncovered when they run out
   available = samples.conditions(day_before).available
   holders: List<Technician?> = [none, none, available[2], none, available[0]]
   tasks = holders.map(technician => {
-    Task { visit: visit("a", 800, 900), has_begun: false, chain: 0, technician }
+    Task { visit: visit("a", 800, 900), is_fixed: false, chain: 0, technician }
   })
 
   names = staff(tasks, [[0], [1], [2], [3, 4]], available).map(chosen => chosen?.name else "nobody")

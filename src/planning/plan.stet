@@ -225,14 +225,14 @@ fn find_tasks(drafts: [Draft], conditions: Conditions) -> (List<Chain>, List<Tas
 
   claim every chain in result.0 { is_closed(chain, conditions) }
   claim every task in result.1 { is_from(drafts, task, conditions) }
-  claim result.1.count(task => task.has_begun) <= conditions.available.size
+  claim result.1.count(task => task.is_fixed) <= conditions.available.size
   claim linking.is_in_order(result.1)
   claim if every draft in drafts { not draft.is_new } { not result.1.any(task => task.is_new) }
 
   var closed = List<Chain>(), tasks = List<Task>()
   spec var out = List<Technician?>()  // Those who have begun, of whom none comes twice.
   for chain, draft in drafts {
-    invariant out.size == tasks.count(task => task.has_begun) and out.all_distinct(one => one)
+    invariant out.size == tasks.count(task => task.is_fixed) and out.all_distinct(one => one)
     invariant every one in out {
       is_on_duty(one, conditions) and any earlier in 0..chain { drafts[earlier].technician == one }
     }
@@ -244,14 +244,14 @@ fn find_tasks(drafts: [Draft], conditions: Conditions) -> (List<Chain>, List<Tas
     for visit in draft.ahead {
       invariant every task in tasks { is_from(drafts, task, conditions) }
 
-      tasks.push(Task { visit, has_begun: false, chain, technician: on_duty, is_new: draft.is_new })
+      tasks.push(Task { visit, is_fixed: false, chain, technician: on_duty, is_new: draft.is_new })
     }
 
     latest = draft.begun.last() else continue
     if on_duty is none {
       closed.push(Chain { technician, stops: draft.begun })
     } else {
-      tasks.push(Task { visit: latest.visit, has_begun: true, chain, technician })
+      tasks.push(Task { visit: latest.visit, is_fixed: true, chain, technician })
       spec out = out + [technician]
     }
   }
@@ -265,7 +265,7 @@ fn find_tasks(drafts: [Draft], conditions: Conditions) -> (List<Chain>, List<Tas
 // Links the tasks into chains. If those outnumber the technicians, it first chooses which to cover.
 fn cover_tasks(tasks: [Task], drafts: [Draft], conditions: Conditions) -> List<Chain> {
   proved require every task in tasks { is_from(drafts, task, conditions) }
-  proved require tasks.count(task => task.has_begun) <= conditions.available.size
+  proved require tasks.count(task => task.is_fixed) <= conditions.available.size
   proved require linking.is_in_order(tasks)
   claim every chain in result { is_punctual(chain.stops, chain.technician, conditions) }
   claim has_one_chain_each(result, conditions) and has_work(result, duties_of(tasks), conditions)
@@ -300,7 +300,7 @@ fn hand_out(
 ) -> List<Chain> {
   proved require covers(tasks, conditions, linked)
   proved require every task in tasks { is_from(drafts, task, conditions) }
-  proved require linked.size <= technicians.size or every task in tasks { not task.has_begun }
+  proved require linked.size <= technicians.size or every task in tasks { not task.is_fixed }
   proved require every technician in technicians { conditions.available.has(technician) }
   claim every chain in result { is_punctual(chain.stops, chain.technician, conditions) }
   claim result.size == linked.size and has_work(result, duties_of(tasks), conditions)
@@ -346,7 +346,7 @@ fn lay_out(
 ) -> Chain {
   proved require one_can_cover(tasks, conditions, positions)
   proved require every task in tasks { is_from(drafts, task, conditions) }
-  proved require is_on_duty(technician, conditions) or every task in tasks { not task.has_begun }
+  proved require is_on_duty(technician, conditions) or every task in tasks { not task.is_fixed }
   claim result.technician == technician and is_punctual(result.stops, technician, conditions)
   claim duties_in(result.stops, technician, conditions) == duties_at(tasks, positions)
 
@@ -362,7 +362,7 @@ fn lay_out(
     }
 
     task = tasks[position]
-    if task.has_begun {
+    if task.is_fixed {
       stops.extend(drafts[task.chain].begun)
     } else {
       stops.push(next_stop(stops, task.visit, conditions))

@@ -25,8 +25,8 @@ spec fn is_on_duty(technician: Technician?, conditions: Conditions) -> Bool {
 // The visits still to come, after the one that the technician is at, if they're on duty.
 spec fn duties_in(stops: [Stop], technician: Technician?, conditions: Conditions) -> [Duty] {
   last = stops.last() else return []
-  duty = Duty { visit: last.visit, has_begun: has_begun(last, technician, conditions.now) }
-  if not duty.has_begun {
+  duty = Duty { visit: last.visit, is_fixed: has_begun(last, technician, conditions.now) }
+  if not duty.is_fixed {
     return duties_in(stops[..stops.size - 1], technician, conditions) + [duty]
   }
 

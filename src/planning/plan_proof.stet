@@ -7,7 +7,7 @@ spec fn ends_with_begun(stops: [Stop], technician: Technician?, now: Int) -> Boo
 
 // The task is the last stop that its draft has begun, or else its window hasn't opened.
 spec fn is_from(drafts: [Draft], task: Task, conditions: Conditions) -> Bool {
-  if not task.has_begun { return conditions.now < task.visit.window.earliest }
+  if not task.is_fixed { return conditions.now < task.visit.window.earliest }
   drafts.get(task.chain) is some(draft)
     and draft.begun.last() is some(stop)
     and stop.visit == task.visit

@@ -1,7 +1,7 @@
 // Chooses which visits to cover on a day with too few technicians.
 part triage_proof
 
-import ./duties { Duty, all_in, as_rounds, count_begun, does_all, duties_at, duties_of, is_rival }
+import ./duties { Duty, all_in, as_rounds, count_fixed, does_all, duties_at, duties_of, is_rival }
 import ./linking { Task, find_successors, is_in_order, one_can_cover }
 import ./packing { heaviest_paths, is_selection, nodes_of }
 import ./visits { Conditions }
@@ -16,12 +16,12 @@ pub fn split(tasks: [Task], conditions: Conditions) -> (List<Task>, List<Task>) 
     does_all(rounds, duties_of(result.0), conditions) and rounds.size <= conditions.available.size
   }
 
-  // It has all that has begun, if there's a technician for each of those.
-  claim if tasks.count(task => task.has_begun) <= conditions.available.size {
-    every task in result.1 { not task.has_begun }
+  // It has all that's fixed, if there's a technician for each of those.
+  claim if tasks.count(task => task.is_fixed) <= conditions.available.size {
+    every task in result.1 { not task.is_fixed }
   }
 
-  // Outside a booking, they couldn't cover more without leaving a visit that has begun.
+  // Outside a booking, they couldn't cover more without leaving a visit that's fixed.
   claim every rounds: List<List<Duty>> {
     if is_rival(rounds, duties_of(tasks), conditions) and not tasks.any(task => task.is_new) {
       all_in(rounds).size <= result.0.size
@@ -47,7 +47,7 @@ pub fn split(tasks: [Task], conditions: Conditions) -> (List<Task>, List<Task>) 
 
   proof duties.same_positions_same_duties(tasks, chosen, kept)
   proof chosen_can_be_covered(tasks, conditions, chains, covered)
-  proof begun_are_chosen(tasks, conditions, chains, covered, uncovered)
+  proof fixed_are_chosen(tasks, conditions, chains, covered, uncovered)
   prove every rounds: List<List<Duty>> {
     if is_rival(rounds, duties_of(tasks), conditions) and not tasks.any(task => task.is_new) {
       all_in(rounds).size <= covered.size
@@ -69,23 +69,23 @@ spec fn can_staff(tasks: [Task], conditions: Conditions, chains: [List<Size>]) -
 // It's being booked, or it was with a technician who is still available.
 spec fn is_promised(task: Task) -> Bool { task.is_new or task.technician is not none }
 
-// How many of the chosen visits have begun, how many haven't, and how many of those are promised.
-spec data Score { begun: Int, ahead: Int, promised: Int }
+// How many of the chosen visits are fixed, how many aren't, and how many of those are promised.
+spec data Score { fixed: Int, ahead: Int, promised: Int }
 
 spec fn score(tasks: [Task], chosen: [Size]) -> Score {
   Score {
-    begun: chosen.count(at => tasks.get(at) is some(task) and task.has_begun),
-    ahead: chosen.count(at => tasks.get(at) is some(task) and not task.has_begun),
+    fixed: chosen.count(at => tasks.get(at) is some(task) and task.is_fixed),
+    ahead: chosen.count(at => tasks.get(at) is some(task) and not task.is_fixed),
     promised: chosen.count(
-      at => tasks.get(at) is some(task) and not task.has_begun and is_promised(task)
+      at => tasks.get(at) is some(task) and not task.is_fixed and is_promised(task)
     ),
   }
 }
 
 // A booking mustn't cost another visit its cover, so there the promises outrank the count.
 spec fn is_better(a: Score, b: Score, is_booking: Bool) -> Bool {
-  if a.begun != b.begun {
-    a.begun > b.begun
+  if a.fixed != b.fixed {
+    a.fixed > b.fixed
   } else if is_booking {
     a.promised > b.promised or (a.promised == b.promised and a.ahead > b.ahead)
   } else {
@@ -108,7 +108,7 @@ fn choose(tasks: [Task], conditions: Conditions) -> List<List<Size>> {
     }
   }
 
-  base = tasks.count(task => not task.has_begun) + 1
+  base = tasks.count(task => not task.is_fixed) + 1
   is_booking = tasks.any(task => task.is_new)
   weights = tasks.map(task => weight(task, base, is_booking))
   successors = find_successors(tasks, conditions)
@@ -127,7 +127,7 @@ fn choose(tasks: [Task], conditions: Conditions) -> List<List<Size>> {
 // Each aim is one digit of the total weight. `base` is too large for a digit to carry, so no gain
 // in a lesser aim makes up for a loss in a greater one.
 fn weight(task: Task, base: Int, is_booking: Bool) -> Int {
-  if task.has_begun { return base * base }
+  if task.is_fixed { return base * base }
   promised = if task.is_new or task.technician is not none { 1 } else { 0 }
   if is_booking { promised * base + 1 } else { base + promised }
 }

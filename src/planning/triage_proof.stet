@@ -8,12 +8,12 @@ spec fn are_weights(tasks: [Task], base: Int, is_booking: Bool, weights: [Int]) 
 }
 
 spec fn score_of_one(task: Task) -> Score {
-  if task.has_begun { return Score { begun: 1, ahead: 0, promised: 0 } }
-  Score { begun: 0, ahead: 1, promised: if is_promised(task) { 1 } else { 0 } }
+  if task.is_fixed { return Score { fixed: 1, ahead: 0, promised: 0 } }
+  Score { fixed: 0, ahead: 1, promised: if is_promised(task) { 1 } else { 0 } }
 }
 
 spec fn as_number(digits: Score, base: Int, is_booking: Bool) -> Int {
-  digits.begun * base * base
+  digits.fixed * base * base
     + if is_booking {
       digits.promised * base + digits.ahead
     } else {
@@ -41,9 +41,9 @@ proof fn no_digit_carries(tasks: [Task], chosen: [Size]) {
   claim 0
     <= score(tasks, chosen).promised
     <= score(tasks, chosen).ahead
-    <= tasks.count(task => not task.has_begun)
+    <= tasks.count(task => not task.is_fixed)
 
-  ones = tasks.map(task => if task.has_begun { 0 } else { 1 })
+  ones = tasks.map(task => if task.is_fixed { 0 } else { 1 })
   packing.selection_is_within_sum(ones, chosen)
 }
 
@@ -55,7 +55,7 @@ proof fn better_is_heavier(
   a: [Size],
   b: [Size],
 ) {
-  require base > tasks.count(task => not task.has_begun),
+  require base > tasks.count(task => not task.is_fixed),
     are_weights(tasks, base, is_booking, weights)
   require is_selection(a, tasks.size), is_selection(b, tasks.size)
   claim if is_better(score(tasks, a), score(tasks, b), is_booking) {
@@ -78,28 +78,28 @@ proof fn better_is_greater(a: Score, b: Score, base: Int, is_booking: Bool) {
 
 proof fn score_counts_duties(tasks: [Task], chosen: [Size]) {
   require every at in chosen { at < tasks.size }
-  claim score(tasks, chosen).begun == count_begun(duties_at(tasks, chosen))
-  claim score(tasks, chosen).begun + score(tasks, chosen).ahead == chosen.size
+  claim score(tasks, chosen).fixed == count_fixed(duties_at(tasks, chosen))
+  claim score(tasks, chosen).fixed + score(tasks, chosen).ahead == chosen.size
 
   if chosen.size > 0 { score_counts_duties(tasks, chosen[..chosen.size - 1]) }
 }
 
-// A chain for each task below `count` that has begun.
+// A chain for each task below `count` that's fixed.
 spec fn staying_put(tasks: [Task], count: Int) -> [List<Size>] {
   require 0 <= count <= tasks.size <= 1 << 48
   decreases count
 
   if count == 0 { return [] }
   earlier = staying_put(tasks, count - 1)
-  if tasks[count - 1].has_begun { earlier + [[count - 1]] } else { earlier }
+  if tasks[count - 1].is_fixed { earlier + [[count - 1]] } else { earlier }
 }
 
 proof fn all_can_stay(tasks: [Task], conditions: Conditions, count: Int) {
   require 0 <= count <= tasks.size <= 1 << 48
-  claim staying_put(tasks, count).size == tasks[..count].count(task => task.has_begun)
+  claim staying_put(tasks, count).size == tasks[..count].count(task => task.is_fixed)
   claim every chain in staying_put(tasks, count) { chain.size == 1 }
   claim is_selection(nodes_of(staying_put(tasks, count)), count)
-  claim score(tasks, nodes_of(staying_put(tasks, count))).begun == staying_put(tasks, count).size
+  claim score(tasks, nodes_of(staying_put(tasks, count))).fixed == staying_put(tasks, count).size
   decreases count
 
   if count > 0 { all_can_stay(tasks, conditions, count - 1) }
@@ -133,7 +133,7 @@ proof fn chosen_can_be_covered(
 }
 
 // Staying put would otherwise be better.
-proof fn begun_are_chosen(
+proof fn fixed_are_chosen(
   tasks: [Task],
   conditions: Conditions,
   chains: [List<Size>],
@@ -143,18 +143,18 @@ proof fn begun_are_chosen(
   require tasks.size <= 1 << 48, is_best(tasks, conditions, chains)
   require is_permutation(covered + uncovered, tasks)
   require is_permutation(duties_at(tasks, nodes_of(chains)), duties_of(covered))
-  claim if tasks.count(task => task.has_begun) <= conditions.available.size {
-    every task in uncovered { not task.has_begun }
+  claim if tasks.count(task => task.is_fixed) <= conditions.available.size {
+    every task in uncovered { not task.is_fixed }
   }
 
   chosen = nodes_of(chains)
   score_counts_duties(tasks, chosen)
-  duties.reordering_keeps_begun(duties_at(tasks, chosen), duties_of(covered))
-  prove count_begun(duties_of(covered)) + uncovered.count(task => task.has_begun)
-    == tasks.count(task => task.has_begun)
-  if tasks.count(task => task.has_begun) <= conditions.available.size {
+  duties.reordering_keeps_fixed(duties_at(tasks, chosen), duties_of(covered))
+  prove count_fixed(duties_of(covered)) + uncovered.count(task => task.is_fixed)
+    == tasks.count(task => task.is_fixed)
+  if tasks.count(task => task.is_fixed) <= conditions.available.size {
     all_can_stay(tasks, conditions, tasks.size)
-    prove uncovered.count(task => task.has_begun) == 0
+    prove uncovered.count(task => task.is_fixed) == 0
   }
 }
 
@@ -172,10 +172,10 @@ proof fn no_rival_covers_more(
   duties.rounds_are_chains(tasks, conditions, rounds)
   score_counts_duties(tasks, nodes_of(other))
   score_counts_duties(tasks, nodes_of(chains))
-  ones = tasks.map(task => if task.has_begun { 1 } else { 0 })
+  ones = tasks.map(task => if task.is_fixed { 1 } else { 0 })
   packing.selection_is_within_sum(ones, nodes_of(chains))
-  prove score(tasks, nodes_of(chains)).begun == packing.total(ones, nodes_of(chains))
-  prove tasks.count(task => task.has_begun) == count_begun(duties_of(tasks))
+  prove score(tasks, nodes_of(chains)).fixed == packing.total(ones, nodes_of(chains))
+  prove tasks.count(task => task.is_fixed) == count_fixed(duties_of(tasks))
   prove can_staff(tasks, conditions, other)
   prove not is_better(score(tasks, nodes_of(other)), score(tasks, nodes_of(chains)), false)
 }
