@@ -141,6 +141,44 @@ fn State.departures(self, date: Date, now: Int) -> List<(Text, Text, Text)> {
   found.sorted()
 }
 
+// A technician's id, and the job of their first visit, which hasn't begun but soon will.
+type Hold { technician: Text, job: Text }
+
+fn State.holds(self, date: Date, now: Int) -> List<Hold> {
+  @plan(date).chains.filter_map(chain => {
+    first = chain.stops[0].visit
+    is_held = now < first.window.earliest <= now + hold_minutes
+      and chain.stops.all(stop => stop.visit.ending is none)  // The clock may have been set back.
+    if is_held {
+      Hold { technician: (try chain.technician).id, job: first.job }
+    } else {
+      none
+    }
+  })
+}
+
+// A hold ends if its technician leaves, or its visit leaves, opens later or is rebooked.
+fn keeps_holds(before: State, after: State, date: Date, now: Int) -> Bool {
+  (kept, booked) = (after.holds(date, now), after.plan(date).booked())
+  lost = before.holds(date, now).filter_map(hold => {
+    if kept.has(hold) or not after.is_available(hold.technician, date) { return none }
+    visit = try booked.first_where(other => other.job == hold.job)
+    if visit.window.earliest <= now + hold_minutes { copy visit } else { none }
+  })
+
+  lost.is_empty() or (lost is [visit] and could_be_rebooking(before, after, date, visit))
+}
+
+// Booking the same offer again leaves no trace, so a rebooking is known by changing nothing else.
+fn could_be_rebooking(before: State, after: State, date: Date, visit: Visit) -> Bool {
+  (were_booked, booked) = (before.plan(date).booked(), after.plan(date).booked())
+  after.jobs.read(visit.job, job => job.has_offer(date, visit.window)) == true
+    and booked.size == were_booked.size
+    and booked.all(other => other.job == visit.job or were_booked.has(other))
+    and after.has_same_roster_and_travel(before)
+    and after.days_off.all_changes(before.days_off, (_, _, _) => false)
+}
+
 // Tests each drive that's still to be made against the travel times as they are now.
 fn State.is_everyone_in_time(self, date: Date, now: Int) -> Bool {
   for chain in @plan(date).chains {

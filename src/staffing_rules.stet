@@ -3,8 +3,8 @@
 // step that would improve the plan: a technician to spare, or one more visit to cover.
 part of state
 
-// A visit that's still to come, or the one that its technician is at. `previous` is the position of
-// the one before it in its chain.
+// A visit that's still to come, or the one that its technician is at or is held for. `previous` is
+// the position of the one before it in its chain.
 type Call { visit: Visit, is_ahead: Bool, previous: Size?, is_last: Bool }
 
 // The rest of a day. `links` remembers which calls can follow which, since a travel time is slow to
@@ -12,12 +12,12 @@ type Call { visit: Visit, is_ahead: Bool, previous: Size?, is_last: Bool }
 type Staffing { now: Int, covered: Size, calls: List<Call>, links: List<List<Bool?>> }
 
 // Lists the calls of the technicians who are available, and then each uncovered one by itself.
-fn Staffing.new(state: State, date: Date, now: Int) -> Staffing {
+fn Staffing.new(state: State, date: Date, now: Int, held: [Text]) -> Staffing {
   var calls = List<Call>(), uncovered = List<Call>()
   for chain in state.plan(date).chains {
     current = chain.stops.find_last_where(stop => {
       begins = if chain.technician is none { stop.visit.window.earliest } else { stop.leave_by() }
-      begins <= now or stop.visit.ending is not none
+      begins <= now or stop.visit.ending is not none or held.has(stop.visit.job)
     })
 
     is_on_duty = chain.technician is some(technician) and state.is_available(technician.id, date)

@@ -9,7 +9,7 @@ import ./access { clerk_role }
 import ./calendar
 import ./job { Job, Status }
 import ./planning/plan { Plan }
-import ./planning/visits { Minutes, Technician, Visit }
+import ./planning/visits { Minutes, Technician, Visit, hold_minutes }
 
 pub data JobIndexes { urgency: store.Index<(Text, Date)> }
 
@@ -111,11 +111,19 @@ pub State is saved_state.Stored {
         "a visit that has begun stays with its technician",
         after.departures(date, minute) == before.departures(date, minute),
       )
+
+      tx.guard_rule(
+        "a held visit stays first with its technician",
+        keeps_holds(before, after, date, minute),
+      )
     }
 
     // Any other day may rightly keep a plan that an older build made.
     for date in dates_to_revise(before, after, now) {
-      var staffing = Staffing(after, date, calendar.minutes_into(date, now))
+      minute = calendar.minutes_into(date, now)
+      were_held = before.holds(date, minute)
+      held = after.holds(date, minute).filter(hold => were_held.has(hold)).map(hold => hold.job)
+      var staffing = Staffing(after, date, minute, held)
       tx.guard_rule("no technician could be spared", not staffing.can_spare_someone(after))
 
       available = after.roster().count(technician => after.is_available(technician.id, date))

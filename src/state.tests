@@ -190,8 +190,49 @@ test "each chain's technician is available" {
 
 test "a visit that has begun stays with its technician" {
   rule = "a visit that has begun stays with its technician"
-  expect broken_at(moment_at(759), busy_day(), "clerk", state => state.swap_chains()) is none
+  expect broken_at(moment_at(659), busy_day(), "clerk", state => state.swap_chains()) is none
+  expect broken_at(moment_at(759), busy_day(), "clerk", state => state.swap_chains()) == stays_held
   expect broken_at(moment_at(800), busy_day(), "clerk", state => state.swap_chains()) == rule
+}
+
+const stays_held = "a held visit stays first with its technician"
+
+test "a held visit stays first with its technician" {
+  (time, is_held) = each((659, false), (700, true), (759, true))
+  cause = each("cancellation", "narrowing", "day off", "travel time", "technician")
+  var before = busy_day()
+  before.book("cedar", 900, 1200)
+  rule = broken_at(moment_at(time), before, "clerk", state => {
+    state.swap_chains()
+    match cause {
+      "cancellation" => schedule.cancel(edit state, "birch", Moment.epoch())
+      "narrowing" => state.set_window("cedar", samples.window(900, 1100))
+      "day off" => state.days_off.put(("cy", day), DayOff {})
+      "travel time" => state.shorten_drive()
+      else => state.technicians.put("cy", "cy")
+    }
+  })
+
+  expect rule == if is_held { stays_held } else { none }
+}
+
+test "narrowing a held visit only frees it if it then opens over an hour from now" {
+  (earliest, is_held) = each((810, true), (811, false))
+  rule = broken_at(moment_at(710), busy_day(), "clerk", state => {
+    state.set_window("ash", samples.window(earliest, 900))
+    state.swap_chains()
+  })
+
+  expect rule == if is_held { stays_held } else { none }
+}
+
+// The booking is planned as if it were long before the day, when nothing is held.
+test "nothing is put ahead of a held visit" {
+  var before = busy_day()
+  schedule.cancel(edit before, "cedar", Moment.epoch())
+  expect broken_at(moment_at(659), before, "clerk", state => state.book("elm", 710, 710)) is none
+  expect broken_at(moment_at(700), before, "clerk", state => state.book("elm", 710, 710))
+    == stays_held
 }
 
 test "nobody is given a visit that they should already have left for" {

@@ -108,9 +108,39 @@ fn count_begun(chain: Chain, now: Int) -> Int {
   })
 }
 
+// Who is on duty, by the job of their first visit, if its window opens within the hour.
+fn holds(day: Plan, conditions: Conditions) -> Map<Text, Technician> {
+  var found = Map<Text, Technician>()
+  for technician in conditions.available {
+    first = day.stops_of(technician.id).first()?.visit else continue
+    if 0 < first.window.earliest - conditions.now <= 60 { found[first.job] = technician }
+  }
+
+  found
+}
+
+// Each hold lasts, unless its visit is `rebooked`, has left the day or now opens later than that.
+// Returns the jobs of those that last.
+fn expect_holds_kept(
+  before: Plan,
+  after: Plan,
+  rebooked: [Text],
+  conditions: Conditions,
+) -> List<Text> {
+  var lasting = holds(before, conditions)
+  lasting.retain((job, _) => {
+    not rebooked.has(job)
+      and after.booked().any(one => one.job == job and one.window.earliest <= conditions.now + 60)
+  })
+
+  for job, technician in lasting { expect holds(after, conditions).get(job) == technician }
+  lasting.keys()
+}
+
 fn expect_to_work(day: Plan, conditions: Conditions) {
   for chain in day.chains {
     begun = count_begun(chain, conditions.now)
+    expect chain.stops[begun..].all(stop => stop.visit.ending is none)
     for at in max(begun, 1)..chain.stops.size {
       (from, to) = (chain.stops[at - 1].visit, chain.stops[at].visit)
       expect can_reach(from, to, conditions)
@@ -129,17 +159,18 @@ fn is_on_duty(chain: Chain, conditions: Conditions) -> Bool {
   chain.technician is some(technician) and conditions.available.has(technician)
 }
 
-// Where those on duty are now, and the visits that haven't begun, soonest first.
+// Where those on duty are now or are held for, and the other visits to come, soonest first.
 type Outlook { positions: List<Visit> = [], ahead: List<Visit> = [], uncovered_chains: Int = 0 }
 
-fn Outlook.new(day: Plan, conditions: Conditions) -> Outlook {
+fn Outlook.new(day: Plan, held: [Text], conditions: Conditions) -> Outlook {
   var outlook = Outlook {}
   for chain in day.chains {
-    begun = count_begun(chain, conditions.now)
-    outlook.ahead += chain.stops[begun..].map(stop => stop.visit)
+    var fixed = count_begun(chain, conditions.now)
+    if fixed == 0 and held.has(chain.stops[0].visit.job) { fixed = 1 }
+    outlook.ahead += chain.stops[fixed..].map(stop => stop.visit)
     if is_on_duty(chain, conditions) {
-      if begun > 0 { outlook.positions.push(chain.stops[begun - 1].visit) }
-    } else if begun < chain.stops.size {
+      if fixed > 0 { outlook.positions.push(chain.stops[fixed - 1].visit) }
+    } else if fixed < chain.stops.size {
       outlook.uncovered_chains += 1
     }
   }
@@ -172,23 +203,28 @@ fn count_used(day: Plan, conditions: Conditions) -> Int {
 
 // This still holds as time passes, whether or not the day is revised.
 pub fn expect_smallest(day: Plan, conditions: Conditions) {
-  outlook = Outlook(day, conditions)
+  expect_smallest_holding(day, holds(day, conditions).keys(), conditions)
+}
+
+fn expect_smallest_holding(day: Plan, held: [Text], conditions: Conditions) {
+  outlook = Outlook(day, held, conditions)
   needed = fewest_people(outlook.positions, outlook.ahead, conditions)
   expect count_used(day, conditions) == min(needed, conditions.available.size)
   expect (outlook.uncovered_chains == 0) == (needed <= conditions.available.size)
 }
 
-fn expect_smallest_that_works(day: Plan, conditions: Conditions) {
+// A first house that was only given just now is no excuse, so `held` has just the older holds.
+fn expect_smallest_that_works(day: Plan, held: [Text], conditions: Conditions) {
   expect_to_work(day, conditions)
-  expect_smallest(day, conditions)
+  expect_smallest_holding(day, held, conditions)
 
-  outlook = Outlook(day, conditions)
+  outlook = Outlook(day, held, conditions)
   uncovered = outlook.ahead.filter(visit => not is_with_someone_on_duty(day, visit.job, conditions))
   expect outlook.uncovered_chains == fewest_people([], uncovered, conditions)
 }
 
-fn expect_to_cover_the_most(before: Plan, after: Plan, conditions: Conditions) {
-  outlook = Outlook(after, conditions)
+fn expect_to_cover_the_most(before: Plan, after: Plan, held: [Text], conditions: Conditions) {
+  outlook = Outlook(after, held, conditions)
   if outlook.uncovered_chains == 0 { return }
 
   (had, has) = (outlook.covered_in(before, conditions), outlook.covered_in(after, conditions))
@@ -200,13 +236,15 @@ fn expect_to_cover_the_most(before: Plan, after: Plan, conditions: Conditions) {
 // Judges any revision but a booking.
 pub fn expect_best_revision(before: Plan, after: Plan, conditions: Conditions) {
   expect departures(after, conditions.now) == departures(before, conditions.now)
-  expect_smallest_that_works(after, conditions)
-  expect_to_cover_the_most(before, after, conditions)
+  held = expect_holds_kept(before, after, [], conditions)
+  expect_smallest_that_works(after, held, conditions)
+  expect_to_cover_the_most(before, after, held, conditions)
 }
 
 // The rest of the day, if these jobs' bookings moved away.
 fn Outlook.without(day: Plan, jobs: [Text], conditions: Conditions) -> Outlook {
-  var outlook = Outlook(day, conditions)
+  held = holds(day, conditions).keys().filter(job => not jobs.has(job))
+  var outlook = Outlook(day, held, conditions)
   outlook.ahead.retain(visit => not jobs.has(visit.job))
   for edit position in outlook.positions {
     if jobs.has(position.job) and position.ending is none {
@@ -275,7 +313,8 @@ pub fn expect_fair_booking(before: Plan, new: [Visit], after: Plan?, conditions:
   covered = outlook.covered_in(booked, conditions)
   expect covered.has_all(owed) and covered.size == most
   expect departures(booked, conditions.now) == departures(before, conditions.now)
-  expect_smallest_that_works(booked, conditions)
+  held = expect_holds_kept(before, booked, new.map(visit => visit.job), conditions)
+  expect_smallest_that_works(booked, held, conditions)
 }
 
 fn is_with_someone_on_duty(day: Plan, job: Str, conditions: Conditions) -> Bool {
@@ -354,10 +393,13 @@ fn play_day(seed: u64, hired: [Text]) {
 
     expect revised.booked().sorted_by(visit => visit.job[..]) == world.booked
     expect departures(revised, now) == departures(day, now)
-    expect_smallest_that_works(revised, world.conditions)
+    held = expect_holds_kept(day, revised, [], world.conditions)
+    expect_smallest_that_works(revised, held, world.conditions)
 
     // A booking has a rule of its own, which ../schedule.tests tries.
-    if changes is not [:add(_)] { expect_to_cover_the_most(day, revised, world.conditions) }
+    if changes is not [:add(_)] {
+      expect_to_cover_the_most(day, revised, held, world.conditions)
+    }
 
     // Good news never costs staff, unless it takes a visit from someone who has gone off duty.
     if changes is [:narrow(job, _)]

@@ -13,6 +13,9 @@ pub fn Window.worst_end(self) -> Minutes { @latest + @duration }
 
 pub fn Window.has_opened(self, now: Int) -> Bool { @earliest <= now }
 
+// A technician's first visit is held for them once its window opens this soon.
+pub const hold_minutes = 60
+
 // Returns none unless these times are in order, and within this window.
 pub fn Window.narrowed(self, earliest: Minutes, latest: Minutes) -> Window? {
   if not (@earliest <= earliest <= latest <= @latest) { return none }
