@@ -5,12 +5,12 @@
 
 ## What must always hold
 1. A technician is at each house when its window opens, even if every earlier inspector came at the last possible minute.
-2. A day that can be covered uses the fewest technicians that can cover its booked windows, leaving the visits that have begun where they are.
+2. A day that can be covered uses the fewest technicians that can cover its booked windows, leaving the visits that have begun or are held where they are.
 3. No inspection is booked before installation ends or after the permit expires.
 4. Every booked inspection is in its day's plan exactly once.
 5. Nobody is sent out on their day off, or given two chains on one day.
 6. Only the clerk books inspections and edits jobs, travel times and the list of technicians. A technician changes only their own days off, and reports only on their own visits.
-7. Whenever a day's plan is revised, it covers as many visits as the available technicians can, leaving the visits that have begun where they are. After a booking, that's as many as rule 8 allows.
+7. Whenever a day's plan is revised, it covers as many visits as the available technicians can, leaving the visits that have begun or are held where they are. After a booking, that's as many as rule 8 allows.
 8. A booking is refused with `no_technician_free` exactly when the available technicians can't cover it together with every other visit that's covered, on its day and on any day that it moves from. Recommendations agree with that. It never costs another visit its cover, except where the day that it leaves then covers more.
 9. A proposal always fits: booked at once, it's accepted and uses just the staff that it said. If it's called best, no set that fits is better. Either way, it books at least as many urgent jobs as a proposal for just those, in the same order.
 10. A list is booked whole or not at all, and never costs another visit its cover. It's accepted exactly when all of its jobs are waiting and the set fits, in whatever order it's given.
@@ -20,13 +20,14 @@
 14. A town's move is refused with `no_technician_free` exactly when nothing else rules it out, and the available technicians can't cover all that move together with every other visit that's covered now on either day.
 15. A travel time only gets shorter when the clerk gives that direction a shorter time.
 16. Once a clerk is replaced, their password and tokens can read and change nothing.
+17. In the last hour before a technician's first window opens, no change to another visit or technician takes that house from them, or puts another ahead of it. Refusals, recommendations and proposals all leave it where it is.
 
 ## Other rules
 - One server serves one installer, in one time zone.
 - An inspection can't be on the day that installation ends. It may be on the day that the permit expires.
 - A missing travel time is never guessed, not even within one area or by way of a third, so those two visits aren't linked. Canceling the middle of a chain can therefore split it.
 - A day off is accepted even if it leaves a booked day with too few technicians, and the plan shows which visits nobody covers. The same goes for a longer drive, a cancellation and a technician's removal.
-- Technicians get no notice. They make their own way to their first house, and may be given a visit until they'd have to leave for it, even after they were released. Nobody is notified, so they have to check their agendas.
+- Technicians get no notice. They make their own way to their first house, and apart from a hold, may be given a visit until they'd have to leave for it, even after they were released. Nobody is notified, so they have to check their agendas.
 - There are no shifts or breaks. A chain may span the whole day.
 - A booking is refused if its window has opened.
 - An offer needs extra staff if booking it would have its day, or the day that the job leaves, use more technicians than it does now. That counts whoever has the job's present booking, and anyone who has finished or gone home. Freeing someone on one day doesn't make up for needing someone on the other.
@@ -36,6 +37,8 @@
 - An inspection has to end by midnight.
 - There are no inspections while the clocks change. Times are by the wall clock, and the service doesn't refuse such a window.
 - A visit begins when its technician has to leave the house before, or for a first visit, when its window opens.
+- Holds go by the plan before a change. So the change that ends a hold may also take away that technician's second visit, even if it opens within the hour.
+- Only the day's first visit is held. Someone who has already been out has no hold on their next.
 - A visit that's canceled or narrowed to a later start after it has begun stays in the plan, as `canceled` or `postponed`. Its technician still counts as used that day, and their next drive starts from there.
 - A window only narrows. To widen it, the clerk books again. Offers stay until they're deleted.
 - A result can be entered from when the window opens, however late. Until then the job stays booked.

@@ -6,6 +6,8 @@ One visit can follow another if **the latest arrival + the inspection + the driv
 
 On a day with too few technicians, the plan covers as many visits as they can, and shows the rest as uncovered. Such a day still takes any booking that can be covered without uncovering another visit.
 
+A technician's first visit of the day is **held** once its window opens in 60 minutes or less. It stays theirs, and stays first, and plans, refusals, recommendations and proposals all work around it. But it hasn't begun until its window opens. Until then the hold ends, leaving no stop behind, if they take the day off or are removed, or if the visit is canceled, rebooked, moved, or narrowed to open over 60 minutes from now.
+
 ## Running it
 
     stet build
@@ -99,11 +101,11 @@ A 409 changes nothing. It names the first `job` in that order that can't move, w
 - If the available technicians could cover all the visits still to come, the plan covers them all, and with as few of them as possible.
 - Otherwise it covers as many as they could. This isn't promised of a day that has just gained a booking, whether singly, in a list or by a town's move.
 
-The last two leave each visit that has begun where it is. So they say nothing of an uncovered visit whose window has opened, which gets nobody.
+The last two leave each visit that has begun or is held where it is. So they say nothing of an uncovered visit whose window has opened, which gets nobody. It's proved that a visit only counts as held if it was the first of an available technician, and was to open within the hour. That it stays with them is checked, as below.
 
 On a short day, they also rest on a choice of visits that's **checked each time it's made** (`choose` in src/planning/triage.stet). The check is proved to accept only a best choice that works. That it always passes is only tested. If it didn't, the request would fail and change nothing.
 
-All four take the plan's visits as given, along with the time, the travel times and who is available. It isn't proved that those are right, or that the plan is right about which visits have begun and which addresses have changed. Nor is it proved that a day is revised when it should be, or that replies show the plan as it is. Those are checked or tested, as below.
+All four take the plan's visits as given, along with the time, the travel times and who is available. It isn't proved that those are right, or that the plan is right about which visits have begun, which holds have ended and which addresses have changed. Nor is it proved that a day is revised when it should be, or that replies show the plan as it is. Those are checked or tested, as below.
 
 **Proved** of the search for a proposal (`choose` in src/planning/choosing.stet):
 - The set that it picks has no job twice, keeps the quotas, and can be covered on each day.
@@ -118,14 +120,16 @@ It's also **proved** that a job's inspection date is always after its last day o
 - Each booking is in its day's plan exactly once, in its job's area. Its window is within the one that it had, or else is one of the job's offers for that day and hasn't opened.
 - Each drive that's still to be made leaves enough time, by the travel times as they now are.
 - A visit that has begun stays with its technician, and nobody is given one that they should already have left for.
+- A held visit stays first with its technician, unless its hold ends. A change that could just be that visit's rebooking is let through.
 - Nobody has two chains on one day, or work left on their day off.
-- Where a day's plan, travel times or available technicians change, its covered visits couldn't be done by fewer people, and no uncovered visit that's still to come could be added to them. This doesn't look for a swap that would cover more.
+- Where a day's plan, travel times or available technicians change, its covered visits couldn't be done by fewer people, and no uncovered visit that's still to come could be added to them, leaving those that have begun or are held where they are. This doesn't look for a swap that would cover more.
 - A booking to a new day or a window outside its old one is covered, and uncovers no other visit on that day. On a day that it leaves, no visit loses its cover unless fewer are then uncovered.
 - A technician narrows or ends only their own visits, and books nothing. They change nobody else's days off, and none of the jobs' details, offers, travel times or technicians.
 
 **Only tested.** Generated days are played on the planner, and through the routes with bookings that move between days (src/office.tests). After each step, the plans are compared with a search of every plan. That covers:
 - That each route revises the days that it should, so that a short day still covers the most, and keeps the most of those that were covered.
 - That a booking is refused for lack of staff exactly when it can't be covered along with the covered visits of that day, and of any day that it leaves.
+- That a hold lasts and ends just when it should, and that one that ends leaves no stop.
 - That a job's visits aren't taken to be at one house once its address has changed.
 - Which offers are recommended, need extra staff, or are refused for lack of it.
 - That a list is booked exactly when it fits, and that a proposal is the best and uses the staff that it said.

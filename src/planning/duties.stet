@@ -7,7 +7,8 @@ import ./linking { Task, covers, is_in_time, one_can_cover }
 import ./packing { is_selection, nodes_of }
 import ./visits { Conditions, Visit, Window }
 
-// A visit that's still to come, or the one that a technician on duty is at or is driving to.
+// A visit that's still to come, or the one that a technician on duty is at, is driving to or is
+// held for.
 pub spec data Duty { visit: Visit, is_fixed: Bool }
 
 pub spec fn duty_of(task: Task) -> Duty { Duty { visit: task.visit, is_fixed: task.is_fixed } }

@@ -4,8 +4,8 @@ import ./duties { Duty, does_all, duties_of }
 import ./visits { Conditions, Technician, Visit }
 
 // A visit to link, with the chain and the technician that had it until now. One that `is_fixed`
-// is where its technician is now, or is driving to, so nothing can be put before it. One that
-// `is_new` is being booked.
+// is where its technician is now, is driving to or is held for, so nothing can be put before it.
+// One that `is_new` is being booked.
 pub data Task {
   visit: Visit,
   is_fixed: Bool,

@@ -1,5 +1,5 @@
-// One day's plan, and how it's revised. What has begun stays with its technician, and the rest of
-// the day is linked again.
+// One day's plan, and how it's revised. What has begun or is held stays with its technician, and
+// the rest of the day is linked again.
 part plan_claims, plan_proof
 
 import ./duties { Duty, all_in, does_all, duties_at, duties_of, is_rival }
@@ -26,7 +26,42 @@ pub type Change =
   | end(job: Text, outcome: Outcome)
   | new_address(job: Text)
 
+fn Change.ends_hold(self, held: Str, now: Int) -> Bool {
+  match self {
+    :end(job, _) => job == held
+    :narrow(job, window) => job == held and not window.opens_soon(now)
+    :add(_) | :new_address(_) => false
+  }
+}
+
+// A technician's first visit is held in the last hour before it opens, since they may be on their
+// way. Returns the jobs of those that are held now, and still are after these changes.
+fn Plan.held_jobs(self, changes: [Change], conditions: Conditions) -> List<Text> {
+  // Nothing else is excused from being planned again.
+  claim every job in result {
+    any chain in @chains {
+      is_on_duty(chain.technician, conditions)
+        and chain.stops[0].visit.job == job
+        and 0 < chain.stops[0].visit.window.earliest - conditions.now <= 60
+    }
+  }
+
+  now = conditions.now
+  @chains
+    .filter(chain => {
+      first = chain.stops[0].visit
+      first.window.opens_soon(now)
+        and chain.split_at(now).begun.is_empty()
+        and chain.technician is some(technician)
+        and conditions.available.has(technician)
+        and not changes.any(change => change.ends_hold(first.job, now))
+    })
+    .map(chain => chain.stops[0].visit.job)
+}
+
 pub fn Plan.revised(self, changes: [Change], conditions: Conditions) -> Plan {
+  spec held = @held_jobs(changes, conditions)
+
   // Everyone is in time for each visit still to come, whenever the inspectors arrive.
   claim every chain in result.chains { is_punctual(chain.stops, chain.technician, conditions) }
 
@@ -34,11 +69,11 @@ pub fn Plan.revised(self, changes: [Change], conditions: Conditions) -> Plan {
   claim has_one_chain_each(result.chains, conditions)
 
   // If the day can be covered, it is, by the fewest technicians.
-  claim uses_fewest(result.chains, work_in(result.chains, conditions), conditions)
+  claim uses_fewest(result.chains, work_in(result.chains, held, conditions), held, conditions)
 
   // Otherwise it covers as many visits as it can. A booking has a rule of its own.
   claim if not changes.any(change => change is :add(_)) {
-    covers_most(result.chains, work_in(result.chains, conditions), conditions)
+    covers_most(result.chains, work_in(result.chains, held, conditions), held, conditions)
   }
 
   now = conditions.now
@@ -56,7 +91,7 @@ pub fn Plan.revised(self, changes: [Change], conditions: Conditions) -> Plan {
     }
   }
 
-  relink(drafts, conditions)
+  relink(drafts, @held_jobs(changes, conditions), conditions)
 }
 
 // Returns the plan with these visits, each in place of any that its job has booked, or none if they
@@ -81,8 +116,9 @@ pub fn Plan.can_do_without(self, jobs: [Text], conditions: Conditions) -> Bool {
     draft.is_new = draft.technician is not none
   }
 
+  held = @held_jobs(jobs.map(job => Change.end(job, :canceled)), conditions)
   were_uncovered = @uncovered_jobs()
-  relink(drafts, conditions).uncovered_jobs().all(job => were_uncovered.has(job))
+  relink(drafts, held, conditions).uncovered_jobs().all(job => were_uncovered.has(job))
 }
 
 // Returns what booking these visits for waiting jobs would start from: the chains that nobody can
@@ -91,7 +127,8 @@ pub fn Plan.tasks_with(self, new: [Visit], conditions: Conditions) -> (List<Chai
   claim linking.is_in_order(result.1)
 
   added = new.map(visit => Draft { technician: none, begun: [], ahead: [visit], is_new: true })
-  find_tasks(@chains.map(chain => chain.split_at(conditions.now)) + added, conditions)
+  drafts = @chains.map(chain => chain.split_at(conditions.now)) + added
+  find_tasks(drafts, @held_jobs([], conditions), conditions)
 }
 
 pub fn Plan.visits(self) -> List<Visit> {
@@ -185,29 +222,29 @@ fn Draft.mark_old_address(edit self, job: Str, now: Int) {
   }
 }
 
-fn relink(drafts: [Draft], conditions: Conditions) -> Plan {
+fn relink(drafts: [Draft], held: [Text], conditions: Conditions) -> Plan {
   proved require every draft in drafts {
     ends_with_begun(draft.begun, draft.technician, conditions.now)
   }
 
   claim every chain in result.chains { is_punctual(chain.stops, chain.technician, conditions) }
   claim has_one_chain_each(result.chains, conditions)
-  claim uses_fewest(result.chains, work_in(result.chains, conditions), conditions)
+  claim uses_fewest(result.chains, work_in(result.chains, held, conditions), held, conditions)
   claim if every draft in drafts { not draft.is_new } {
-    covers_most(result.chains, work_in(result.chains, conditions), conditions)
+    covers_most(result.chains, work_in(result.chains, held, conditions), held, conditions)
   }
 
-  (closed, tasks) = find_tasks(drafts, conditions)
-  open = cover_tasks(tasks, drafts, conditions)
+  (closed, tasks) = find_tasks(drafts, held, conditions)
+  open = cover_tasks(tasks, drafts, held, conditions)
   spec parts = (closed, open)
   var chains = closed + open
   chains.sort_by(chain => (chain.stops[0].visit.window.earliest, chain.stops[0].visit.job[..]))
-  proof still_best(chains, parts.0, parts.1, duties_of(tasks), conditions)
+  proof still_best(chains, parts.0, parts.1, duties_of(tasks), held, conditions)
   Plan { chains }
 }
 
 // Returns the chains that nobody can carry on, and the tasks that make up the rest of the day.
-fn find_tasks(drafts: [Draft], conditions: Conditions) -> (List<Chain>, List<Task>) {
+fn find_tasks(drafts: [Draft], held: [Text], conditions: Conditions) -> (List<Chain>, List<Task>) {
   // No window is booked or widened so as to have opened, and nobody has two chains.
   require every draft in drafts {
     every visit in draft.ahead { not visit.window.has_opened(conditions.now) }
@@ -219,18 +256,29 @@ fn find_tasks(drafts: [Draft], conditions: Conditions) -> (List<Chain>, List<Tas
     }
   }
 
+  // No job is booked twice, so a held one is only where it was held.
+  require every draft in drafts {
+    every at, visit in draft.ahead {
+      not held.has(visit.job)
+        or (at == 0
+          and draft.begun.is_empty()
+          and draft.technician is some(technician)
+          and conditions.available.has(technician))
+    }
+  }
+
   proved require every draft in drafts {
     ends_with_begun(draft.begun, draft.technician, conditions.now)
   }
 
   claim every chain in result.0 { is_closed(chain, conditions) }
-  claim every task in result.1 { is_from(drafts, task, conditions) }
+  claim every task in result.1 { is_from(drafts, task, held, conditions) }
   claim result.1.count(task => task.is_fixed) <= conditions.available.size
   claim linking.is_in_order(result.1)
   claim if every draft in drafts { not draft.is_new } { not result.1.any(task => task.is_new) }
 
   var closed = List<Chain>(), tasks = List<Task>()
-  spec var out = List<Technician?>()  // Those who have begun, of whom none comes twice.
+  spec var out = List<Technician?>()  // Those who have a fixed task, of whom none comes twice.
   for chain, draft in drafts {
     invariant out.size == tasks.count(task => task.is_fixed) and out.all_distinct(one => one)
     invariant every one in out {
@@ -241,11 +289,17 @@ fn find_tasks(drafts: [Draft], conditions: Conditions) -> (List<Chain>, List<Tas
     on_duty = conditions.available
       .first_where(available => technician == available)
       .map(found => copy found)
-    for visit in draft.ahead {
-      invariant every task in tasks { is_from(drafts, task, conditions) }
+    for at, visit in draft.ahead {
+      invariant every task in tasks { is_from(drafts, task, held, conditions) }
+      invariant tasks.count(task => task.is_fixed)
+        == out.size + if at > 0 and held.has(draft.ahead[0].job) { 1 } else { 0 }
 
-      tasks.push(Task { visit, is_fixed: false, chain, technician: on_duty, is_new: draft.is_new })
+      is_fixed = held.has(visit.job)
+      tasks.push(Task { visit, is_fixed, chain, technician: on_duty, is_new: draft.is_new })
     }
+
+    spec out = out
+      + if draft.ahead.first() is some(first) and held.has(first.job) { [technician] } else { [] }
 
     latest = draft.begun.last() else continue
     if on_duty is none {
@@ -263,14 +317,20 @@ fn find_tasks(drafts: [Draft], conditions: Conditions) -> (List<Chain>, List<Tas
 }
 
 // Links the tasks into chains. If those outnumber the technicians, it first chooses which to cover.
-fn cover_tasks(tasks: [Task], drafts: [Draft], conditions: Conditions) -> List<Chain> {
-  proved require every task in tasks { is_from(drafts, task, conditions) }
+fn cover_tasks(
+  tasks: [Task],
+  drafts: [Draft],
+  held: [Text],
+  conditions: Conditions,
+) -> List<Chain> {
+  proved require every task in tasks { is_from(drafts, task, held, conditions) }
   proved require tasks.count(task => task.is_fixed) <= conditions.available.size
   proved require linking.is_in_order(tasks)
   claim every chain in result { is_punctual(chain.stops, chain.technician, conditions) }
-  claim has_one_chain_each(result, conditions) and has_work(result, duties_of(tasks), conditions)
-  claim uses_fewest(result, duties_of(tasks), conditions)
-  claim tasks.any(task => task.is_new) or covers_most(result, duties_of(tasks), conditions)
+  claim has_one_chain_each(result, conditions)
+    and has_work(result, duties_of(tasks), held, conditions)
+  claim uses_fewest(result, duties_of(tasks), held, conditions)
+  claim tasks.any(task => task.is_new) or covers_most(result, duties_of(tasks), held, conditions)
 
   linked = link(tasks, conditions)
   if linked.size <= conditions.available.size {
@@ -281,13 +341,14 @@ fn cover_tasks(tasks: [Task], drafts: [Draft], conditions: Conditions) -> List<C
       pigeonhole_in_range(nodes_of(duties.as_chains(tasks, rounds)), at => at, 0, tasks.size)
     }
 
-    return hand_out(tasks, linked, conditions.available, drafts, conditions)
+    return hand_out(tasks, linked, conditions.available, drafts, held, conditions)
   }
 
   (covered, uncovered) = triage.split(tasks, conditions)
-  staffed = hand_out(covered, link(covered, conditions), conditions.available, drafts, conditions)
-  unstaffed = hand_out(uncovered, link(uncovered, conditions), [], drafts, conditions)
-  proof parts_join(staffed, unstaffed, covered, uncovered, tasks, conditions)
+  staffed =
+    hand_out(covered, link(covered, conditions), conditions.available, drafts, held, conditions)
+  unstaffed = hand_out(uncovered, link(uncovered, conditions), [], drafts, held, conditions)
+  proof parts_join(staffed, unstaffed, covered, uncovered, tasks, held, conditions)
   staffed + unstaffed
 }
 
@@ -296,15 +357,16 @@ fn hand_out(
   linked: [List<Size>],
   technicians: [Technician],
   drafts: [Draft],
+  held: [Text],
   conditions: Conditions,
 ) -> List<Chain> {
   proved require covers(tasks, conditions, linked)
-  proved require every task in tasks { is_from(drafts, task, conditions) }
+  proved require every task in tasks { is_from(drafts, task, held, conditions) }
   proved require linked.size <= technicians.size or every task in tasks { not task.is_fixed }
   proved require every technician in technicians { conditions.available.has(technician) }
   claim every chain in result { is_punctual(chain.stops, chain.technician, conditions) }
-  claim result.size == linked.size and has_work(result, duties_of(tasks), conditions)
-  claim if linked.size <= technicians.size { count_covered(result, conditions) == tasks.size }
+  claim result.size == linked.size and has_work(result, duties_of(tasks), held, conditions)
+  claim if linked.size <= technicians.size { count_covered(result, held, conditions) == tasks.size }
   claim if technicians.is_empty() {
     every chain in result { chain.technician is none }
   }
@@ -317,9 +379,9 @@ fn hand_out(
   var chains = List<Chain>()
   for at, technician in holders {
     invariant chains.map(chain => chain.technician) == holders[..at]
-    invariant work_in(chains, conditions) == duties_at(tasks, nodes_of(linked[..at]))
+    invariant work_in(chains, held, conditions) == duties_at(tasks, nodes_of(linked[..at]))
     invariant if linked.size <= technicians.size {
-      count_covered(chains, conditions) == work_in(chains, conditions).size
+      count_covered(chains, held, conditions) == work_in(chains, held, conditions).size
     }
 
     prove if technician is some(one) { technicians.has(one) } by {
@@ -329,7 +391,7 @@ fn hand_out(
       }
     }
 
-    chains.push(lay_out(tasks, linked[at], technician, drafts, conditions))
+    chains.push(lay_out(tasks, linked[at], technician, drafts, held, conditions))
   }
 
   proof duties.cover_has_each_duty(tasks, linked)
@@ -342,17 +404,18 @@ fn lay_out(
   positions: [Size],
   technician: Technician?,
   drafts: [Draft],
+  held: [Text],
   conditions: Conditions,
 ) -> Chain {
   proved require one_can_cover(tasks, conditions, positions)
-  proved require every task in tasks { is_from(drafts, task, conditions) }
+  proved require every task in tasks { is_from(drafts, task, held, conditions) }
   proved require is_on_duty(technician, conditions) or every task in tasks { not task.is_fixed }
   claim result.technician == technician and is_punctual(result.stops, technician, conditions)
-  claim duties_in(result.stops, technician, conditions) == duties_at(tasks, positions)
+  claim duties_in(result.stops, technician, held, conditions) == duties_at(tasks, positions)
 
   var stops = List<Stop>()
   for at, position in positions {
-    invariant duties_in(stops, technician, conditions) == duties_at(tasks, positions[..at])
+    invariant duties_in(stops, technician, held, conditions) == duties_at(tasks, positions[..at])
     invariant if at == 0 {
       stops.is_empty()
     } else {
@@ -361,8 +424,9 @@ fn lay_out(
         and last.visit == task.visit
     }
 
+    // A held task is fixed too, but nothing in its draft has begun.
     task = tasks[position]
-    if task.is_fixed {
+    if task.is_fixed and not drafts[task.chain].begun.is_empty() {
       stops.extend(drafts[task.chain].begun)
     } else {
       stops.push(next_stop(stops, task.visit, conditions))

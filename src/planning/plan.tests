@@ -36,12 +36,18 @@ test "a technician who is already waiting is released too" {
   expect sooner.summary() == "ann: a b, bo: b(postponed)"
 }
 
-test "an early result frees its technician for another's visit" {
+test "an early result frees its technician for another's visit, unless that's held" {
   before = plan_of([visit("a", 800, 1200), visit("b", 1000, 1200)])
-  expect before.revised([:end("a", :failed)], conditions(clock(939))).summary()
+  expect before.revised([:end("a", :failed)], conditions(clock(859))).summary()
     == "ann: a(failed) b"
-  expect before.revised([:end("a", :failed)], conditions(clock(940))).summary()
+  expect before.revised([:end("a", :failed)], conditions(clock(900))).summary()
     == "ann: a(failed), bo: b"
+
+  // With Bo off, it only takes time for the drive.
+  expect before.revised([:end("a", :failed)], conditions(clock(939), ["ann"])).summary()
+    == "ann: a(failed) b"
+  expect before.revised([:end("a", :failed)], conditions(clock(940), ["ann"])).summary()
+    == "ann: a(failed), nobody: b"
 }
 
 test "a visit that's canceled on the way there is where the next drive starts" {

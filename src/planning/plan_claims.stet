@@ -1,4 +1,5 @@
-// The terms in which `Plan.revised` makes its claims. They read nothing but the plan that's saved.
+// The terms in which `Plan.revised` makes its claims. They read nothing but the plan that's saved,
+// and the jobs that were `held` when it was revised.
 part of plan
 
 // Nobody leaves for an uncovered visit, so that only begins when its window opens.
@@ -22,27 +23,38 @@ spec fn is_on_duty(technician: Technician?, conditions: Conditions) -> Bool {
   technician is some(one) and conditions.available.has(one)
 }
 
-// The visits still to come, after the one that the technician is at, if they're on duty.
-spec fn duties_in(stops: [Stop], technician: Technician?, conditions: Conditions) -> [Duty] {
+// The visits still to come, after the one that the technician is at or is held for, if they're on
+// duty.
+spec fn duties_in(
+  stops: [Stop],
+  technician: Technician?,
+  held: [Text],
+  conditions: Conditions,
+) -> [Duty] {
   last = stops.last() else return []
-  duty = Duty { visit: last.visit, is_fixed: has_begun(last, technician, conditions.now) }
+  is_held = stops.size == 1 and is_on_duty(technician, conditions) and held.has(last.visit.job)
+  duty = Duty {
+    visit: last.visit,
+    is_fixed: is_held or has_begun(last, technician, conditions.now),
+  }
+
   if not duty.is_fixed {
-    return duties_in(stops[..stops.size - 1], technician, conditions) + [duty]
+    return duties_in(stops[..stops.size - 1], technician, held, conditions) + [duty]
   }
 
   if is_on_duty(technician, conditions) { [duty] } else { [] }
 }
 
 // All that's left of the day, whether or not it's covered.
-spec fn work_in(chains: [Chain], conditions: Conditions) -> [Duty] {
-  chains.flat_map(chain => duties_in(chain.stops, chain.technician, conditions))
+spec fn work_in(chains: [Chain], held: [Text], conditions: Conditions) -> [Duty] {
+  chains.flat_map(chain => duties_in(chain.stops, chain.technician, held, conditions))
 }
 
 // How much of that is with someone on duty.
-spec fn count_covered(chains: [Chain], conditions: Conditions) -> Int {
+spec fn count_covered(chains: [Chain], held: [Text], conditions: Conditions) -> Int {
   chains.sum(chain => {
     if is_on_duty(chain.technician, conditions) {
-      duties_in(chain.stops, chain.technician, conditions).size
+      duties_in(chain.stops, chain.technician, held, conditions).size
     } else {
       0
     }
@@ -62,20 +74,20 @@ spec fn has_one_chain_each(chains: [Chain], conditions: Conditions) -> Bool {
 
 // If the available technicians could do all the work in some rounds, these chains cover it all, and
 // with no more people.
-spec fn uses_fewest(chains: [Chain], work: [Duty], conditions: Conditions) -> Bool {
+spec fn uses_fewest(chains: [Chain], work: [Duty], held: [Text], conditions: Conditions) -> Bool {
   every rounds: List<List<Duty>> {
     if does_all(rounds, work, conditions) and rounds.size <= conditions.available.size {
-      count_covered(chains, conditions) == work.size
+      count_covered(chains, held, conditions) == work.size
         and count_staff(chains, conditions) <= rounds.size
     }
   }
 }
 
-// The available technicians couldn't cover more of the work without leaving a visit that has begun.
-spec fn covers_most(chains: [Chain], work: [Duty], conditions: Conditions) -> Bool {
+// The available technicians couldn't cover more of the work without leaving a visit that's fixed.
+spec fn covers_most(chains: [Chain], work: [Duty], held: [Text], conditions: Conditions) -> Bool {
   every rounds: List<List<Duty>> {
     if is_rival(rounds, work, conditions) {
-      all_in(rounds).size <= count_covered(chains, conditions)
+      all_in(rounds).size <= count_covered(chains, held, conditions)
     }
   }
 }

@@ -5,12 +5,14 @@ spec fn ends_with_begun(stops: [Stop], technician: Technician?, now: Int) -> Boo
   stops.size == 0 or has_begun(stops[stops.size - 1], technician, now)
 }
 
-// The task is the last stop that its draft has begun, or else its window hasn't opened.
-spec fn is_from(drafts: [Draft], task: Task, conditions: Conditions) -> Bool {
-  if not task.is_fixed { return conditions.now < task.visit.window.earliest }
-  drafts.get(task.chain) is some(draft)
-    and draft.begun.last() is some(stop)
-    and stop.visit == task.visit
+// The task is the last stop that its draft has begun, or else its window hasn't opened, and then
+// it's fixed just if it's held.
+spec fn is_from(drafts: [Draft], task: Task, held: [Text], conditions: Conditions) -> Bool {
+  is_ahead = conditions.now < task.visit.window.earliest
+  if not task.is_fixed { return is_ahead and not held.has(task.visit.job) }
+  draft = drafts.get(task.chain) else return false
+  stop = draft.begun.last() else return is_ahead and held.has(task.visit.job)
+  stop.visit == task.visit
     and has_begun(stop, draft.technician, conditions.now)
     and task.technician == draft.technician
     and is_on_duty(task.technician, conditions)
@@ -23,37 +25,45 @@ spec fn is_closed(chain: Chain, conditions: Conditions) -> Bool {
 }
 
 // Whether the chains have just this work, in any order.
-spec fn has_work(chains: [Chain], work: [Duty], conditions: Conditions) -> Bool {
-  is_permutation(work_in(chains, conditions), work)
+spec fn has_work(chains: [Chain], work: [Duty], held: [Text], conditions: Conditions) -> Bool {
+  is_permutation(work_in(chains, held, conditions), work)
 }
 
-proof fn work_adds_up(chains: [Chain], conditions: Conditions, duty: Duty) {
-  claim work_in(chains, conditions).count_of(duty)
-    == chains.sum(chain => duties_in(chain.stops, chain.technician, conditions).count_of(duty))
+proof fn work_adds_up(chains: [Chain], held: [Text], conditions: Conditions, duty: Duty) {
+  claim work_in(chains, held, conditions).count_of(duty) == chains.sum(
+    chain => duties_in(chain.stops, chain.technician, held, conditions).count_of(duty)
+  )
 
-  if chains.size > 0 { work_adds_up(chains[..chains.size - 1], conditions, duty) }
+  if chains.size > 0 {
+    work_adds_up(chains[..chains.size - 1], held, conditions, duty)
+  }
 }
 
-proof fn closed_chains_add_nothing(closed: [Chain], open: [Chain], conditions: Conditions) {
+proof fn closed_chains_add_nothing(
+  closed: [Chain],
+  open: [Chain],
+  held: [Text],
+  conditions: Conditions,
+) {
   require every chain in closed { is_closed(chain, conditions) }
-  claim work_in(closed + open, conditions) == work_in(open, conditions)
-  claim count_covered(closed + open, conditions) == count_covered(open, conditions)
+  claim work_in(closed + open, held, conditions) == work_in(open, held, conditions)
+  claim count_covered(closed + open, held, conditions) == count_covered(open, held, conditions)
   claim count_staff(closed + open, conditions) == count_staff(open, conditions)
   claim if has_one_chain_each(open, conditions) { has_one_chain_each(closed + open, conditions) }
 
   prove count_staff(closed, conditions) == 0
 }
 
-proof fn order_makes_no_difference(a: [Chain], b: [Chain], conditions: Conditions) {
+proof fn order_makes_no_difference(a: [Chain], b: [Chain], held: [Text], conditions: Conditions) {
   require is_permutation(a, b)
-  claim is_permutation(work_in(a, conditions), work_in(b, conditions))
-  claim count_covered(a, conditions) == count_covered(b, conditions)
+  claim is_permutation(work_in(a, held, conditions), work_in(b, held, conditions))
+  claim count_covered(a, held, conditions) == count_covered(b, held, conditions)
   claim count_staff(a, conditions) == count_staff(b, conditions)
   claim if has_one_chain_each(b, conditions) { has_one_chain_each(a, conditions) }
 
-  (work_a, work_b) = (work_in(a, conditions), work_in(b, conditions))
+  (work_a, work_b) = (work_in(a, held, conditions), work_in(b, held, conditions))
   prove every duty in work_a + work_b { work_a.count_of(duty) == work_b.count_of(duty) } by {
-    work_adds_up(a, conditions, duty)
+    work_adds_up(a, held, conditions, duty)
   }
 }
 
@@ -62,24 +72,25 @@ proof fn still_best(
   closed: [Chain],
   open: [Chain],
   work: [Duty],
+  held: [Text],
   conditions: Conditions,
 ) {
   require is_permutation(chains, closed + open),
     every chain in closed { is_closed(chain, conditions) }
-  require has_work(open, work, conditions)
+  require has_work(open, work, held, conditions)
   claim if has_one_chain_each(open, conditions) { has_one_chain_each(chains, conditions) }
-  claim if uses_fewest(open, work, conditions) {
-    uses_fewest(chains, work_in(chains, conditions), conditions)
+  claim if uses_fewest(open, work, held, conditions) {
+    uses_fewest(chains, work_in(chains, held, conditions), held, conditions)
   }
 
-  claim if covers_most(open, work, conditions) {
-    covers_most(chains, work_in(chains, conditions), conditions)
+  claim if covers_most(open, work, held, conditions) {
+    covers_most(chains, work_in(chains, held, conditions), held, conditions)
   }
 
-  closed_chains_add_nothing(closed, open, conditions)
-  order_makes_no_difference(chains, closed + open, conditions)
-  saved = work_in(chains, conditions)
-  permutation_transitive(saved, work_in(open, conditions), work)
+  closed_chains_add_nothing(closed, open, held, conditions)
+  order_makes_no_difference(chains, closed + open, held, conditions)
+  saved = work_in(chains, held, conditions)
+  permutation_transitive(saved, work_in(open, held, conditions), work)
   permutation_size(saved, work)
   prove every rounds: List<List<Duty>> {
     (if does_all(rounds, saved, conditions) { does_all(rounds, work, conditions) })
@@ -93,14 +104,16 @@ proof fn parts_join(
   covered: [Task],
   uncovered: [Task],
   tasks: [Task],
+  held: [Text],
   conditions: Conditions,
 ) {
-  require has_work(staffed, duties_of(covered), conditions),
-    has_work(unstaffed, duties_of(uncovered), conditions)
+  require has_work(staffed, duties_of(covered), held, conditions),
+    has_work(unstaffed, duties_of(uncovered), held, conditions)
   require is_permutation(covered + uncovered, tasks),
     every chain in unstaffed { chain.technician is none }
-  claim has_work(staffed + unstaffed, duties_of(tasks), conditions)
-  claim count_covered(staffed + unstaffed, conditions) == count_covered(staffed, conditions)
+  claim has_work(staffed + unstaffed, duties_of(tasks), held, conditions)
+  claim count_covered(staffed + unstaffed, held, conditions)
+    == count_covered(staffed, held, conditions)
   claim if has_one_chain_each(staffed, conditions) {
     has_one_chain_each(staffed + unstaffed, conditions)
   }

@@ -16,6 +16,8 @@ pub fn Window.has_opened(self, now: Int) -> Bool { @earliest <= now }
 // A technician's first visit is held for them once its window opens this soon.
 pub const hold_minutes = 60
 
+pub fn Window.opens_soon(self, now: Int) -> Bool { now < @earliest <= now + hold_minutes }
+
 // Returns none unless these times are in order, and within this window.
 pub fn Window.narrowed(self, earliest: Minutes, latest: Minutes) -> Window? {
   if not (@earliest <= earliest <= latest <= @latest) { return none }
