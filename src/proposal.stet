@@ -124,6 +124,7 @@ fn with_urgent_first(
   bookable = urgent.count(id => candidates.any(candidate => candidate.visit.job == id))
   if urgent.size == ids.size or booked == bookable { return advised }
 
+  // allow(may-not-terminate): every job in that call is urgent, so it goes no deeper.
   alone = choose(state, urgent, through, now).0.map(candidate => candidate.entry())
   if alone.size <= booked { return advised }
   first = candidates.filter(candidate => alone.has(candidate.entry()))
