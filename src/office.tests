@@ -120,6 +120,18 @@ fn Office.book(edit self) {
   @book_house(at, day, model.random_visit(edit @rng, "", @conditions(day).now).window)
 }
 
+// The store's rules can't tell this from narrowing a window, or from leaving it alone.
+fn Office.rebook_within_window(edit self) {
+  at = @rng.below(@houses.size)
+  Booking { day, window } = @houses[at].booking else return
+  if window.earliest <= @conditions(day).now { return }
+  @book_house(
+    at,
+    day,
+    if @rng.below(2) == 0 { window } else { model.random_part(edit @rng, window) },
+  )
+}
+
 // Returns the offer's id.
 fn Office.add_offer(edit self, at: Size, day: Int, window: Window) -> Text {
   offer = times_of(window).put("date", dates[day]).put("inspection_minutes", window.duration)
@@ -588,6 +600,41 @@ test "each proposal is the best, and each list is booked just if it fits" (seed:
       office.pass(4 * tick)
       office.fail_inspection()
       for _ in 0..5 { office.cancel() }
+    }
+  })
+}
+
+test "whatever is sent as the day is about to start, each held visit stays put" (seed: u64) {
+  set_time_limit(120s)
+  with_server(() => {
+    var office = Office(seed)
+    for at in 0..6 {
+      earliest = 8 * 60 + tick * office.rng.below(if at < 3 { 3 } else { 12 })
+      window = Window { earliest, latest: earliest + tick * office.rng.below(8), duration: tick }
+      office.book_house(at, 0, window)
+    }
+
+    office.pass(3 * 60 - tick)
+    for step in 0..20 {
+      if step % 3 == 0 { office.pass(tick) }
+      match office.rng.below(12) {
+        0 | 1 => office.rebook_within_window()
+        2 => {
+          soon = office.now + tick * (1 + office.rng.below(4))
+          office.book_house(office.rng.below(8), 0, Window {
+            earliest: soon,
+            latest: soon,
+            duration: tick,
+          })
+        }
+        3 => office.cancel()
+        4 | 5 => office.narrow()
+        6 => office.set_travel()
+        7 | 8 => office.change_day_off()
+        9 => office.book_proposal()
+        10 => office.move_town()
+        else => if office.staff.size < 3 { office.hire("new{step}") } else { office.dismiss() }
+      }
     }
   })
 }
