@@ -83,7 +83,7 @@ A set of new bookings **fits** if each meets the rules on dates and opened windo
 
 `is_best` is always true for up to 12 jobs, if no day has more than 12 of their offers or 20 bookings already. Beyond that it may be false, and the set is improved a few jobs at a time. It's still no worse than following each job's recommendations in turn, and books at least as many urgent jobs as a proposal for just those, in the same order, would. Over 100 usable offers get 409 `too_many_choices`.
 
-An ordinary week takes well under a second. With 100 offers on 25 days that are nearly full, a proposal can take about 10 seconds.
+An ordinary week takes well under a second. With 100 offers on 25 days that are nearly full, a proposal can take about 10 seconds, or twice that if its urgent jobs need a search of their own.
 
 ## Moving a town
 

@@ -39,14 +39,15 @@ fn main() {
     }
   }
 
-  // Each day has room for one more, at 19:00. A job's earlier offers have to be tried first.
+  // Each day has room for one more, at 19:00. A job's earlier offers have to be tried first. One
+  // job can wait, so the others get a search of their own too.
   jobs = List.filled_by(30, job => {
     date = "2999-06-{(1 + job % days).zero_pad(2)}"
     windows = List.filled_by(if job < 10 { 4 } else { 3 }, at => {
       Offer { date, earliest: "{19 - at}:00", latest: "{19 - at}:15" }
     })
 
-    built.add_job(clerk, area(visits_per_day - 1), windows).0
+    built.add_job(clerk, area(visits_per_day - 1), windows, is_urgent: job > 0).0
   })
 
   if built.propose_and_book(clerk, jobs).bookings.size != days { panic("a day wasn't filled") }

@@ -53,12 +53,17 @@ pub fn set_travel(clerk: web.Client, times: [TravelTime]) {
 }
 
 // Adds a job in this area, which is offered these windows in June 2999. Returns its id, and theirs.
-pub fn add_job(clerk: web.Client, area: Str, windows: [Offer]) -> (Text, List<Text>) {
+pub fn add_job(
+  clerk: web.Client,
+  area: Str,
+  windows: [Offer],
+  is_urgent: Bool = true,
+) -> (Text, List<Text>) {
   job = Job {
     address: "1 Main Street",
     area,
     installation_ends: "2999-05-31",
-    permit_expires: "2999-06-30",
+    permit_expires: if is_urgent { "2999-06-30" } else { "2999-07-31" },
   }
 
   id = clerk.post_json<Added>("/jobs", json.encode(job)).id
