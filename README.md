@@ -69,8 +69,6 @@ Everyone uses `POST /login` (`name`, `password`), which gives their `id` and `to
 
 The quotas are 200 bookings a day and 5,000 at once, 100 offers a job, 1,000 days off to come for each technician, and 64 KiB for a request's body.
 
-**There can be no inspections while the clocks change.** Times are by the wall clock, and the service doesn't refuse such a window, so the clerk mustn't book one. A chain that spans the skipped hour in spring could be an hour short of time. After a visit in autumn's repeated hour, changes to that day could fail until the clock catches up.
-
 ## Proposals
 
 A set of new bookings **fits** if each meets the rules on dates and opened windows, together they keep the quotas, and on each day the available technicians can cover them all along with every visit that's covered now. `POST /bookings` takes any set that fits, in any order.
@@ -92,6 +90,18 @@ An ordinary week takes well under a second. With 100 offers on 25 days that are 
 - `days`, for both days, soonest first: `date`, `technicians_before`, `technicians_after`.
 
 A 409 changes nothing. It names the first `job` in that order that can't move, with the first of `window_has_opened`, `too_many_offers`, `installation_not_ended` and `permit_expired` that applies to it. Failing that, it's `too_many_bookings`, or else `no_technician_free` if the available technicians can't cover all that move, together with every other visit that's covered now on either day.
+
+## Limits, and what the clerk can do
+
+- **A technician with no held visit can be given a first house at short notice,** even a minute before its window opens. The service doesn't know where they start from, and notifies nobody. After a change to today, read the plan, and call anyone who has a new first house.
+- **A reply doesn't always say that its change uncovered a visit.** A cancellation, a move or a corrected address can do that. Check `uncovered_jobs` in `GET /plans` afterward.
+- **A missed inspection stays `booked`.** Once its day has passed, it's in neither `GET /plans` nor the waiting list, and a proposal doesn't call it urgent, so its permit can run out. Each morning, look in `GET /jobs?status=booked` for an `inspection_date` that has passed. Then enter its result, or cancel or rebook it.
+- **A wrong `passed` can't be corrected.** Copy what you need of the job's offers and results, delete it, and enter it again.
+- **A visit that's moved after it opened takes no result until its new window opens.** So ask for any results before you move a town. If a pass comes in afterward, rebook the job for a window that opens in a minute or two, which takes a free technician, and enter it then. Or wait for the new window, for which someone stays planned.
+- **Correcting a job's area doesn't correct where its technician is.** If they had already left for it, their next drive still counts from the old area. Check that day's next drive by hand, and if it's too short, rebook that visit or give them the rest of the day off.
+- **Booking the same offer again makes a new visit.** It ends any hold, may go to another technician, and leaves a `canceled` stop if the visit had begun. Send an `idempotency-key` header with any booking that you might retry, or read the job first.
+- **After the clock is set back, some changes to that day get 500** and change nothing, until it catches up. Correcting `TIME_ZONE` can do that, so do it outside working hours, or else wait and send the change again.
+- **There can be no inspections while the clocks change.** Times are by the wall clock, and the service doesn't refuse such a window, so don't book one. A chain that spans the skipped hour in spring could be an hour short of time, and autumn's repeated hour sets the clock back.
 
 ## What's proved, checked and tested
 

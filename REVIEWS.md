@@ -1,5 +1,7 @@
 # Reviews
 
+The owner has answered all 13 questions below. 1, 2, 3, 5 and 10 were fixed, and 6 stays as built. So do the others, which README.md gives as limits.
+
 ## 2027-01-08, at 493d92c
 **No bug found.** All of this was tried on the built server:
 - About 2,000 random runs of bookings, lists, proposals, town moves, narrowing, results, days off and travel times, with windows tied to the minute. Restarting in another time zone moved the clock through the day. Plans, refusals, recommendations and proposals all agreed with a search of every plan, written for this review. These runs had no urgent jobs or address changes.
