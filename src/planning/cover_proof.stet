@@ -143,6 +143,7 @@ proof fn no_cover_is_smaller(
     any_path_is_light(successors, tried, path)
   }
 
+  // Each of ours weighs at least one.
   prove ours.size <= ours.sum(path => path_weight(successors, tried, path))
 
   // So the total weight lies between the two sizes.

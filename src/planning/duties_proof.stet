@@ -166,11 +166,6 @@ pub proof fn same_positions_same_duties(tasks: [Task], a: [Size], b: [Size]) {
   permutation_map(a, b, at => duty_at(tasks, at))
 }
 
-pub proof fn reordering_keeps_fixed(a: [Duty], b: [Duty]) {
-  require is_permutation(a, b)
-  claim count_fixed(a) == count_fixed(b) and a.size == b.size
-}
-
 pub proof fn cover_has_each_duty(tasks: [Task], chains: [List<Size>]) {
   require tasks.size <= 1 << 48, has_each_once(chains, tasks.size)
   claim is_permutation(duties_at(tasks, nodes_of(chains)), duties_of(tasks))

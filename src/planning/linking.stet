@@ -129,9 +129,7 @@ pub fn staff(tasks: [Task], chains: [List<Size>], available: [Technician]) -> Li
 
   var idle = copy available
   var chosen: List<Technician?> = List.filled(chains.size, none)
-  for turn, preference in Preference.all {
-    invariant turn < 3 or idle.is_empty() or every holder in chosen { holder is not none }
-
+  for preference in Preference.all {
     for at, chain in chains {
       invariant is_shared_out(available, chosen, idle) and chosen.size == chains.size
       invariant preference is not :anyone

@@ -280,6 +280,7 @@ fn find_tasks(drafts: [Draft], held: [Text], conditions: Conditions) -> (List<Ch
   var closed = List<Chain>(), tasks = List<Task>()
   spec var out = List<Technician?>()  // Those who have a fixed task, of whom none comes twice.
   for chain, draft in drafts {
+    // Each fixed task has an available technician of its own.
     invariant out.size == tasks.count(task => task.is_fixed) and out.all_distinct(one => one)
     invariant every one in out {
       is_on_duty(one, conditions) and any earlier in 0..chain { drafts[earlier].technician == one }
@@ -415,6 +416,7 @@ fn lay_out(
 
   var stops = List<Stop>()
   for at, position in positions {
+    // The stops so far stand for just the tasks so far.
     invariant duties_in(stops, technician, held, conditions) == duties_at(tasks, positions[..at])
     invariant if at == 0 {
       stops.is_empty()

@@ -149,12 +149,10 @@ proof fn fixed_are_chosen(
 
   chosen = nodes_of(chains)
   score_counts_duties(tasks, chosen)
-  duties.reordering_keeps_fixed(duties_at(tasks, chosen), duties_of(covered))
   prove count_fixed(duties_of(covered)) + uncovered.count(task => task.is_fixed)
     == tasks.count(task => task.is_fixed)
   if tasks.count(task => task.is_fixed) <= conditions.available.size {
     all_can_stay(tasks, conditions, tasks.size)
-    prove uncovered.count(task => task.is_fixed) == 0
   }
 }
 
