@@ -1,16 +1,12 @@
 // A technician's first house stays theirs in the last hour before its window opens.
 import json
 import server/scenarios { TestClient, wait }
-import ./planning/samples
 import ./scenes {
   add_job, book, book_for_two, chains_on, listed, monday, set_travel, try_to_book, tuesday,
-  with_server,
+  wait_until, with_server,
 }
 
 with scenarios
-
-// Reads 659 as 6:59. A scene starts at 4:00, and calls this once.
-fn wait_until(digits: Int) { wait(1m * (samples.clock(digits) - 4 * 60)) }
 
 fn take_monday_off(clerk: TestClient, technician: Str) {
   expect clerk.put("{technician}/days-off/{monday}", "").json_at("is_short") == "true"
@@ -119,6 +115,48 @@ test "nothing is booked, recommended or proposed ahead of a held visit" {
     } else {
       expect scenes.days_in(proposal) == ["{monday} 1 {staff}"]
     }
+  })
+}
+
+test "no town's move or list goes ahead of a held visit" {
+  (time, is_held) = each((659, false), (700, true))
+  is_move = each(true, false)
+  with_server(() => {
+    clerk = scenes.open_office(["ann"])
+    set_travel(clerk, "town", "town", 10)
+    _ = book(clerk, "Ash", monday, "08:00-09:00")
+    birch = scenes.new_pick(clerk, "Birch", if is_move { tuesday } else { monday }, "07:10-07:20")
+    if is_move { expect scenes.book_pick(clerk, birch).status() == 200 }
+    wait_until(time)
+
+    reply = if is_move {
+      scenes.move_town(clerk, tuesday, ["town"], monday)
+    } else {
+      scenes.book_list(clerk, [birch])
+    }
+
+    if is_held {
+      expect reply.text_at("error") == "no_technician_free"
+      expect chains_on(clerk, monday) == "ann: Ash"
+    } else {
+      expect reply.status() == 200 and chains_on(clerk, monday) == "ann: Birch Ash"
+    }
+  })
+}
+
+test "the change that ends a hold may take the second visit too, since only a first is held" {
+  with_server(() => {
+    (clerk, _, _) = book_for_two(monday, [])
+    set_travel(clerk, "town", "town", 10)
+    wait_until(745)
+    ash = book(clerk, "Ash", monday, "08:00-08:00")
+    _ = book(clerk, "Birch", monday, "08:40-09:00")
+    cedar = book(clerk, "Cedar", monday, "08:00-09:00")
+    expect clerk.put("{cedar}/window", `{"earliest":"08:00","latest":"08:00"}`).status() == 204
+    expect chains_on(clerk, monday) == "ann: Ash Birch, bo: Cedar"
+
+    expect clerk.delete("{ash}/booking").status() == 204
+    expect chains_on(clerk, monday) == "bo: Cedar Birch"
   })
 }
 

@@ -1,7 +1,8 @@
 // Helpers for the tests that run the real server on a simulated network, disk and clock.
 import json { Json }
-import server/scenarios { Reply, TestClient, anonymous, as_user }
+import server/scenarios { Reply, TestClient, anonymous, as_user, wait }
 import ./main as program
+import ./planning/samples
 
 // Scenes start on this Monday, just after 04:00 in New York.
 pub const monday = "2027-03-01"
@@ -15,6 +16,9 @@ pub fn with_server(scene: fn()) {
     scene,
   )
 }
+
+// Reads 659 as 6:59. A scene starts at 4:00, and calls this once.
+pub fn wait_until(digits: Int) { wait(1m * (samples.clock(digits) - 4 * 60)) }
 
 pub fn credentials(name: Str) -> Text {
   json.object().put("name", name).put("password", "{name} password").finish()
@@ -122,6 +126,10 @@ pub fn new_pick(
   area: Str = "town",
 ) -> Pick {
   pick(clerk, add_job(clerk, address, area), date, window)
+}
+
+pub fn book_pick(clerk: TestClient, picked: Pick) -> Reply {
+  clerk.put("/jobs/{picked.job}/booking", json.object().put("offer", picked.offer).finish())
 }
 
 pub fn book_list(clerk: TestClient, bookings: [Pick]) -> Reply {

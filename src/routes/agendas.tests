@@ -39,3 +39,14 @@ test "an agenda has one technician's days, starting from the local date" {
     expect log_in("ann").get("{bo}/agenda").status() == 404
   })
 }
+
+test "an agenda has 1 to 366 days, each of which may run until midnight" {
+  with_server(() => {
+    clerk = open_office([])
+    agenda = "{hire(clerk, "ann")}/agenda"
+    ann = log_in("ann")
+    _ = book(clerk, "Ash", monday, "23:30-23:30")
+    expect ann.get("{agenda}?from={monday}").text_at("days.0.released_at") == "24:00"
+    expect [0, 366, 367].map(days => ann.get("{agenda}?days={days}").status()) == [400, 200, 400]
+  })
+}

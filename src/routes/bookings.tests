@@ -1,7 +1,7 @@
 import server/scenarios
 import /src/scenes {
-  Pick, add_job, book_for_two, book_list, chains_on, days_in, monday, new_pick, open_office, pick,
-  try_to_book, tuesday, wednesday, with_server,
+  Pick, add_job, book_for_two, book_list, book_pick, chains_on, days_in, monday, new_pick,
+  open_office, pick, try_to_book, tuesday, wednesday, with_server,
 }
 
 with scenarios
@@ -33,6 +33,37 @@ test "a window that has opened, by the local clock, can't be booked" {
     expect try_to_book(clerk, ash, "2027-02-28", "08:00-12:00") == "window_has_opened"
     expect try_to_book(clerk, ash, monday, "04:00-12:00") == "window_has_opened"
     expect try_to_book(clerk, ash, monday, "04:01-12:00") == "booked"
+  })
+}
+
+test "a job's dates rule out an offer ahead of its opened window, singly or in a list" {
+  with_server(() => {
+    clerk = open_office(["ann"])
+    ash = add_job(clerk, "Ash")
+    morning = pick(clerk, ash, monday, "08:00-12:00")
+    expect book_pick(clerk, morning).status() == 200
+    scenes.wait_until(830)
+    expect clerk.post("{ash}/results", `{"verdict":"failed"}`).status() == 204
+    expect clerk.patch(ash, `{"installation_ends":"2027-03-02"}`).status() == 200
+
+    expect book_pick(clerk, morning).text_at("error") == "installation_not_ended"
+    expect book_list(clerk, [morning]).text_at("error") == "installation_not_ended"
+    expect try_to_book(clerk, ash, wednesday, "08:00-12:00") == "booked"
+  })
+}
+
+test "booking the same offer again makes a new visit, unless it repeats an idempotency key" {
+  with_server(() => {
+    (clerk, ann, _) = book_for_two(monday, [])
+    day_off = "{ann}/days-off/{monday}"
+    expect clerk.put(day_off, "").status() == 200
+    birch = new_pick(clerk, "Birch", monday, "08:00-12:00")
+    with_key = clerk.with_header("idempotency-key", "birch-on-monday")
+    expect book_pick(with_key, birch).status() == 200 and chains_on(clerk, monday) == "bo: Birch"
+
+    expect clerk.delete(day_off).status() == 204
+    expect book_pick(with_key, birch).status() == 200 and chains_on(clerk, monday) == "bo: Birch"
+    expect book_pick(clerk, birch).status() == 200 and chains_on(clerk, monday) == "ann: Birch"
   })
 }
 

@@ -85,6 +85,13 @@ test "nobody leaves in the middle of a visit, but they may after it" {
   })
 }
 
+test "a day off that was never taken can't be withdrawn" {
+  with_server(() => {
+    ann = hire(log_in("clerk"), "ann")
+    expect log_in("ann").delete("{ann}/days-off/{monday}").status() == 404
+  })
+}
+
 test "a technician has at most 1,000 days off to come, and none in the past" {
   set_time_limit(120s)
   with_server(() => {

@@ -1,5 +1,5 @@
 import server/scenarios
-import /src/scenes { add_job, log_in, offer, tuesday, with_server }
+import /src/scenes { add_job, log_in, monday, offer, tuesday, with_server }
 
 with scenarios
 
@@ -34,5 +34,22 @@ test "a job holds at most 100 offers" {
     }
 
     expect offer(clerk, ash, tuesday, "08:00", "12:00").text_at("error") == "too_many_offers"
+  })
+}
+
+test "a booking outlasts the offer that it was made from, and can still move with its town" {
+  with_server(() => {
+    clerk = scenes.open_office(["ann"])
+    ash = add_job(clerk, "Ash")
+    morning = scenes.pick(clerk, ash, monday, "08:00-12:00")
+    expect scenes.book_pick(clerk, morning).status() == 200
+    expect clerk.delete("{ash}/offers/{morning.offer}").status() == 204
+    expect clerk.get(ash).text_at("status") == "booked" and clerk.get(ash).json_at("offers") == "[]"
+    expect scenes.chains_on(clerk, monday) == "ann: Ash"
+    expect scenes.book_pick(clerk, morning).status() == 404
+
+    expect scenes.move_town(clerk, monday, ["town"], tuesday).status() == 200
+    expect scenes.listed(clerk.get(ash), "offers", ["date", "earliest", "latest"])
+      == ["{tuesday} 08:00 12:00"]
   })
 }

@@ -43,3 +43,20 @@ test "a plan asks for the travel times that might save a technician" {
     expect missing == `[{"from":"town","to":"hill"}]`
   })
 }
+
+test "the days to come are listed 100 to a page" {
+  with_server(() => {
+    clerk = open_office(["ann"])
+    first = Date { year: 2027, month: 3, day: 1 }
+    for date in first.through(Date { ..first, month: 6, day: 9 }) {
+      job = scenes.add_job(clerk, "Ash")
+      _ = clerk.patch(job, `{"permit_expires":"2028-01-31"}`)
+      expect try_to_book(clerk, job, "{date}", "08:00-12:00") == "booked"
+    }
+
+    page = clerk.get("/plans")
+    expect page.int_at("plans.size") == 100
+    last = clerk.get("/plans?from={page.text_at("next")}")
+    expect scenes.listed(last, "plans", ["date"]) == ["2027-06-09"] and not last.contains(`"next"`)
+  })
+}

@@ -162,3 +162,16 @@ test "sending back any part of the listing changes no time" (seed: u64) {
     expect minutes_by_trip(clerk) == before
   })
 }
+
+test "the times are listed 500 to a page" {
+  with_server(() => {
+    clerk = log_in("clerk")
+    times = List.filled_by(251, number => TravelTime { from: "town", to: "{number}", minutes: 10 })
+    expect post_times(clerk, times) == 200
+
+    page = clerk.get("/travel-times")
+    expect page.int_at("times.size") == 500
+    last = clerk.get("/travel-times?from={page.text_at("next")}")
+    expect last.int_at("times.size") == 2 and not last.contains(`"next"`)
+  })
+}
