@@ -13,7 +13,7 @@ test "a list has to keep the quotas as a whole, which comes ahead of any day's l
     expect book(edit state, entries, Moment.epoch()).size == 2
     expect state.count_jobs(:booked) == 5_000 and state.plan(march(3)).booked().size == 200
   } else {
-    expect book(edit state, entries, Moment.epoch()) fails ListRefusal {
+    expect book(edit state, entries, Moment.epoch()) fails Refused {
       reason: :too_many_bookings,
       job: none,
     }

@@ -1,7 +1,8 @@
 // Works out which of their offers a list of jobs should be booked in.
 import json { Json }
 import time { Date }
-import ./booking_list { Entry, StaffChange }
+import ./booking { Booking, StaffChange }
+import ./booking_list { Entry }
 import ./job { Job, Offer }
 import ./planning/choosing { Day }
 import ./planning/forecast { Forecast }
@@ -49,7 +50,7 @@ pub fn propose(state: State, ids: [Text], through: Date, now: Moment) -> Proposa
   // The staff comes from the code that would book the list, and not from the search's forecast.
   bookings = chosen.map(candidate => candidate.entry())
   days = booking_list.try_out(state, bookings, now) catch _ { panic("a proposal fits") }
-  Proposal { bookings, left_out, days, is_best }
+  Proposal { bookings, left_out, days: days.map(day => day.staff()), is_best }
 }
 
 fn is_urgent(job: Job, through: Date) -> Bool {
@@ -70,9 +71,9 @@ fn find_candidates(ids: [Text], jobs: [Job], through: Date, now: Moment) -> List
   for number, job in jobs {
     if job.status is not :waiting { continue }
     for offer in job.offers {
-      if offer.date <= through and schedule.why_not_usable(job, offer, now) is none {
-        found.push(Candidate { number, offer, visit: schedule.visit_for(ids[number], job, offer) })
-      }
+      if offer.date > through { continue }
+      usable = Booking(ids[number], job, offer.date, offer.window, now) catch _ { continue }
+      found.push(Candidate { number, offer, visit: usable.visit })
     }
   }
 
@@ -82,7 +83,7 @@ fn find_candidates(ids: [Text], jobs: [Job], through: Date, now: Moment) -> List
 // Returns those to book, in the order of their jobs, and whether they're known to be the best.
 fn choose(state: State, ids: [Text], through: Date, now: Moment) -> (List<Candidate>, Bool) {
   jobs = ids.map(id => state.job(id))
-  var aims = Aims { urgent: 0, room: schedule.room_in_all(state) }
+  var aims = Aims { urgent: 0, room: booking.room_in_all(state) }
   for number, job in jobs {
     if is_urgent(job, through) { aims.urgent |= just(number) }
   }
@@ -138,7 +139,7 @@ fn day_for(state: State, date: Date, offered: [Candidate], now: Moment) -> Day {
     date: date.day_number(),
     jobs: offered.map(candidate => candidate.number),
     booked: plan.booked().size,
-    room: schedule.room_in(plan),
+    room: booking.room_in(plan),
     forecast: Forecast(plan, new, schedule.conditions_on(state, date, plan.visits() + new, now)),
   }
 }
@@ -152,14 +153,14 @@ fn one_at_a_time(
   others: [Candidate],
   now: Moment,
 ) -> List<Candidate> {
-  listed = booking_list.plans_with(state, first.map(candidate => candidate.entry()), now) catch _ {
+  listed = booking_list.try_out(state, first.map(candidate => candidate.entry()), now) catch _ {
     panic("the first bookings fit")
   }
 
   by_job = others.group_by(candidate => candidate.number)
-  var booked = copy first, plans = Map.of_pairs(listed)
+  var booked = copy first, plans = Map.of(listed, day => (day.date, day.plan))
   for number in by_job.keys().sorted() {
-    if booked.size >= schedule.room_in_all(state) { break }
+    if booked.size >= booking.room_in_all(state) { break }
     (candidate, plan) = first_advised(state, plans, by_job[number], now) else continue
     plans[candidate.offer.date] = plan
     booked.push(candidate)
@@ -180,10 +181,10 @@ fn first_advised(
   for candidate in offered {
     date = candidate.offer.date
     before = plans.get(date) else state.plan(date)
-    if schedule.room_in(before) < 1 { continue }
-    after = schedule.plan_with(state, date, before, [candidate.visit], now) else continue
-    if after.technicians_used() <= before.technicians_used() { return (candidate, after) }
-    if first_to_fit is none { first_to_fit = (candidate, after) }
+    if booking.room_in(before) < 1 { continue }
+    day = booking.day_with(state, date, before, [candidate.visit], now) else continue
+    if not day.needs_extra_staff() { return (candidate, day.plan) }
+    if first_to_fit is none { first_to_fit = (candidate, day.plan) }
   }
 
   first_to_fit

@@ -24,8 +24,9 @@ fn follow_advice(edit state: State, id: Str) -> Text? {
   job = state.job(id)
   var recommended = List<Offer>(), needs_extra_staff = List<Offer>()
   for offer in job.offers.sorted_by(one => (one.date, one.window.earliest)) {
-    after = schedule.try_booking(state, id, job, none, offer, long_before) catch _ { continue }
-    if after.technicians_used() > state.plan(offer.date).technicians_used() {
+    new = Booking(id, job, offer.date, offer.window, long_before) catch _ { continue }
+    days = booking.try_out(state, [new], long_before) catch _ { continue }
+    if days[0].plan.technicians_used() > state.plan(offer.date).technicians_used() {
       needs_extra_staff.push(offer)
     } else {
       recommended.push(offer)
@@ -33,7 +34,7 @@ fn follow_advice(edit state: State, id: Str) -> Text? {
   }
 
   advised = recommended + needs_extra_staff
-  schedule.book(edit state, id, try advised.first(), long_before)
+  booking.book_one(edit state, id, try advised.first(), long_before)
   advised[0].id
 }
 

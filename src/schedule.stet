@@ -1,96 +1,17 @@
-// Keeps the stored jobs and each day's plan in step.
+// Keeps the stored jobs and each day's plan in step, through every change but a booking.
 import json { Json }
 import time { Date }
 import server/http
 import ./calendar
-import ./job { Details, Job, Note, Offer, Verdict }
+import ./job { Details, Job, Note, Verdict }
 import ./planning/plan { Change, Plan }
 import ./planning/visits { Conditions, Minutes, Outcome, Technician, Travel, Visit, Window }
 import ./refusal { Refusal }
 import ./state { State }
 
-// These bound the largest change, which revises every day to come.
-const max_bookings_per_day = 200
-const max_bookings = 5_000
-
 // For the routes that call `revise_upcoming`, book a list or move a town. At the quotas, that can
 // take longer than the second that a change usually gets.
 pub const revises_every_day = http.Options { cpu: 15s }
-
-// Books the job in this window, in place of any booking that it has.
-pub fn book(edit state: State, id: Str, offer: Offer, now: Moment) {
-  var job = state.job(id)
-  old_day = old_day_of(state, id, job, now)
-  plan = try_booking(state, id, job, old_day, offer, now) catch refusal { fail refusal.error() }
-  if job.booked_date() is some(old_date) and old_date != offer.date {
-    revise(edit state, old_date, [:end(id, :canceled)], now)
-  }
-
-  job.book(offer.date)
-  state.jobs.put(id, job)
-  state.plans.put(offer.date, plan)
-}
-
-// What would become of the day that a job is booked for, if it moved to another. Taking a visit out
-// splits its chain, unless those on either side can be linked.
-pub data OldDay { date: Date, stays_covered: Bool, needs_extra_staff: Bool }
-
-// Returns none unless the job is booked. This is the same for all of its offers.
-pub fn old_day_of(state: State, id: Str, job: Job, now: Moment) -> OldDay? {
-  date = try job.booked_date()
-  plan = state.plan(date)
-  conditions = conditions_on(state, date, plan.visits(), now)
-  rest = plan.revised([:end(id, :canceled)], conditions)
-  OldDay {
-    date,
-    stays_covered: plan.can_do_without([id], conditions),
-    needs_extra_staff: rest.technicians_used() > plan.technicians_used(),
-  }
-}
-
-// Returns the plan that the offer's day would have, or fails with a Refusal.
-pub fn try_booking(
-  state: State,
-  id: Str,
-  job: Job,
-  old_day: OldDay?,
-  offer: Offer,
-  now: Moment,
-) -> Plan {
-  if why_not_usable(job, offer, now) is some(refusal) { fail refusal }
-  if (job.status is :waiting and room_in_all(state) < 1)
-      or (job.booked_date() != offer.date and room_in(state.plan(offer.date)) < 1) {
-    fail Refusal.too_many_bookings
-  }
-
-  plan = plan_with(state, offer.date, state.plan(offer.date), [visit_for(id, job, offer)], now)
-    else fail Refusal.no_technician_free
-  if old_day is some(left) and left.date != offer.date and not left.stays_covered {
-    fail Refusal.no_technician_free
-  }
-
-  plan
-}
-
-// Applies the rules on dates and opened windows.
-pub fn why_not_usable(job: Job, offer: Offer, now: Moment) -> Refusal? {
-  if job.why_not_bookable(offer.date) is some(refusal) { return refusal }
-  if offer.window.has_opened(calendar.minutes_into(offer.date, now)) { return :window_has_opened }
-  none
-}
-
-// How many more bookings the quotas allow.
-pub fn room_in_all(state: State) -> Int { max_bookings - state.count_jobs(:booked) }
-pub fn room_in(plan: Plan) -> Int { max_bookings_per_day - plan.booked().size }
-
-pub fn visit_for(id: Str, job: Job, offer: Offer) -> Visit {
-  Visit { job: id, area: job.details.area, window: offer.window }
-}
-
-// Returns the plan with these bookings, or none if its day has too few technicians for them.
-pub fn plan_with(state: State, date: Date, plan: Plan, new: [Visit], now: Moment) -> Plan? {
-  plan.with_bookings(new, conditions_on(state, date, plan.visits() + new, now))
-}
 
 pub fn set_details(edit state: State, id: Str, details: Details, now: Moment) {
   var job = state.job(id)
@@ -167,7 +88,10 @@ pub fn revise_upcoming(edit state: State, now: Moment) -> Shortages {
 }
 
 pub fn revise(edit state: State, date: Date, changes: [Change], now: Moment) {
-  plan = revised(state, date, changes, now)
+  save(edit state, date, revised(state, date, changes, now))
+}
+
+pub fn save(edit state: State, date: Date, take plan: Plan) {
   if plan.chains.is_empty() { state.plans.remove(date) } else { state.plans.put(date, plan) }
 }
 

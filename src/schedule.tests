@@ -1,137 +1,4 @@
-import random
-import settings
-import zone
-import ./planning/model
 import ./planning/samples
-import ./sample_states { add_waiting, nearly_full }
-import ./state { DayOff }
-
-with settings.Given = settings.give(zone.Zone.new_utc())
-
-const day = Date { year: 2027, month: 3, day: 2 }
-
-fn waiting_job(area: Str) -> Job {
-  Job(Details { address: "Ash", area, installation_ends: day.with_day(1), permit_expires: day })
-}
-
-test "at most 5,000 jobs are booked at once, and those can still move" {
-  waiting = waiting_job("town")
-  offer = Offer { id: "offer", date: day, window: samples.window(800, 1200) }
-  var state = State {}, booked = copy waiting
-  booked.book(day)
-  state.technicians.put("ann", "ann")
-  for number in 1..5_000 { state.jobs.put("{number}", booked) }
-  state.jobs.put("last", waiting)
-
-  for _ in 0..2 { book(edit state, "last", offer, Moment.epoch()) }
-  expect try_booking(
-    state,
-    "extra",
-    waiting,
-    none,
-    offer,
-    Moment.epoch(),
-  ) fails Refusal.too_many_bookings
-}
-
-test "a full day takes no other job, but one of its own can move within it" {
-  var state = nearly_full(2, 1)
-  for name in ["ann", "bo"] { state.technicians.put(name, name) }
-  offer = add_waiting(edit state, "last", [3])[0].offer
-  _ = add_waiting(edit state, "extra", [3])
-
-  for _ in 0..2 { book(edit state, "last", offer, Moment.epoch()) }
-  extra = state.job("extra")
-  expect try_booking(state, "extra", extra, none, offer, Moment.epoch()) fails :too_many_bookings
-}
-
-test "a booking is refused just when it can't be covered with all that's covered now" (seed: u64) {
-  var rng = random.new(seed), state = State {}
-  travel = model.random_travel(edit rng)
-  for from, times in travel.minutes {
-    for to, minutes in times { state.travel.put((from, to), minutes) }
-  }
-
-  for name in ["ann", "bo", "cy"] { state.technicians.put(name, name) }
-  midnight = time.parse("{day}T00:00:00Z") else panic("that's a time")
-  for step in 0..32 {
-    minute = 330 + step * model.tick
-    now = midnight + 1m * minute
-
-    // Someone takes the day off, or withdraws that.
-    if rng.below(4) == 0 {
-      key = (state.roster()[rng.below(3)].id, day)
-      if state.days_off.has(key) {
-        state.days_off.remove(key)
-      } else {
-        state.days_off.put(key, DayOff {})
-      }
-
-      revise(edit state, day, [], now)
-      continue
-    }
-
-    // With so few jobs, many of the bookings are moves.
-    var visit = model.random_visit(edit rng, "job {rng.below(8)}", minute)
-    job = state.jobs.get(visit.job) else waiting_job(visit.area)
-    state.jobs.put(visit.job, job)
-    visit.area = job.details.area
-
-    offer = Offer { id: "offer", date: day, window: visit.window }
-    old_day = old_day_of(state, visit.job, job, now)
-    answer: Plan? = try_booking(
-      state, visit.job, job, old_day, offer, now,
-    ) catch :no_technician_free {
-      none
-    }
-
-    conditions = Conditions { now: minute, travel, available: available_on(state, day) }
-    model.expect_fair_booking(state.plan(day), [visit], answer, conditions)
-    if answer is not none { book(edit state, visit.job, offer, now) }
-  }
-}
-
-// Books brief visits for three technicians, of whom one or two then take the day off. Half of the
-// travel times are missing, so that a chain often depends on one visit.
-fn sparse_short_day(edit rng: random.Rng) -> (State, Conditions) {
-  var state = State {}, travel = Travel {}
-  for from in model.areas {
-    for to in model.areas {
-      if rng.below(2) == 0 { continue }
-      state.travel.put((from, to), model.tick)
-      travel.minutes.get_or_insert(from, Map())[to] = model.tick
-    }
-  }
-
-  for name in ["ann", "bo", "cy"] { state.technicians.put(name, name) }
-  for number in 0..7 {
-    earliest = 60 * (8 + rng.below(5))
-    window = visits.Window { earliest, latest: earliest, duration: 30 }
-    state.jobs.put("{number}", waiting_job(model.areas[rng.below(3)]))
-    book(edit state, "{number}", Offer { id: "offer", date: day, window }, Moment.epoch()) catch _ {
-      continue
-    }
-  }
-
-  for name in ["bo", "cy"][rng.below(2)..] { state.days_off.put((name, day), DayOff {}) }
-  revise(edit state, day, [], Moment.epoch())
-  (state, Conditions { now: samples.day_before, travel, available: available_on(state, day) })
-}
-
-test "a booking may leave a day just if some plan keeps the rest covered, as a town may" (
-  seed: u64,
-) {
-  var rng = random.new(seed)
-  for _ in 0..20 {
-    (state, conditions) = sparse_short_day(edit rng)
-    for Visit { job: id, .. } in state.plan(day).booked() {
-      left = old_day_of(state, id, state.job(id), Moment.epoch()) else panic("it's booked")
-      extra_staff = model.extra_staff_without(state.plan(day), id, conditions)
-      expect left.stays_covered == (extra_staff is not none)
-      if extra_staff is some(extra) { expect left.needs_extra_staff == (extra > 0) }
-    }
-  }
-}
 
 test "a trip is looked up if narrowing or a result could make it work" {
   var state = State {}

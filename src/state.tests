@@ -3,6 +3,7 @@
 import random
 import settings
 import zone
+import ./booking
 import ./job { Details, Offer }
 import ./planning/model
 import ./planning/plan { Chain, Stop }
@@ -36,7 +37,7 @@ fn State.book(edit self, id: Str, earliest: Int, latest: Int) {
   var job = @jobs.get(id) else job_in("town")
   job.offers.push(offer)
   @jobs.put(id, job)
-  schedule.book(edit self, id, offer, Moment.epoch())
+  booking.book_one(edit self, id, offer, Moment.epoch())
 }
 
 // Goes straight to the planner, which takes any window on trust.
@@ -302,7 +303,7 @@ test "a shorter drive breaks a rule just when a revision would spare someone" (s
     before.technicians.put(visit.job, visit.job)
     before.jobs.put(visit.job, job_in(visit.area))
     offer = Offer { id: "offer", date: day, window: visit.window }
-    schedule.book(edit before, visit.job, offer, Moment.epoch())
+    booking.book_one(edit before, visit.job, offer, Moment.epoch())
   }
 
   for trip in before.travel.all().keys() {
@@ -347,7 +348,7 @@ fn State.force_move(edit self, id: Str) {
     job.offers.push(offer)
   })
 
-  schedule.book(edit self, id, offer, Moment.epoch())
+  booking.book_one(edit self, id, offer, Moment.epoch())
 }
 
 // Ann can only reach Elm by way of Birch.

@@ -2,6 +2,7 @@ import json
 import settings
 import zone
 import server/scenarios { Reply, TestClient, wait }
+import ./booking_list
 import ./sample_states { add_waiting, march, nearly_full }
 import ./scenes {
   add_job, book, chains_on, days_in, hire, listed, log_in, monday, move_town, set_travel, tuesday,
@@ -296,9 +297,9 @@ test "a move may be of over 30 jobs, and has to keep the new day's quota"
     march(3),
     Moment.epoch(),
     () => "new",
-  ) catch ListRefusal(refusal) {
+  ) catch Refused(refusal) {
     reason: Refusal = if room < 40 { :too_many_bookings } else { :no_technician_free }
-    expect not is_staffed and refusal == ListRefusal { reason }
+    expect not is_staffed and refusal == Refused { reason }
     return
   }
 

@@ -5,7 +5,8 @@ import time { Date }
 import server/http { Request, Response }
 import server/verbs { Verbs }
 import /src/access { Clerk }
-import /src/booking_list { Entry, ListRefusal, StaffChange }
+import /src/booking { Refused, StaffChange }
+import /src/booking_list { Entry }
 import /src/clock_time { ClockTime }
 import /src/job { Offer }
 import /src/refusal { Refusal }
@@ -32,7 +33,10 @@ data Choice is Json { offer: Text }
 fn book(clerk: Clerk, request: Request, id: Str, choice: Choice) -> Response {
   database.write(request, clerk, (state, tx) => {
     offer = find_offer(state, id, choice.offer)
-    schedule.book(edit state, id, offer, tx.now)
+    booking.book_one(edit state, id, offer, tx.now) catch Refused(refused) {
+      fail refused.reason.error()
+    }
+
     http.json_of(200, jobs.view(id, state.job(id)))
   })
 }
@@ -49,11 +53,11 @@ data NewList is Json { bookings: List<NewBooking> }
 data Booked is Json { days: List<StaffChange> }
 
 // The usual error, with one more field.
-data Refused is Json { error: Refusal, message: Text, job: Text? }
+data RefusedView is Json { error: Refusal, message: Text, job: Text? }
 
-fn refuse(refusal: ListRefusal) -> Response {
-  ListRefusal { reason, job } = refusal
-  http.json(409, json.encode(Refused { error: reason, message: "{reason.message}", job }))
+fn refuse(refusal: Refused) -> Response {
+  Refused { reason, job } = refusal
+  http.json(409, json.encode(RefusedView { error: reason, message: "{reason.message}", job }))
 }
 
 fn book_all(clerk: Clerk, request: Request, list: NewList) -> Response {
@@ -61,7 +65,7 @@ fn book_all(clerk: Clerk, request: Request, list: NewList) -> Response {
   database.write(request, clerk, (state, tx) => {
     entries =
       list.bookings.map(new => Entry { job: new.job, offer: find_offer(state, new.job, new.offer) })
-    days = booking_list.book(edit state, entries, tx.now) catch ListRefusal(refusal) {
+    days = booking_list.book(edit state, entries, tx.now) catch Refused(refusal) {
       return refuse(refusal)
     }
 
@@ -86,7 +90,7 @@ fn move_town(clerk: Clerk, request: Request, date: Date, new: NewMove) -> Respon
       new.to,
       now,
       () => tx.new_id(),
-    ) catch ListRefusal(refusal) {
+    ) catch Refused(refusal) {
       return refuse(refusal)
     }
 

@@ -4,7 +4,8 @@ import time { Date }
 import server/http { Request }
 import server/verbs { Verbs }
 import /src/access { Clerk }
-import /src/booking_list { Entry, StaffChange }
+import /src/booking { StaffChange }
+import /src/booking_list { Entry }
 import /src/clock_time { ClockTime }
 import /src/proposal { LeftOut, Proposal }
 import /src/state { State, database }

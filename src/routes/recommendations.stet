@@ -3,8 +3,8 @@ import json { Json }
 import server/http { Request }
 import server/verbs { Verbs }
 import /src/access { Clerk }
+import /src/advice
 import /src/refusal { Refusal }
-import /src/schedule
 import /src/state { database }
 import ./offers { OfferView }
 
@@ -15,32 +15,25 @@ pub fn add_routes(edit router: http.Router<Text>) {
 data RefusedOffer { offer: OfferView, reason: Refusal }
 
 // Each list has the soonest window first.
-data Advice is Json {
+data Recommendations is Json {
   recommended: List<OfferView> = [],
   needs_extra_staff: List<OfferView> = [],
   refused: List<RefusedOffer> = [],
 }
 
-fn recommend(_: Clerk, request: Request, id: Str) -> Advice {
+fn recommend(_: Clerk, request: Request, id: Str) -> Recommendations {
   now = Clock.now()
   database.read(request, state => {
-    job = state.job(id)
-    old_day = schedule.old_day_of(state, id, job, now)
-    var advice = Advice {}
-    for offer in job.offers.sorted_by(offered => (offered.date, offered.window.earliest)) {
-      plan = schedule.try_booking(state, id, job, old_day, offer, now) catch reason {
-        advice.refused.push(RefusedOffer { offer: OfferView(offer), reason })
-        continue
-      }
-
-      if plan.technicians_used() > state.plan(offer.date).technicians_used()
-          or (old_day is some(left) and left.date != offer.date and left.needs_extra_staff) {
-        advice.needs_extra_staff.push(OfferView(offer))
-      } else {
-        advice.recommended.push(OfferView(offer))
+    var sorted = Recommendations {}
+    for (offer, verdict) in advice.on_offers(state, id, now) {
+      view = OfferView(offer)
+      match verdict {
+        :recommended => sorted.recommended.push(view)
+        :needs_extra_staff => sorted.needs_extra_staff.push(view)
+        :refused(reason) => sorted.refused.push(RefusedOffer { offer: view, reason })
       }
     }
 
-    advice
+    sorted
   })
 }

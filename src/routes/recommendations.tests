@@ -128,8 +128,8 @@ test "the chains that nobody covers don't count as staff" {
   })
 }
 
-fn advice_for(clerk: TestClient, job: Str) -> Advice {
-  json.decode<Advice>(clerk.get("{job}/recommendations").body)
+fn advice_for(clerk: TestClient, job: Str) -> Recommendations {
+  json.decode<Recommendations>(clerk.get("{job}/recommendations").body)
 }
 
 fn opening(offered: OfferView) -> Text { "{offered.date} {offered.earliest}" }
