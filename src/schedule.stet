@@ -11,7 +11,7 @@ import ./state { State }
 
 // For the routes that call `revise_upcoming`, book a list or move a town. At the quotas, that can
 // take longer than the second that a change usually gets.
-pub const revises_every_day = http.Options { cpu: 15s }
+pub const large_change = http.Options { cpu: 15s }
 
 pub fn set_details(edit state: State, id: Str, details: Details, now: Moment) {
   var job = state.job(id)
@@ -88,21 +88,15 @@ pub fn revise_upcoming(edit state: State, now: Moment) -> Shortages {
 }
 
 pub fn revise(edit state: State, date: Date, changes: [Change], now: Moment) {
-  save(edit state, date, revised(state, date, changes, now))
+  // Only booking.stet adds a visit.
+  require not changes.any(change => change is :add(_))
+
+  plan = state.plan(date)
+  save(edit state, date, plan.revised(changes, conditions_on(state, date, plan.visits(), now)))
 }
 
 pub fn save(edit state: State, date: Date, take plan: Plan) {
   if plan.chains.is_empty() { state.plans.remove(date) } else { state.plans.put(date, plan) }
-}
-
-fn revised(state: State, date: Date, changes: [Change], now: Moment) -> Plan {
-  plan = state.plan(date)
-  var all_visits = plan.visits()
-  for change in changes {
-    if change is :add(visit) { all_visits.push(visit) }
-  }
-
-  plan.revised(changes, conditions_on(state, date, all_visits, now))
 }
 
 pub fn conditions_on(state: State, date: Date, all_visits: [Visit], now: Moment) -> Conditions {

@@ -274,7 +274,9 @@ fn State.force_booking(edit self, id: Str, earliest: Int, latest: Int) {
   job.offers.push(Offer { id: "offer", date: day, window: visit.window })
   job.book(day)
   @jobs.put(id, job)
-  schedule.revise(edit self, day, [:add(visit)], Moment.epoch())
+  before = @plan(day)
+  conditions = schedule.conditions_on(self, day, before.visits() + [visit], Moment.epoch())
+  @plans.put(day, before.revised([:add(visit)], conditions))
   schedule.revise(edit self, day, [], Moment.epoch())
 }
 

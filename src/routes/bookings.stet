@@ -18,7 +18,7 @@ import ./jobs
 pub fn add_routes(edit router: http.Router<Text>) {
   router.write("PUT /jobs/:id/booking", book)
   router.write("DELETE /jobs/:id/booking", cancel)
-  router.with(schedule.revises_every_day, group => {
+  router.with(schedule.large_change, group => {
     group.write("POST /bookings", book_all)
     group.write("POST /plans/:date/move", move_town)
   })

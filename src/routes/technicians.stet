@@ -12,7 +12,7 @@ import /src/state { database }
 
 pub fn add_routes(edit router: http.Router<Text>) {
   router.read("GET /technicians", list)
-  router.with(schedule.revises_every_day, group => {
+  router.with(schedule.large_change, group => {
     group.with(members.slow, hashing => hashing.write("POST /technicians", add))
     group.write("DELETE /technicians/:id", remove)
   })

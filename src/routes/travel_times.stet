@@ -10,7 +10,7 @@ import /src/schedule
 import /src/state { database }
 
 pub fn add_routes(edit router: http.Router<Text>) {
-  router.with(schedule.revises_every_day, group => group.write("POST /travel-times", set))
+  router.with(schedule.large_change, group => group.write("POST /travel-times", set))
   router.read("GET /travel-times", list)
 }
 
