@@ -105,7 +105,7 @@ A 409 changes nothing. It names the first `job` in that order that can't move, w
 
 ## What's proved, checked and tested
 
-**Proved** of each day's plan, when it's made (`Plan.revised` in src/planning/plan.stet):
+**Proved** of each day's plan, when it's made (`Plan.revised` in src/planning/revising.stet):
 - A technician has time for each drive that they haven't yet started, however late in its window the inspector before comes. Getting to their first house isn't counted. Two visits for one job need no drive, unless its area or address changed between them.
 - No available technician has two chains.
 - If the available technicians could cover all the visits still to come, the plan covers them all, and with as few of them as possible.
