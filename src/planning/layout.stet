@@ -2,11 +2,9 @@
 // saved.
 part of plan
 
-fn relink(drafts: [Draft], held: [Text], conditions: Conditions) -> Plan {
-  proved require every draft in drafts {
-    ends_with_begun(draft.begun, draft.technician, conditions.now)
-  }
-
+fn relink(drafts: [Draft], conditions: Conditions) -> Plan {
+  spec held = held_in(drafts)
+  proved require every draft in drafts { draft.is_sound(conditions) }
   claim every chain in result.chains { is_punctual(chain.stops, chain.technician, conditions) }
   claim has_one_chain_each(result.chains, conditions)
   claim uses_fewest(result.chains, work_in(result.chains, held, conditions), held, conditions)
@@ -14,8 +12,8 @@ fn relink(drafts: [Draft], held: [Text], conditions: Conditions) -> Plan {
     covers_most(result.chains, work_in(result.chains, held, conditions), held, conditions)
   }
 
-  (closed, tasks) = find_tasks(drafts, held, conditions)
-  open = cover_tasks(tasks, drafts, held, conditions)
+  (closed, tasks) = find_tasks(drafts, conditions)
+  open = cover_tasks(tasks, drafts, conditions)
   spec parts = (closed, open)
   var chains = closed + open
   chains.sort_by(chain => (chain.stops[0].visit.window.earliest, chain.stops[0].visit.job[..]))
@@ -24,7 +22,7 @@ fn relink(drafts: [Draft], held: [Text], conditions: Conditions) -> Plan {
 }
 
 // Returns the chains that nobody can carry on, and the tasks that make up the rest of the day.
-fn find_tasks(drafts: [Draft], held: [Text], conditions: Conditions) -> (List<Chain>, List<Task>) {
+fn find_tasks(drafts: [Draft], conditions: Conditions) -> (List<Chain>, List<Task>) {
   // No window is booked or widened so as to have opened, and nobody has two chains.
   require every draft in drafts {
     every visit in draft.ahead { not visit.window.has_opened(conditions.now) }
@@ -37,22 +35,15 @@ fn find_tasks(drafts: [Draft], held: [Text], conditions: Conditions) -> (List<Ch
   }
 
   // No job is booked twice, so a held one is only where it was held.
-  require every draft in drafts {
-    every at, visit in draft.ahead {
-      not held.has(visit.job)
-        or (at == 0
-          and draft.begun.is_empty()
-          and draft.technician is some(technician)
-          and conditions.available.has(technician))
+  require every holder in drafts {
+    not holder.is_held or every draft in drafts {
+      every visit in draft.ahead { not holder.holds(visit.job) }
     }
   }
 
-  proved require every draft in drafts {
-    ends_with_begun(draft.begun, draft.technician, conditions.now)
-  }
-
+  proved require every draft in drafts { draft.is_sound(conditions) }
   claim every chain in result.0 { is_closed(chain, conditions) }
-  claim every task in result.1 { is_from(drafts, task, held, conditions) }
+  claim every task in result.1 { is_from(drafts, task, conditions) }
   claim result.1.count(task => task.is_fixed) <= conditions.available.size
   claim linking.is_in_order(result.1)
   claim if every draft in drafts { not draft.is_new } { not result.1.any(task => task.is_new) }
@@ -70,21 +61,16 @@ fn find_tasks(drafts: [Draft], held: [Text], conditions: Conditions) -> (List<Ch
     on_duty = conditions.available
       .first_where(available => technician == available)
       .map(found => copy found)
-    for at, visit in draft.ahead {
-      invariant every task in tasks { is_from(drafts, task, held, conditions) }
-      invariant tasks.count(task => task.is_fixed)
-        == out.size + if at > 0 and held.has(draft.ahead[0].job) { 1 } else { 0 }
+    for visit in draft.ahead {
+      invariant every task in tasks { is_from(drafts, task, conditions) }
+      invariant tasks.count(task => task.is_fixed) == out.size
 
-      is_fixed = held.has(visit.job)
-      tasks.push(Task { visit, is_fixed, chain, technician: on_duty, is_new: draft.is_new })
+      tasks.push(Task { visit, is_fixed: false, chain, technician: on_duty, is_new: draft.is_new })
     }
 
-    spec out = out
-      + if draft.ahead.first() is some(first) and held.has(first.job) { [technician] } else { [] }
-
-    latest = draft.begun.last() else continue
+    latest = draft.fixed.last() else continue
     if on_duty is none {
-      closed.push(Chain { technician, stops: draft.begun })
+      closed.push(Chain { technician, stops: draft.fixed })
     } else {
       tasks.push(Task { visit: latest.visit, is_fixed: true, chain, technician })
       spec out = out + [technician]
@@ -98,13 +84,9 @@ fn find_tasks(drafts: [Draft], held: [Text], conditions: Conditions) -> (List<Ch
 }
 
 // Links the tasks into chains. If those outnumber the technicians, it first chooses which to cover.
-fn cover_tasks(
-  tasks: [Task],
-  drafts: [Draft],
-  held: [Text],
-  conditions: Conditions,
-) -> List<Chain> {
-  proved require every task in tasks { is_from(drafts, task, held, conditions) }
+fn cover_tasks(tasks: [Task], drafts: [Draft], conditions: Conditions) -> List<Chain> {
+  spec held = held_in(drafts)
+  proved require every task in tasks { is_from(drafts, task, conditions) }
   proved require tasks.count(task => task.is_fixed) <= conditions.available.size
   proved require linking.is_in_order(tasks)
   claim every chain in result { is_punctual(chain.stops, chain.technician, conditions) }
@@ -122,13 +104,12 @@ fn cover_tasks(
       pigeonhole_in_range(nodes_of(duties.as_chains(tasks, rounds)), at => at, 0, tasks.size)
     }
 
-    return hand_out(tasks, linked, conditions.available, drafts, held, conditions)
+    return hand_out(tasks, linked, conditions.available, drafts, conditions)
   }
 
   (covered, uncovered) = triage.split(tasks, conditions)
-  staffed =
-    hand_out(covered, link(covered, conditions), conditions.available, drafts, held, conditions)
-  unstaffed = hand_out(uncovered, link(uncovered, conditions), [], drafts, held, conditions)
+  staffed = hand_out(covered, link(covered, conditions), conditions.available, drafts, conditions)
+  unstaffed = hand_out(uncovered, link(uncovered, conditions), [], drafts, conditions)
   proof parts_join(staffed, unstaffed, covered, uncovered, tasks, held, conditions)
   staffed + unstaffed
 }
@@ -138,11 +119,11 @@ fn hand_out(
   linked: [List<Size>],
   technicians: [Technician],
   drafts: [Draft],
-  held: [Text],
   conditions: Conditions,
 ) -> List<Chain> {
+  spec held = held_in(drafts)
   proved require covers(tasks, conditions, linked)
-  proved require every task in tasks { is_from(drafts, task, held, conditions) }
+  proved require every task in tasks { is_from(drafts, task, conditions) }
   proved require linked.size <= technicians.size or every task in tasks { not task.is_fixed }
   proved require every technician in technicians { conditions.available.has(technician) }
   claim every chain in result { is_punctual(chain.stops, chain.technician, conditions) }
@@ -172,24 +153,24 @@ fn hand_out(
       }
     }
 
-    chains.push(lay_out(tasks, linked[at], technician, drafts, held, conditions))
+    chains.push(lay_out(tasks, linked[at], technician, drafts, conditions))
   }
 
   proof duties.cover_has_each_duty(tasks, linked)
   chains
 }
 
-// Turns one linked chain into stops, starting with any that have begun.
+// Turns one linked chain into stops, starting with any that are fixed.
 fn lay_out(
   tasks: [Task],
   positions: [Size],
   technician: Technician?,
   drafts: [Draft],
-  held: [Text],
   conditions: Conditions,
 ) -> Chain {
+  spec held = held_in(drafts)
   proved require one_can_cover(tasks, conditions, positions)
-  proved require every task in tasks { is_from(drafts, task, held, conditions) }
+  proved require every task in tasks { is_from(drafts, task, conditions) }
   proved require is_on_duty(technician, conditions) or every task in tasks { not task.is_fixed }
   claim result.technician == technician and is_punctual(result.stops, technician, conditions)
   claim duties_in(result.stops, technician, held, conditions) == duties_at(tasks, positions)
@@ -206,10 +187,9 @@ fn lay_out(
         and last.visit == task.visit
     }
 
-    // A held task is fixed too, but nothing in its draft has begun.
     task = tasks[position]
-    if task.is_fixed and not drafts[task.chain].begun.is_empty() {
-      stops.extend(drafts[task.chain].begun)
+    if task.is_fixed {
+      stops.extend(drafts[task.chain].fixed)
     } else {
       stops.push(next_stop(stops, task.visit, conditions))
     }

@@ -23,6 +23,15 @@ spec fn is_on_duty(technician: Technician?, conditions: Conditions) -> Bool {
   technician is some(one) and conditions.available.has(one)
 }
 
+// The job's visit is the first of someone on duty, and its window opens within the hour.
+spec fn Plan.may_hold(self, job: Text, conditions: Conditions) -> Bool {
+  any chain in @chains {
+    is_on_duty(chain.technician, conditions)
+      and chain.stops[0].visit.job == job
+      and 0 < chain.stops[0].visit.window.earliest - conditions.now <= 60
+  }
+}
+
 // The visits still to come, after the one that the technician is at or is held for, if they're on
 // duty.
 spec fn duties_in(

@@ -5,15 +5,35 @@ spec fn ends_with_begun(stops: [Stop], technician: Technician?, now: Int) -> Boo
   stops.size == 0 or has_begun(stops[stops.size - 1], technician, now)
 }
 
-// The task is the last stop that its draft has begun, or else its window hasn't opened, and then
-// it's fixed just if it's held.
-spec fn is_from(drafts: [Draft], task: Task, held: [Text], conditions: Conditions) -> Bool {
-  is_ahead = conditions.now < task.visit.window.earliest
-  if not task.is_fixed { return is_ahead and not held.has(task.visit.job) }
+spec fn Draft.is_sound(self, conditions: Conditions) -> Bool {
+  if @is_held {
+    @fixed.size == 1 and is_on_duty(@technician, conditions)
+  } else {
+    ends_with_begun(@fixed, @technician, conditions.now)
+  }
+}
+
+spec fn Draft.held_job(self) -> Text? {
+  if @is_held and @fixed.size > 0 { some(@fixed[0].visit.job) } else { none }
+}
+
+spec fn Draft.gains_no_hold(self, before: Draft) -> Bool {
+  @held_job() is none or @held_job() == before.held_job()
+}
+
+spec fn held_in(drafts: [Draft]) -> [Text] { drafts.filter_map(draft => draft.held_job()) }
+
+// A fixed task is its draft's last fixed stop. Any other hasn't opened, and isn't held.
+spec fn is_from(drafts: [Draft], task: Task, conditions: Conditions) -> Bool {
+  is_held = held_in(drafts).has(task.visit.job)
+  if not task.is_fixed {
+    return conditions.now < task.visit.window.earliest and not is_held
+  }
+
   draft = drafts.get(task.chain) else return false
-  stop = draft.begun.last() else return is_ahead and held.has(task.visit.job)
+  stop = draft.fixed.last() else return false
   stop.visit == task.visit
-    and has_begun(stop, draft.technician, conditions.now)
+    and (has_begun(stop, draft.technician, conditions.now) or (is_held and draft.fixed.size == 1))
     and task.technician == draft.technician
     and is_on_duty(task.technician, conditions)
 }
