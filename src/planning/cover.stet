@@ -82,7 +82,7 @@ fn Links.maximize(edit self, successors: [List<Size>]) -> List<Bool> {
       }
 
       invariant has_grown or every next in 0..tried.size {
-        if tried[next] { @is_held_fast(successors, tried, next) }
+        if tried[next] { @is_dead_end(successors, tried, next) }
       }
 
       if not @has_successor(node) and @extend(successors, node, edit tried) { has_grown = true }

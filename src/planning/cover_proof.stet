@@ -23,7 +23,7 @@ spec fn is_exhausted(successors: [List<Size>], tried: [Bool], node: Int) -> Bool
 }
 
 // The node before this one has nowhere else to go.
-spec fn Links.is_held_fast(self, successors: [List<Size>], tried: [Bool], next: Int) -> Bool {
+spec fn Links.is_dead_end(self, successors: [List<Size>], tried: [Bool], next: Int) -> Bool {
   0 <= next < @previous.size
     and @previous[next] is some(node)
     and is_exhausted(successors, tried, node)
@@ -39,7 +39,7 @@ spec fn Links.searched_in_vain(
     if before[next] {
       after[next]
     } else {
-      not after[next] or @is_held_fast(successors, after, next)
+      not after[next] or @is_dead_end(successors, after, next)
     }
   }
 }
@@ -50,7 +50,7 @@ spec fn Links.is_stuck(self, successors: [List<Size>], tried: [Bool]) -> Bool {
     @previous.has(some(end)) or is_exhausted(successors, tried, end)
   })
     and every next in 0..tried.size {
-      if tried[next] { @is_held_fast(successors, tried, next) }
+      if tried[next] { @is_dead_end(successors, tried, next) }
     }
 }
 

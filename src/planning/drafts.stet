@@ -2,13 +2,14 @@
 part of plan
 
 // The `fixed` stops stay with the technician, and the visits `ahead` are linked again. Those stops
-// have begun, unless the draft `is_held`, and then there's just the one that's held.
+// have begun, unless the draft `is_held`, and then there's just the one that's held. If it
+// `is_owed`, so are the tasks for its visits ahead.
 type Draft {
   technician: Technician?,
   fixed: List<Stop>,
   ahead: List<Visit>,
   is_held: Bool = false,
-  is_new: Bool = false,
+  is_owed: Bool = false,
 }
 
 // Returns a draft of each chain as these changes leave it, and then one for each visit that's
@@ -18,7 +19,7 @@ fn Plan.drafts(self, changes: [Change], conditions: Conditions) -> List<Draft> {
   claim every job in held_in(result) { @may_hold(job, conditions) }
 
   claim every draft in result { draft.is_sound(conditions) }
-  claim changes.any(change => change is :add(_)) or every draft in result { not draft.is_new }
+  claim changes.any(change => change is :add(_)) or every draft in result { not draft.is_owed }
 
   var drafts = @chains.map(chain => chain.draft(conditions))
   for change in changes {
@@ -27,11 +28,11 @@ fn Plan.drafts(self, changes: [Change], conditions: Conditions) -> List<Draft> {
       if draft.held_job() is some(job) { @may_hold(job, conditions) }
     }
 
-    invariant changes.any(other => other is :add(_)) or every draft in drafts { not draft.is_new }
+    invariant changes.any(other => other is :add(_)) or every draft in drafts { not draft.is_owed }
 
     match change {
       :add(visit) =>
-        drafts.push(Draft { technician: none, fixed: [], ahead: [visit], is_new: true })
+        drafts.push(Draft { technician: none, fixed: [], ahead: [visit], is_owed: true })
       :narrow(job, window) => for edit draft in drafts { draft.narrow(job, window, conditions) }
       :end(job, outcome) => for edit draft in drafts { draft.end(job, outcome, conditions) }
       :new_address(job) => for edit draft in drafts { draft.mark_old_address(job, conditions) }

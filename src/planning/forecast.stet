@@ -17,8 +17,8 @@ pub fn Forecast.new(plan: Plan, offered: [Visit], conditions: Conditions) -> For
   (closed, tasks) = plan.tasks_with(offered, conditions)
   successors = linking.find_successors(tasks, conditions)
   nodes = List.filled_by(tasks.size, at => Size(at))
-  offers = nodes.filter(at => tasks[at].is_new).sorted_by(at => tasks[at].chain)
-  uncovered = nodes.filter(at => tasks[at].technician is none and not tasks[at].is_new)
+  offers = nodes.filter(at => tasks[at].is_owed).sorted_by(at => tasks[at].chain)
+  uncovered = nodes.filter(at => tasks[at].technician is none and not tasks[at].is_owed)
   Forecast {
     available: conditions.available.size,
     on_duty_now: plan.technicians_used() - closed.count(chain => chain.technician is not none),

@@ -8,7 +8,7 @@ fn relink(drafts: [Draft], conditions: Conditions) -> Plan {
   claim every chain in result.chains { is_punctual(chain.stops, chain.technician, conditions) }
   claim has_one_chain_each(result.chains, conditions)
   claim uses_fewest(result.chains, work_in(result.chains, held, conditions), held, conditions)
-  claim if every draft in drafts { not draft.is_new } {
+  claim if every draft in drafts { not draft.is_owed } {
     covers_most(result.chains, work_in(result.chains, held, conditions), held, conditions)
   }
 
@@ -46,7 +46,7 @@ fn find_tasks(drafts: [Draft], conditions: Conditions) -> (List<Chain>, List<Tas
   claim every task in result.1 { is_from(drafts, task, conditions) }
   claim result.1.count(task => task.is_fixed) <= conditions.available.size
   claim linking.is_in_order(result.1)
-  claim if every draft in drafts { not draft.is_new } { not result.1.any(task => task.is_new) }
+  claim if every draft in drafts { not draft.is_owed } { not result.1.any(task => task.is_owed) }
 
   var closed = List<Chain>(), tasks = List<Task>()
   spec var out = List<Technician?>()  // Those who have a fixed task, of whom none comes twice.
@@ -65,7 +65,13 @@ fn find_tasks(drafts: [Draft], conditions: Conditions) -> (List<Chain>, List<Tas
       invariant every task in tasks { is_from(drafts, task, conditions) }
       invariant tasks.count(task => task.is_fixed) == out.size
 
-      tasks.push(Task { visit, is_fixed: false, chain, technician: on_duty, is_new: draft.is_new })
+      tasks.push(Task {
+        visit,
+        is_fixed: false,
+        chain,
+        technician: on_duty,
+        is_owed: draft.is_owed,
+      })
     }
 
     latest = draft.fixed.last() else continue
@@ -93,7 +99,7 @@ fn cover_tasks(tasks: [Task], drafts: [Draft], conditions: Conditions) -> List<C
   claim has_one_chain_each(result, conditions)
     and has_work(result, duties_of(tasks), held, conditions)
   claim uses_fewest(result, duties_of(tasks), held, conditions)
-  claim tasks.any(task => task.is_new) or covers_most(result, duties_of(tasks), held, conditions)
+  claim tasks.any(task => task.is_owed) or covers_most(result, duties_of(tasks), held, conditions)
 
   linked = link(tasks, conditions)
   if linked.size <= conditions.available.size {

@@ -5,13 +5,14 @@ import ./visits { Conditions, Technician, Visit }
 
 // A visit to link, with the chain and the technician that had it until now. One that `is_fixed`
 // is where its technician is now, is driving to or is held for, so nothing can be put before it.
-// One that `is_new` is being booked.
+// One that `is_owed` has to be covered, even if leaving it out would cover more. It's being booked,
+// or it's covered on a day that a booking would leave.
 pub data Task {
   visit: Visit,
   is_fixed: Bool,
   chain: Size,
   technician: Technician?,
-  is_new: Bool = false,
+  is_owed: Bool = false,
 } where is_fixed or visit.ending is none
 
 // In this order, a task can only follow one that comes before it.

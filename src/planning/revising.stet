@@ -44,16 +44,14 @@ pub fn Plan.with_bookings(self, new: [Visit], conditions: Conditions) -> Plan? {
 // Their chains may go by way of a visit that's uncovered now.
 pub fn Plan.can_do_without(self, jobs: [Text], conditions: Conditions) -> Bool {
   var drafts = @drafts(jobs.map(job => Change.end(job, :canceled)), conditions)
-
-  // As if it were being booked, so that keeping it comes before covering more.
-  for edit draft in drafts { draft.is_new = draft.technician is not none }
-
+  for edit draft in drafts { draft.is_owed = draft.technician is not none }
   were_uncovered = @uncovered_jobs()
   relink(drafts, conditions).uncovered_jobs().all(job => were_uncovered.has(job))
 }
 
 // Returns what booking these visits for waiting jobs would start from: the chains that nobody can
-// carry on, and the tasks to link. The new tasks' chains are numbered on from this plan's.
+// carry on, and the tasks to link. Only the new tasks are owed, and their chains are numbered on
+// from this plan's.
 pub fn Plan.tasks_with(self, new: [Visit], conditions: Conditions) -> (List<Chain>, List<Task>) {
   claim linking.is_in_order(result.1)
 

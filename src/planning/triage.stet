@@ -21,9 +21,9 @@ pub fn split(tasks: [Task], conditions: Conditions) -> (List<Task>, List<Task>) 
     every task in result.1 { not task.is_fixed }
   }
 
-  // Outside a booking, they couldn't cover more without leaving a visit that's fixed.
+  // Unless some are owed, they couldn't cover more without leaving a visit that's fixed.
   claim every rounds: List<List<Duty>> {
-    if is_rival(rounds, duties_of(tasks), conditions) and not tasks.any(task => task.is_new) {
+    if is_rival(rounds, duties_of(tasks), conditions) and not tasks.any(task => task.is_owed) {
       all_in(rounds).size <= result.0.size
     }
   }
@@ -49,7 +49,7 @@ pub fn split(tasks: [Task], conditions: Conditions) -> (List<Task>, List<Task>) 
   proof chosen_can_be_covered(tasks, conditions, chains, covered)
   proof fixed_are_chosen(tasks, conditions, chains, covered, uncovered)
   prove every rounds: List<List<Duty>> {
-    if is_rival(rounds, duties_of(tasks), conditions) and not tasks.any(task => task.is_new) {
+    if is_rival(rounds, duties_of(tasks), conditions) and not tasks.any(task => task.is_owed) {
       all_in(rounds).size <= covered.size
     }
   } by {
@@ -66,8 +66,8 @@ spec fn can_staff(tasks: [Task], conditions: Conditions, chains: [List<Size>]) -
     and every chain in chains { one_can_cover(tasks, conditions, chain) }
 }
 
-// It's being booked, or it was with a technician who is still available.
-spec fn is_promised(task: Task) -> Bool { task.is_new or task.technician is not none }
+// It's owed, or it was with a technician who is still available.
+spec fn is_promised(task: Task) -> Bool { task.is_owed or task.technician is not none }
 
 // How many of the chosen visits are fixed, how many aren't, and how many of those are promised.
 spec data Score { fixed: Int, ahead: Int, promised: Int }
@@ -82,11 +82,12 @@ spec fn score(tasks: [Task], chosen: [Size]) -> Score {
   }
 }
 
-// A booking mustn't cost another visit its cover, so there the promises outrank the count.
-spec fn is_better(a: Score, b: Score, is_booking: Bool) -> Bool {
+// A booking mustn't cost another visit its cover, so if any task is owed, the promises outrank the
+// count.
+spec fn is_better(a: Score, b: Score, keeps_promises: Bool) -> Bool {
   if a.fixed != b.fixed {
     a.fixed > b.fixed
-  } else if is_booking {
+  } else if keeps_promises {
     a.promised > b.promised or (a.promised == b.promised and a.ahead > b.ahead)
   } else {
     a.ahead > b.ahead or (a.ahead == b.ahead and a.promised > b.promised)
@@ -103,22 +104,22 @@ fn choose(tasks: [Task], conditions: Conditions) -> List<List<Size>> {
       not is_better(
         score(tasks, nodes_of(other)),
         score(tasks, nodes_of(result)),
-        tasks.any(task => task.is_new),
+        tasks.any(task => task.is_owed),
       )
     }
   }
 
   base = tasks.count(task => not task.is_fixed) + 1
-  is_booking = tasks.any(task => task.is_new)
-  weights = tasks.map(task => weight(task, base, is_booking))
+  keeps_promises = tasks.any(task => task.is_owed)
+  weights = tasks.map(task => weight(task, base, keeps_promises))
   successors = find_successors(tasks, conditions)
   chains = heaviest_paths(successors, weights, conditions.available.size)
   prove every other: List<List<Size>> {
     if can_staff(tasks, conditions, other) {
-      not is_better(score(tasks, nodes_of(other)), score(tasks, nodes_of(chains)), is_booking)
+      not is_better(score(tasks, nodes_of(other)), score(tasks, nodes_of(chains)), keeps_promises)
     }
   } by {
-    better_is_heavier(tasks, base, is_booking, weights, nodes_of(other), nodes_of(chains))
+    better_is_heavier(tasks, base, keeps_promises, weights, nodes_of(other), nodes_of(chains))
   }
 
   chains
@@ -126,8 +127,8 @@ fn choose(tasks: [Task], conditions: Conditions) -> List<List<Size>> {
 
 // Each aim is one digit of the total weight. `base` is too large for a digit to carry, so no gain
 // in a lesser aim makes up for a loss in a greater one.
-fn weight(task: Task, base: Int, is_booking: Bool) -> Int {
+fn weight(task: Task, base: Int, keeps_promises: Bool) -> Int {
   if task.is_fixed { return base * base }
-  promised = if task.is_new or task.technician is not none { 1 } else { 0 }
-  if is_booking { promised * base + 1 } else { base + promised }
+  promised = if task.is_owed or task.technician is not none { 1 } else { 0 }
+  if keeps_promises { promised * base + 1 } else { base + promised }
 }

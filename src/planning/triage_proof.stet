@@ -1,9 +1,9 @@
 // Why the heaviest choice is the best one. Its weight is its score, read as a three-digit number.
 part of triage
 
-spec fn are_weights(tasks: [Task], base: Int, is_booking: Bool, weights: [Int]) -> Bool {
+spec fn are_weights(tasks: [Task], base: Int, keeps_promises: Bool, weights: [Int]) -> Bool {
   weights.size == tasks.size and every at in 0..tasks.size {
-    weights[at] == as_number(score_of_one(tasks[at]), base, is_booking)
+    weights[at] == as_number(score_of_one(tasks[at]), base, keeps_promises)
   }
 }
 
@@ -12,9 +12,9 @@ spec fn score_of_one(task: Task) -> Score {
   Score { fixed: 0, ahead: 1, promised: if is_promised(task) { 1 } else { 0 } }
 }
 
-spec fn as_number(digits: Score, base: Int, is_booking: Bool) -> Int {
+spec fn as_number(digits: Score, base: Int, keeps_promises: Bool) -> Int {
   digits.fixed * base * base
-    + if is_booking {
+    + if keeps_promises {
       digits.promised * base + digits.ahead
     } else {
       digits.ahead * base + digits.promised
@@ -24,15 +24,15 @@ spec fn as_number(digits: Score, base: Int, is_booking: Bool) -> Int {
 proof fn weight_is_score(
   tasks: [Task],
   base: Int,
-  is_booking: Bool,
+  keeps_promises: Bool,
   weights: [Int],
   chosen: [Size],
 ) {
-  require are_weights(tasks, base, is_booking, weights)
-  claim packing.total(weights, chosen) == as_number(score(tasks, chosen), base, is_booking)
+  require are_weights(tasks, base, keeps_promises, weights)
+  claim packing.total(weights, chosen) == as_number(score(tasks, chosen), base, keeps_promises)
 
   if chosen.size > 0 {
-    weight_is_score(tasks, base, is_booking, weights, chosen[..chosen.size - 1])
+    weight_is_score(tasks, base, keeps_promises, weights, chosen[..chosen.size - 1])
   }
 }
 
@@ -50,29 +50,31 @@ proof fn no_digit_carries(tasks: [Task], chosen: [Size]) {
 proof fn better_is_heavier(
   tasks: [Task],
   base: Int,
-  is_booking: Bool,
+  keeps_promises: Bool,
   weights: [Int],
   a: [Size],
   b: [Size],
 ) {
   require base > tasks.count(task => not task.is_fixed),
-    are_weights(tasks, base, is_booking, weights)
+    are_weights(tasks, base, keeps_promises, weights)
   require is_selection(a, tasks.size), is_selection(b, tasks.size)
-  claim if is_better(score(tasks, a), score(tasks, b), is_booking) {
+  claim if is_better(score(tasks, a), score(tasks, b), keeps_promises) {
     packing.total(weights, a) > packing.total(weights, b)
   }
 
-  weight_is_score(tasks, base, is_booking, weights, a)
+  weight_is_score(tasks, base, keeps_promises, weights, a)
   no_digit_carries(tasks, a)
-  weight_is_score(tasks, base, is_booking, weights, b)  // The other weight is such a number too,
-  no_digit_carries(tasks, b)                            // so they compare digit by digit.
-  better_is_greater(score(tasks, a), score(tasks, b), base, is_booking)
+
+  // The other weight is such a number too,
+  weight_is_score(tasks, base, keeps_promises, weights, b)
+  no_digit_carries(tasks, b)  // so they compare digit by digit.
+  better_is_greater(score(tasks, a), score(tasks, b), base, keeps_promises)
 }
 
-proof fn better_is_greater(a: Score, b: Score, base: Int, is_booking: Bool) {
+proof fn better_is_greater(a: Score, b: Score, base: Int, keeps_promises: Bool) {
   require 0 <= a.promised <= a.ahead < base, 0 <= b.promised <= b.ahead < base
-  claim if is_better(a, b, is_booking) {
-    as_number(a, base, is_booking) > as_number(b, base, is_booking)
+  claim if is_better(a, b, keeps_promises) {
+    as_number(a, base, keeps_promises) > as_number(b, base, keeps_promises)
   }
 }
 
@@ -112,7 +114,7 @@ spec fn is_best(tasks: [Task], conditions: Conditions, chains: [List<Size>]) -> 
       not is_better(
         score(tasks, nodes_of(other)),
         score(tasks, nodes_of(chains)),
-        tasks.any(task => task.is_new),
+        tasks.any(task => task.is_owed),
       )
     }
   }
@@ -163,7 +165,7 @@ proof fn no_rival_covers_more(
   rounds: [List<Duty>],
 ) {
   require tasks.size <= 1 << 48, is_best(tasks, conditions, chains)
-  require is_rival(rounds, duties_of(tasks), conditions), not tasks.any(task => task.is_new)
+  require is_rival(rounds, duties_of(tasks), conditions), not tasks.any(task => task.is_owed)
   claim all_in(rounds).size <= nodes_of(chains).size
 
   other = duties.as_chains(tasks, rounds)
