@@ -35,14 +35,21 @@ pub fn propose(state: State, ids: [Text], through: Date, now: Moment) -> Proposa
   candidates = find_candidates(ids, jobs, through, now)
   if candidates.size > max_choices { fail Refusal.too_many_choices.error() }
 
-  (chosen, is_best) = choose(state, ids, through, now)
+  urgent = List.filled_by(jobs.size, at => JobNumber(at)).filter(at => is_urgent(jobs[at], through))
+  search = Search(state, candidates, urgent, now)
+  var start = one_at_a_time(state, Sketch {}, candidates, now)
+  if not search.is_full() and urgent.size < jobs.size {
+    start = with_urgent_first(state, candidates, urgent, start, now)
+  }
+
+  (chosen, is_best) = search.improve(start)
   var left_out = List<LeftOut>()
   for number, job in jobs {
     if chosen.any(candidate => candidate.number == number) { continue }
     left_out.push(LeftOut {
       job: ids[number],
       address: job.details.address,
-      is_urgent: is_urgent(job, through),
+      is_urgent: urgent.has(number),
       reason: why_left_out(job, candidates.any(candidate => candidate.number == number)),
     })
   }
@@ -80,57 +87,34 @@ fn find_candidates(ids: [Text], jobs: [Job], through: Date, now: Moment) -> List
   found.sorted_by(candidate => (candidate.offer.date, candidate.offer.window.earliest))
 }
 
-// Returns those to book, in the order of their jobs, and whether they're known to be the best.
-fn choose(state: State, ids: [Text], through: Date, now: Moment) -> (List<Candidate>, Bool) {
-  jobs = ids.map(id => state.job(id))
-  var aims = Aims { urgent: 0, room: booking.room_in_all(state) }
-  for number, job in jobs {
-    if is_urgent(job, through) { aims.urgent |= just(number) }
-  }
+// Some candidates, in the form that planning/choosing.stet takes. `offered` has each day's.
+type Search { offered: List<List<Candidate>>, days: List<Day>, aims: Aims }
 
-  candidates = find_candidates(ids, jobs, through, now)
+fn Search.new(state: State, candidates: [Candidate], urgent: [JobNumber], now: Moment) -> Search {
+  var aims = Aims { urgent: 0, room: booking.room_in_all(state) }
+  for number in urgent { aims.urgent |= just(number) }
+
   by_date = candidates.group_by(candidate => candidate.offer.date)
   days = by_date.map((date, offered) => day_for(state, date, offered, now))
-  var to_beat = one_at_a_time(state, [], candidates, now)
-  if not choosing.can_try_all(days) {
-    to_beat = with_urgent_first(state, ids, candidates, to_beat, through, now)
-  }
+  Search { offered: by_date.values(), days, aims }
+}
 
-  start = by_date.map((_, offered) => offered.map(candidate => to_beat.has(candidate)))
-  found = choosing.choose(days, aims, start)
+fn Search.is_full(self) -> Bool { choosing.can_try_all(@days) }
+
+// Returns a set that's at least as good as `start`, which has to fit, in the order of its jobs, and
+// whether it's known to be the best.
+fn Search.improve(self, start: [Candidate]) -> (List<Candidate>, Bool) {
+  taken = @offered.map(offered => offered.map(candidate => start.has(candidate)))
+  found = choosing.choose(@days, @aims, taken)
 
   var chosen = List<Candidate>()
-  for day, offered in by_date.values() {
+  for day, offered in @offered {
     for at, candidate in offered {
       if found.choice[day][at] { chosen.push(candidate) }
     }
   }
 
   (chosen.sorted_by(candidate => candidate.number), found.is_best)
-}
-
-// A partial search frees only a few jobs at a time, so it may never clear the room that an urgent
-// one needs. This books what a proposal for just the urgent jobs would, and then fits the others
-// around them. Returns `advised` if that has as many urgent jobs already.
-fn with_urgent_first(
-  state: State,
-  ids: [Text],
-  candidates: [Candidate],
-  advised: [Candidate],
-  through: Date,
-  now: Moment,
-) -> List<Candidate> {
-  urgent = ids.filter(id => is_urgent(state.job(id), through))
-  booked = advised.count(candidate => urgent.has(candidate.visit.job))
-  bookable = urgent.count(id => candidates.any(candidate => candidate.visit.job == id))
-  if urgent.size == ids.size or booked == bookable { return advised }
-
-  // allow(may-not-terminate): every job in that call is urgent, so it goes no deeper.
-  alone = choose(state, urgent, through, now).0.map(candidate => candidate.entry())
-  if alone.size <= booked { return advised }
-  first = candidates.filter(candidate => alone.has(candidate.entry()))
-  others = candidates.filter(candidate => not urgent.has(candidate.visit.job))
-  one_at_a_time(state, first, others, now)
 }
 
 fn day_for(state: State, date: Date, offered: [Candidate], now: Moment) -> Day {
@@ -144,29 +128,72 @@ fn day_for(state: State, date: Date, offered: [Candidate], now: Moment) -> Day {
   }
 }
 
-// Returns what the clerk would book by taking `first` as a list, which has to fit, and then
-// following each other job's recommendations in turn. This needs the planner and not a forecast,
-// since a booking may cover a visit that later ones then have to keep.
-fn one_at_a_time(
+// A partial search frees only a few jobs at a time, so it may never clear the room that an urgent
+// one needs. This books what a proposal for just the urgent jobs would, and then fits the others
+// around them. Returns `advised` if that has as many urgent jobs already.
+fn with_urgent_first(
   state: State,
-  first: [Candidate],
-  others: [Candidate],
+  candidates: [Candidate],
+  urgent: [JobNumber],
+  advised: [Candidate],
   now: Moment,
 ) -> List<Candidate> {
-  listed = booking_list.try_out(state, first.map(candidate => candidate.entry()), now) catch _ {
-    panic("the first bookings fit")
-  }
+  booked = advised.count(candidate => urgent.has(candidate.number))
+  bookable = urgent.count(number => candidates.any(candidate => candidate.number == number))
+  if booked == bookable { return advised }
 
-  by_job = others.group_by(candidate => candidate.number)
-  var booked = copy first, plans = Map.of(listed, day => (day.date, day.plan))
+  alone = propose_urgent(state, candidates, urgent, now)
+  if alone.size <= booked { return advised }
+  first = candidates.filter(candidate => alone.has(candidate.entry()))
+  others = candidates.filter(candidate => not urgent.has(candidate.number))
+  one_at_a_time(state, Sketch.of_list(state, first, now), others, now)
+}
+
+// Returns the bookings of a proposal for just the urgent jobs. They're numbered as they would be in
+// that request, since a partial search draws jobs by their numbers.
+fn propose_urgent(
+  state: State,
+  candidates: [Candidate],
+  urgent: [JobNumber],
+  now: Moment,
+) -> List<Entry> {
+  own = candidates.filter_map(candidate => {
+    Candidate { ..candidate, number: try urgent.find(candidate.number) }
+  })
+
+  search = Search(state, own, List.filled_by(urgent.size, at => JobNumber(at)), now)
+  search.improve(one_at_a_time(state, Sketch {}, own, now)).0.map(candidate => candidate.entry())
+}
+
+// Bookings that aren't saved, and the plans of the days that they change.
+type Sketch { booked: List<Candidate> = [], plans: Map<Date, Plan> = Map() }
+
+// The list has to fit.
+fn Sketch.of_list(state: State, list: [Candidate], now: Moment) -> Sketch {
+  entries = list.map(candidate => candidate.entry())
+  days = booking_list.try_out(state, entries, now) catch _ { panic("the list fits") }
+  Sketch { booked: list, plans: Map.of(days, day => (day.date, day.plan)) }
+}
+
+// Returns what the clerk would have booked by going on from `start`, and following each job's
+// recommendations in turn. This needs the planner and not a forecast, since a booking may cover a
+// visit that later ones then have to keep.
+fn one_at_a_time(
+  state: State,
+  take start: Sketch,
+  candidates: [Candidate],
+  now: Moment,
+) -> List<Candidate> {
+  by_job = candidates.group_by(candidate => candidate.number)
+  var sketch = start
   for number in by_job.keys().sorted() {
-    if booked.size >= booking.room_in_all(state) { break }
-    (candidate, plan) = first_advised(state, plans, by_job[number], now) else continue
-    plans[candidate.offer.date] = plan
-    booked.push(candidate)
+    if sketch.booked.size >= booking.room_in_all(state) { break }
+    (candidate, plan) = first_advised(state, sketch.plans, by_job[number], now) else continue
+    sketch.plans[candidate.offer.date] = plan
+    sketch.booked.push(candidate)
   }
 
-  booked
+  sketch.booked
 }
 
 // Returns the first offer that needs no extra staff, or else the first that fits, with its day's

@@ -81,7 +81,8 @@ test "past a full search, a proposal is no worse than following the recommendati
 
   // The search would hide most mistakes in where it starts from.
   candidates = find_candidates(ids, ids.map(id => state.job(id)), march(4), long_before)
-  expect one_at_a_time(state, [], candidates, long_before).map(candidate => candidate.offer.id)
+  expect one_at_a_time(state, Sketch {}, candidates, long_before)
+      .map(candidate => candidate.offer.id)
     == offers
 
   found = propose(state, ids, march(4), long_before)
