@@ -113,7 +113,7 @@ A 409 changes nothing. It names the first `job` in that order that can't move, w
 
 The last two leave each visit that has begun or is held where it is. So they say nothing of an uncovered visit whose window has opened, which gets nobody. It's proved that a visit only counts as held if it was the first of an available technician, and was to open within the hour. That it stays with them is checked, as below.
 
-On a short day, they also rest on a choice of visits that's **checked each time it's made** (`choose` in src/planning/triage.stet). The check is proved to accept only a best choice that works. That it always passes is only tested. If it didn't, the request would fail and change nothing.
+On a short day, they also rest on a choice of visits that's **checked each time it's made** (`best_chains` in src/planning/triage.stet). The check is proved to accept only a best choice that works. That it always passes is only tested. If it didn't, the request would fail and change nothing.
 
 All four take the plan's visits as given, along with the time, the travel times and who is available. It isn't proved that those are right, or that the plan is right about which visits have begun, which holds have ended and which addresses have changed. Nor is it proved that a day is revised when it should be, or that replies show the plan as it is. Those are checked or tested, as below.
 

@@ -3,7 +3,9 @@ part choosing_proof
 
 import random
 import ./forecast { Forecast }
-import ./tally { Aims, JobNumber, Jobs, Tally, best_picks, is_allowed, is_better, just, overlap }
+import ./tally {
+  Aims, JobNumber, Jobs, Tally, best_picks, is_allowed, is_better, job_numbers, just, overlap,
+}
 
 // A day that has offers. `jobs` says whose each offer is, in the order that the forecast has them.
 // It has `booked` visits already, and its quota has `room` for so many more.
@@ -69,9 +71,11 @@ pub fn Day.tally_of(self, taken: [Bool]) -> Tally? {
   Tally { jobs, staff: try @forecast.extra_staff(taken), dates: @date * count }
 }
 
-// A full search is promised for 12 jobs, with 12 offers and 20 bookings on each day.
+// A full search is promised for this many jobs, if each day is small and has no more offers than
+// there are jobs. Each of those offers is either taken or not.
 const full_search_jobs = 12
-const full_search_work_per_day = (1 << 12) * 20 * 20
+const small_day_bookings = 20
+const full_search_work_per_day = (1 << full_search_jobs) * small_day_bookings * small_day_bookings
 
 // Beyond that, these bound each partial search, and then all of them together.
 const partial_search_jobs = 8
@@ -139,7 +143,7 @@ fn jobs_offered(days: [Day]) -> Jobs {
 // none.
 fn Day.count_sets(self, open: Jobs) -> Int {
   var count = 1
-  for job in 0..32 {
+  for job in 0..job_numbers {
     if overlap(open, just(job)) { count *= 1 + @jobs.count(other => other == job) }
   }
 
@@ -147,11 +151,14 @@ fn Day.count_sets(self, open: Jobs) -> Int {
 }
 
 // Past a small day, the time to try a set grows as the square of the day's visits.
-fn Day.work(self, open: Jobs) -> Int { @count_sets(open) * max(@booked, 20) * max(@booked, 20) }
+fn Day.work(self, open: Jobs) -> Int {
+  size = max(@booked, small_day_bookings)
+  @count_sets(open) * size * size
+}
 
 // Draws as many of the offered jobs as a partial search can take.
 fn draw_jobs(edit rng: random.Rng, days: [Day], offered: Jobs) -> Jobs {
-  var order = List.filled_by(32, job => JobNumber(job)), open: Jobs = 0
+  var order = List.filled_by(job_numbers, job => JobNumber(job)), open: Jobs = 0
   rng.shuffle(edit order)
   for job in order {
     more = (open | just(job)) & offered

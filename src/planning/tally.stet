@@ -3,7 +3,10 @@
 // turn, and keeps the cheapest way to book each set of jobs.
 part tally_proof
 
-pub type JobNumber = Int where 0 <= it < 32
+// As many as `Jobs` has bits.
+pub const job_numbers = 32
+
+pub type JobNumber = Int where 0 <= it < job_numbers
 
 // A set of jobs, with one bit for each.
 pub type Jobs = u32

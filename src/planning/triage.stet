@@ -28,7 +28,7 @@ pub fn split(tasks: [Task], conditions: Conditions) -> (List<Task>, List<Task>) 
     }
   }
 
-  chains = choose(tasks, conditions)
+  chains = best_chains(tasks, conditions)
   chosen = chains.flat_map(chain => chain)
   var covered = List<Task>(), uncovered = List<Task>()
   spec var kept = List<Size>()
@@ -95,7 +95,7 @@ spec fn is_better(a: Score, b: Score, keeps_promises: Bool) -> Bool {
 }
 
 // Returns the chains that the technicians should take, as positions in `tasks`.
-fn choose(tasks: [Task], conditions: Conditions) -> List<List<Size>> {
+fn best_chains(tasks: [Task], conditions: Conditions) -> List<List<Size>> {
   claim can_staff(tasks, conditions, result)
 
   // No other chains that work are better.

@@ -107,7 +107,7 @@ proof fn all_can_stay(tasks: [Task], conditions: Conditions, count: Int) {
   if count > 0 { all_can_stay(tasks, conditions, count - 1) }
 }
 
-// What `choose` claims.
+// What `best_chains` claims.
 spec fn is_best(tasks: [Task], conditions: Conditions, chains: [List<Size>]) -> Bool {
   can_staff(tasks, conditions, chains) and every other: List<List<Size>> {
     if can_staff(tasks, conditions, other) {
