@@ -1,9 +1,8 @@
 // A technician's first house stays theirs in the last hour before its window opens.
-import json
 import server/scenarios { TestClient, wait }
 import ./scenes {
-  add_job, book, book_for_two, chains_on, listed, monday, set_travel, try_to_book, tuesday,
-  wait_until, with_server,
+  add_job, book, book_offer, chains_on, listed, monday, open_for_two, set_travel, try_to_book,
+  try_to_narrow, tuesday, wait_until, with_server,
 }
 
 with scenarios
@@ -12,15 +11,10 @@ fn take_monday_off(clerk: TestClient, technician: Str) {
   expect clerk.put("{technician}/days-off/{monday}", "").json_at("is_short") == "true"
 }
 
-fn narrow(clerk: TestClient, job: Str, earliest: Str) {
-  window = json.object().put("earliest", earliest).put("latest", "16:00")
-  expect clerk.put("{job}/window", window.finish()).status() == 204
-}
-
 // Ann has one long visit, and Bo has two in a town that's an hour away. Returns the clerk, and the
 // paths of ann, bo and Ash.
 fn book_two_towns() -> (TestClient, Text, Text, Text) {
-  (clerk, ann, bo) = book_for_two(monday, [])
+  (clerk, ann, bo) = open_for_two()
   set_travel(clerk, "Acton", "Concord", 60)
   for area in ["Acton", "Concord"] { set_travel(clerk, area, area, 10) }
   ash = book(clerk, "Ash", monday, "08:00-16:00", "Acton")
@@ -76,7 +70,7 @@ test "narrowing ends a hold only if the window then opens over an hour from now"
     each(("08:30", "nobody: Birch Cedar, ann: Ash"), ("08:31", "ann: Birch Cedar, nobody: Ash"))
 
   with_ash_held(30, (clerk, _, ash) => {
-    narrow(clerk, ash, earliest)
+    expect try_to_narrow(clerk, ash, earliest, "16:00") == "narrowed"
     expect chains_on(clerk, monday) == expected
   })
 }
@@ -106,7 +100,7 @@ test "nothing is booked, recommended or proposed ahead of a held visit" {
 
     shown = clerk.get("{birch}/recommendations")
     proposal = scenes.propose(clerk, [birch], monday)
-    reply = clerk.put("{birch}/booking", json.object().put("offer", offer).finish())
+    reply = book_offer(clerk, birch, offer)
     expect shown.int_at("{advice}.size") == 1 and chains_on(clerk, monday) == chains
     if advice == "refused" {
       expect shown.text_at("refused.0.reason") == "no_technician_free"
@@ -146,13 +140,13 @@ test "no town's move or list goes ahead of a held visit" {
 
 test "the change that ends a hold may take the second visit too, since only a first is held" {
   with_server(() => {
-    (clerk, _, _) = book_for_two(monday, [])
+    (clerk, _, _) = open_for_two()
     set_travel(clerk, "town", "town", 10)
     wait_until(745)
     ash = book(clerk, "Ash", monday, "08:00-08:00")
     _ = book(clerk, "Birch", monday, "08:40-09:00")
     cedar = book(clerk, "Cedar", monday, "08:00-09:00")
-    expect clerk.put("{cedar}/window", `{"earliest":"08:00","latest":"08:00"}`).status() == 204
+    expect try_to_narrow(clerk, cedar, "08:00", "08:00") == "narrowed"
     expect chains_on(clerk, monday) == "ann: Ash Birch, bo: Cedar"
 
     expect clerk.delete("{ash}/booking").status() == 204
@@ -173,7 +167,7 @@ test "a first house is held from before midnight" {
 test "rebooking a held visit ends the hold, even for the same window or a part of it" {
   window = each("08:00-12:00", "08:00-11:00", "07:45-12:00")
   with_server(() => {
-    (clerk, _, _) = book_for_two(monday, [])
+    (clerk, _, _) = open_for_two()
     (ash, birch) =
       (book(clerk, "Ash", monday, "08:00-12:00"), book(clerk, "Birch", monday, "08:00-12:00"))
     wait_until(730)

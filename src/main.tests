@@ -1,5 +1,4 @@
 // Tests of the whole server. Each feature's own scenes are beside its routes.
-import json
 import tasks
 import zone
 import server/access_test { Customer }
@@ -7,7 +6,8 @@ import server/request_search
 import server/scenarios { TestClient, anonymous, kill, start, wait }
 import server/two_worlds
 import ./scenes {
-  add_job, book, chains_on, credentials, hire, log_in, monday, try_to_book, tuesday, with_server,
+  add_job, book, book_offer, book_pick, chains_on, credentials, hire, log_in, monday, new_pick,
+  open_for_two, try_to_book, try_to_narrow, tuesday, with_server,
 }
 
 with scenarios
@@ -34,21 +34,13 @@ test "a new password replaces the one that the clerk chose" {
   })
 }
 
-// Adds a job that's offered Tuesday morning. Returns the path and the body that would book it.
-fn morning_booking(clerk: TestClient, address: Str) -> (Text, Text) {
-  job = add_job(clerk, address)
-  offer = scenes.offer(clerk, job, tuesday, "08:00", "12:00").text_at("id")
-  ("{job}/booking", json.object().put("offer", offer).finish())
-}
-
 test "of three bookings that race for the last technician, one succeeds" {
   with_server(() => {
     clerk = scenes.open_office(["ann"])
-    wanted = ["Ash", "Birch", "Cedar"].map(address => morning_booking(clerk, address))
-    statuses = simulate(
-      only: [],
-      () => tasks.map_index(3, at => clerk.put(wanted[at].0, wanted[at].1).status()),
-    )
+    wanted =
+      ["Ash", "Birch", "Cedar"].map(address => new_pick(clerk, address, tuesday, "08:00-12:00"))
+    statuses =
+      simulate(only: [], () => tasks.map_index(3, at => book_pick(clerk, wanted[at]).status()))
     expect statuses.sorted() == [200, 409, 409]
     expect clerk.get("/jobs?status=booked").int_at("jobs.size") == 1
   })
@@ -59,9 +51,9 @@ test "a booking that races with a day off never puts that technician to work" {
     clerk = log_in("clerk")
     day_off = "{hire(clerk, "ann")}/days-off/{tuesday}"
     ann = log_in("ann")
-    (path, body) = morning_booking(clerk, "Ash")
+    ash = new_pick(clerk, "Ash", tuesday, "08:00-12:00")
     replies = simulate(only: [], () => tasks.map_index(2, at => {
-      if at == 0 { clerk.put(path, body) } else { ann.put(day_off, "") }
+      if at == 0 { book_pick(clerk, ash) } else { ann.put(day_off, "") }
     }))
 
     was_booked = replies[0].status() == 200
@@ -75,7 +67,7 @@ test "whatever fails, a booking that moves is on exactly one day" {
     clerk = scenes.open_office(["ann"])
     ash = book(clerk, "Ash", "2027-03-03", "08:00-12:00")
     offer = scenes.offer(clerk, ash, tuesday, "08:00", "12:00").text_at("id")
-    reply = simulate(() => clerk.put("{ash}/booking", json.object().put("offer", offer).finish()))
+    reply = simulate(() => book_offer(clerk, ash, offer))
 
     has_moved = clerk.get(ash).text_at("inspection_date") == tuesday
     if reply.end is :status(200) { expect has_moved }
@@ -87,9 +79,9 @@ test "whatever fails, a booking that moves is on exactly one day" {
 test "of lists that race for a job or a technician, one is booked whole and the others not at all" {
   with_server(() => {
     clerk = scenes.open_office(["ann"])
-    ash = scenes.new_pick(clerk, "Ash", tuesday, "08:00-12:00")
-    birch = scenes.new_pick(clerk, "Birch", tuesday, "08:00-12:00")
-    own = List.filled_by(3, at => scenes.new_pick(clerk, "Elm", "2027-03-1{at}", "08:00-12:00"))
+    ash = new_pick(clerk, "Ash", tuesday, "08:00-12:00")
+    birch = new_pick(clerk, "Birch", tuesday, "08:00-12:00")
+    own = List.filled_by(3, at => new_pick(clerk, "Elm", "2027-03-1{at}", "08:00-12:00"))
     lists = [[own[0], ash], [own[1], ash], [own[2], birch]]
     statuses = simulate(
       only: [],
@@ -107,7 +99,7 @@ test "whatever fails, a list is booked whole or not at all" {
   with_server(() => {
     clerk = scenes.open_office(["ann"])
     dates = [tuesday, scenes.wednesday]
-    list = dates.map(date => scenes.new_pick(clerk, "Ash", date, "08:00-12:00"))
+    list = dates.map(date => new_pick(clerk, "Ash", date, "08:00-12:00"))
     reply = simulate(() => scenes.book_list(clerk, list))
 
     booked = clerk.get("/jobs?status=booked").int_at("jobs.size")
@@ -198,10 +190,10 @@ fn set_up_technician(name: Str) -> Customer {
   wait(2m)
   expect technician.post("{job}/results", `{"verdict":"failed"}`).status() == 204
   book_for(clerk, path, job, tuesday, "08:00-12:00")
-  expect technician.put("{job}/window", `{"earliest":"08:00","latest":"11:00"}`).status() == 204
+  expect try_to_narrow(technician, job, "08:00", "11:00") == "narrowed"
   expect clerk.get("/plans/{tuesday}").status() == 200
 
-  pick = scenes.new_pick(clerk, "{name} Road", "2027-03-04", "08:00-12:00")
+  pick = new_pick(clerk, "{name} Road", "2027-03-04", "08:00-12:00")
   expect scenes.book_proposal(clerk, scenes.propose(clerk, [pick.job], "2027-03-04")).status()
     == 200
   expect scenes.move_town(clerk, "2027-03-04", ["town"], "2027-03-05").status() == 200
@@ -230,20 +222,19 @@ test "a technician can't reach another's data, or the clerk's routes" {
 test "a technician can't tell that another has a day off, or a visit" {
   is_day_off = each(true, false)
   two_worlds.run(with_server, worlds => {
-    clerk = scenes.open_office([])
-    (ann_path, _) = (hire(clerk, "ann"), hire(clerk, "bo"))
-    (path, body) = morning_booking(clerk, "Ash")
-    pick = scenes.new_pick(clerk, "Birch", tuesday, "08:00-12:00")
+    (clerk, ann_path, _) = open_for_two()
+    ash = new_pick(clerk, "Ash", tuesday, "08:00-12:00")
+    pick = new_pick(clerk, "Birch", tuesday, "08:00-12:00")
     bo = log_in("bo")
     _ = worlds.secretly(owner: clerk, outsiders: [bo, anonymous()], () => {
       if is_day_off {
         clerk.put("{ann_path}/days-off/{tuesday}", "")
       } else {
-        clerk.put(path, body)
+        book_pick(clerk, ash)
       }
     })
 
-    _ = bo.post(path.replace("booking", "results"), `{"verdict":"passed"}`)
+    _ = bo.post("/jobs/{ash.job}/results", `{"verdict":"passed"}`)
     _ = scenes.propose(bo, [pick.job], tuesday)
     _ = scenes.book_list(bo, [pick])
     _ = scenes.move_town(bo, tuesday, ["town"], scenes.wednesday)

@@ -147,7 +147,7 @@ fn Office.book_house(edit self, at: Size, day: Int, window: Window) {
   is_recommended = @checked_advice(@houses[at]).recommended.any(shown => shown.id == id)
   staff_before = @plans.map(plan => plan.technicians_used())
 
-  reply = @clerk.put("/jobs/{house.id}/booking", json.object().put("offer", id).finish())
+  reply = scenes.book_pick(@clerk, Pick { job: house.id, offer: id })
   if @cost_of_leaving(house, day) is none {
     expect reply.text_at("error") == "no_technician_free"
     return @expect_revised([])

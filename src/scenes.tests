@@ -61,10 +61,14 @@ pub fn open_office(names: [Str]) -> TestClient {
   clerk
 }
 
+// Books the job at this path, by the id of one of its offers.
+pub fn book_offer(clerk: TestClient, job: Str, id: Str) -> Reply {
+  clerk.put("{job}/booking", json.object().put("offer", id).finish())
+}
+
 // Enters and books a window such as "08:00-12:00". Returns "booked", or the error's code.
 pub fn try_to_book(clerk: TestClient, job: Str, date: Str, window: Str) -> Text {
-  id = offer(clerk, job, date, window[..5], window[6..]).text_at("id")
-  reply = clerk.put("{job}/booking", json.object().put("offer", id).finish())
+  reply = book_pick(clerk, pick(clerk, job, date, window))
   reply.text_at(if reply.status() == 200 { "status" } else { "error" })
 }
 
@@ -75,11 +79,16 @@ pub fn book(clerk: TestClient, address: Str, date: Str, window: Str, area: Str =
   job
 }
 
-// Hires ann and bo, and books these windows for Ash, Birch and Cedar in turn. Returns the clerk,
-// and the paths of ann and bo.
-pub fn book_for_two(date: Str, windows: [Str]) -> (TestClient, Text, Text) {
+// Opens an office with ann and then bo. Returns the clerk, and their paths.
+pub fn open_for_two() -> (TestClient, Text, Text) {
   clerk = open_office([])
   (ann, bo) = (hire(clerk, "ann"), hire(clerk, "bo"))
+  (clerk, ann, bo)
+}
+
+// Does the same, and books these windows for Ash, Birch and Cedar in turn.
+pub fn book_for_two(date: Str, windows: [Str]) -> (TestClient, Text, Text) {
+  (clerk, ann, bo) = open_for_two()
   for at, window in windows { _ = book(clerk, ["Ash", "Birch", "Cedar"][at], date, window) }
   (clerk, ann, bo)
 }
@@ -92,6 +101,13 @@ pub fn book_by_way_of_birch(clerk: TestClient) -> Text {
   birch = book(clerk, "Birch", tuesday, "10:00-11:00")
   _ = book(clerk, "Cedar", tuesday, "13:00-14:00", "lake")
   birch
+}
+
+// Returns "narrowed", or the error's code.
+pub fn try_to_narrow(client: TestClient, job: Str, earliest: Str, latest: Str) -> Text {
+  window = json.object().put("earliest", earliest).put("latest", latest)
+  reply = client.put("{job}/window", window.finish())
+  if reply.status() == 204 { "narrowed" } else { reply.text_at("error") }
 }
 
 // Describes a day's plan, as in "ann: Ash Birch, nobody: Cedar".
@@ -129,7 +145,7 @@ pub fn new_pick(
 }
 
 pub fn book_pick(clerk: TestClient, picked: Pick) -> Reply {
-  clerk.put("/jobs/{picked.job}/booking", json.object().put("offer", picked.offer).finish())
+  book_offer(clerk, "/jobs/{picked.job}", picked.offer)
 }
 
 pub fn book_list(clerk: TestClient, bookings: [Pick]) -> Reply {

@@ -5,8 +5,8 @@ import server/scenarios { Reply, TestClient, wait }
 import ./booking_list
 import ./sample_states { add_waiting, march, nearly_full }
 import ./scenes {
-  add_job, book, chains_on, days_in, hire, listed, log_in, monday, move_town, set_travel, tuesday,
-  with_server,
+  add_job, book, book_offer, chains_on, days_in, hire, listed, log_in, monday, move_town,
+  set_travel, try_to_narrow, tuesday, with_server,
 }
 import ./state { DayOff }
 
@@ -81,8 +81,8 @@ test "a moved inspection keeps its length, and its window as narrowed" {
     ash = add_job(clerk, "Ash", "Acton")
     window = json.object().put("date", monday).put("earliest", "08:00").put("latest", "12:00")
     offer = clerk.post("{ash}/offers", window.put("inspection_minutes", 45).finish()).text_at("id")
-    _ = clerk.put("{ash}/booking", json.object().put("offer", offer).finish())
-    _ = clerk.put("{ash}/window", `{"earliest":"09:00","latest":"10:00"}`)
+    _ = book_offer(clerk, ash, offer)
+    expect try_to_narrow(clerk, ash, "09:00", "10:00") == "narrowed"
     _ = book(clerk, "Elm", tuesday, "{elm_opens}-13:00", "Concord")
 
     reply = to_tuesday(clerk, ["Acton"])
@@ -274,7 +274,7 @@ test "a visit whose address was corrected under way moves to the new address" {
 
     // Whoever waits there needs no drive to come back later.
     wait(24h)
-    expect clerk.put("{ash}/window", `{"earliest":"09:05","latest":"12:00"}`).status() == 204
+    expect try_to_narrow(clerk, ash, "09:05", "12:00") == "narrowed"
     expect chains_on(clerk, tuesday) == "ann: Aspen Aspen"
   })
 }

@@ -1,5 +1,5 @@
 import server/scenarios { wait }
-import /src/scenes { book, hire, log_in, monday, open_office, tuesday, with_server }
+import /src/scenes { book, hire, log_in, monday, open_office, try_to_narrow, tuesday, with_server }
 
 with scenarios
 
@@ -13,7 +13,7 @@ test "an agenda releases time as windows narrow and inspections end" {
     expect ann.get(agenda).json_at("days.0.free_between_stops") == "[]"
     expect ann.get(agenda).text_at("days.0.released_at") == "17:30"
 
-    _ = clerk.put("{ash}/window", `{"earliest":"08:00","latest":"09:00"}`)
+    expect try_to_narrow(clerk, ash, "08:00", "09:00") == "narrowed"
     expect ann.get(agenda).json_at("days.0.free_between_stops")
       == `[{"from":"09:30","until":"12:30"}]`
 

@@ -1,7 +1,7 @@
 import server/scenarios
 import /src/scenes {
-  Pick, add_job, book_for_two, book_list, book_pick, chains_on, days_in, monday, new_pick,
-  open_office, pick, try_to_book, tuesday, wednesday, with_server,
+  Pick, add_job, book_for_two, book_list, book_offer, book_pick, chains_on, days_in, monday,
+  new_pick, open_for_two, open_office, pick, try_to_book, tuesday, wednesday, with_server,
 }
 
 with scenarios
@@ -54,7 +54,7 @@ test "a job's dates rule out an offer ahead of its opened window, singly or in a
 
 test "booking the same offer again makes a new visit, unless it repeats an idempotency key" {
   with_server(() => {
-    (clerk, ann, _) = book_for_two(monday, [])
+    (clerk, ann, _) = open_for_two()
     day_off = "{ann}/days-off/{monday}"
     expect clerk.put(day_off, "").status() == 200
     birch = new_pick(clerk, "Birch", monday, "08:00-12:00")
@@ -127,7 +127,7 @@ test "a move is refused if a visit on the day that it leaves couldn't stay cover
 test "the day that a booking leaves may keep its chain by way of a visit that's uncovered now" {
   is_linked = each(true, false)
   with_server(() => {
-    (clerk, _, bo) = book_for_two(tuesday, [])
+    (clerk, _, bo) = open_for_two()
     birch = scenes.book_by_way_of_birch(clerk)
     scenes.set_travel(clerk, "farm", "lake", 20)
     if is_linked { scenes.set_travel(clerk, "hill", "farm", 20) }
@@ -137,7 +137,7 @@ test "the day that a booking leaves may keep its chain by way of a visit that's 
 
     offer = pick(clerk, birch, wednesday, "10:00-11:00").offer
     advice = clerk.get("{birch}/recommendations")
-    reply = clerk.put("{birch}/booking", json.object().put("offer", offer).finish())
+    reply = book_offer(clerk, birch, offer)
     if is_linked {
       expect reply.status() == 200 and chains_on(clerk, tuesday) == "ann: Ash Elm Cedar"
       expect scenes.listed(advice, "needs_extra_staff", ["id"]) == [offer]

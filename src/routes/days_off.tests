@@ -1,16 +1,15 @@
 import time
 import server/scenarios { wait }
 import /src/scenes {
-  add_job, book, book_for_two, chains_on, hire, log_in, monday, open_office, try_to_book, tuesday,
-  with_server,
+  add_job, book, book_for_two, chains_on, hire, log_in, monday, open_for_two, open_office,
+  try_to_book, tuesday, with_server,
 }
 
 with scenarios
 
 test "a day off passes a chain on, or shows that nobody covers it" {
   with_server(() => {
-    clerk = open_office([])
-    (ann_path, bo_path) = (hire(clerk, "ann"), hire(clerk, "bo"))
+    (clerk, ann_path, bo_path) = open_for_two()
     ann = log_in("ann")
     _ = book(clerk, "Ash", tuesday, "08:00-12:00")
 
@@ -62,8 +61,7 @@ test "a visit that has begun isn't given up to cover two" {
 
 test "a short day still takes a visit that fits in someone's chain" {
   with_server(() => {
-    clerk = open_office([])
-    (ann, _) = (hire(clerk, "ann"), hire(clerk, "bo"))
+    (clerk, ann, _) = open_for_two()
     for address in ["Ash", "Birch"] { _ = book(clerk, address, tuesday, "08:00-12:00") }
     _ = clerk.put("{ann}/days-off/{tuesday}", "")
     _ = book(clerk, "Cedar", tuesday, "13:00-15:00")
@@ -73,8 +71,7 @@ test "a short day still takes a visit that fits in someone's chain" {
 
 test "nobody leaves in the middle of a visit, but they may after it" {
   with_server(() => {
-    clerk = open_office([])
-    (ann, _) = (hire(clerk, "ann"), hire(clerk, "bo"))
+    (clerk, ann, _) = open_for_two()
     _ = book(clerk, "Ash", monday, "08:00-09:00")
     _ = book(clerk, "Birch", monday, "13:00-15:00")
     wait(5h)

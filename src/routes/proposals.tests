@@ -1,6 +1,7 @@
 import server/scenarios { Reply, TestClient }
 import /src/scenes {
-  book_proposal, chains_on, days_in, hire, listed, open_office, try_to_book, with_server,
+  book_proposal, chains_on, days_in, hire, listed, open_for_two, open_office, try_to_book,
+  with_server,
 }
 
 with scenarios
@@ -43,8 +44,7 @@ fn ash_and_birch(clerk: TestClient, birch_window: Str) -> List<Text> {
 
 test "two jobs are put on the day that lets them share a technician, and then booked" {
   with_server(() => {
-    clerk = open_office([])
-    (ann, _) = (hire(clerk, "ann"), hire(clerk, "bo"))
+    (clerk, ann, _) = open_for_two()
     jobs = ash_and_birch(clerk, "12:50-16:00")
     reply = best_for(clerk, jobs)
     expect listed(reply, "bookings", ["address", "date", "earliest", "latest"])
@@ -138,7 +138,7 @@ test "a job that has passed isn't urgent, and a window that has opened isn't usa
 
 test "a proposal that no longer fits is refused whole" {
   with_server(() => {
-    (clerk, ann, bo) = scenes.book_for_two(monday, [])
+    (clerk, ann, bo) = open_for_two()
     jobs = ash_and_birch(clerk, "12:50-16:00")
     reply = best_for(clerk, jobs)
     for technician in [ann, bo] { _ = clerk.put("{technician}/days-off/{tuesday}", "") }
@@ -172,7 +172,7 @@ test "a job is proposed along with two that only it can link" {
 
 test "a short day takes a job that costs no other visit its cover" {
   with_server(() => {
-    (clerk, ann, _) = scenes.book_for_two(monday, [])
+    (clerk, ann, _) = open_for_two()
     for address in ["Ash", "Birch"] {
       expect try_to_book(clerk, offered(clerk, address, "", []), monday, "13:00-16:00") == "booked"
     }

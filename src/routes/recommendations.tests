@@ -1,6 +1,7 @@
 import server/scenarios { TestClient, wait }
 import /src/scenes {
-  add_job, book, book_for_two, chains_on, monday, offer, open_office, tuesday, with_server,
+  add_job, book, book_for_two, book_offer, chains_on, monday, offer, open_office, tuesday,
+  with_server,
 }
 
 with scenarios
@@ -24,7 +25,7 @@ test "a window is recommended if it needs no extra staff" {
     expect advice.refused.map(refused => refused.reason) == [:no_technician_free, :permit_expired]
     expect chains_on(clerk, monday) == "ann: Ash"
 
-    _ = clerk.put("{elm}/booking", json.object().put("offer", advice.recommended[0].id).finish())
+    _ = book_offer(clerk, elm, advice.recommended[0].id)
     expect chains_on(clerk, monday) == "ann: Elm Ash"
   })
 }
@@ -43,7 +44,7 @@ test "on a short day, a window that fits before someone's visit is recommended a
     expect advice.refused.map(refused => refused.offer.id) == ids[2..]
     expect advice.refused[0].reason == :no_technician_free
 
-    expect clerk.put("{cedar}/booking", json.object().put("offer", ids[1]).finish()).status() == 200
+    expect book_offer(clerk, cedar, ids[1]).status() == 200
     expect chains_on(clerk, tuesday) == "bo: Cedar Birch, nobody: Ash"
   })
 }

@@ -1,20 +1,12 @@
-import json
-import server/scenarios { TestClient, wait }
+import server/scenarios { wait }
 import /src/scenes {
-  book, chains_on, log_in, monday, open_office, try_to_book, tuesday, with_server,
+  book, chains_on, log_in, monday, open_office, try_to_book, try_to_narrow, tuesday, with_server,
 }
 
 with scenarios
 
 const passed = `{"verdict":"passed"}`
 const failed = `{"verdict":"failed","note":"No label on the disconnect."}`
-
-// Returns "narrowed", or the error's code.
-fn try_to_narrow(client: TestClient, job: Str, earliest: Str, latest: Str) -> Text {
-  window = json.object().put("earliest", earliest).put("latest", latest)
-  reply = client.put("{job}/window", window.finish())
-  if reply.status() == 204 { "narrowed" } else { reply.text_at("error") }
-}
 
 test "narrowed windows join two chains" {
   with_server(() => {
