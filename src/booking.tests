@@ -1,23 +1,18 @@
 import random
 import settings
 import zone
-import ./job { Details }
 import ./planning/model
 import ./planning/samples
 import ./planning/visits { Conditions, Travel }
-import ./sample_states { add_waiting, nearly_full }
+import ./sample_states { add_waiting, march, nearly_full, waiting_job, with_travel }
 import ./state { DayOff }
 
 with settings.Given = settings.give(zone.Zone.new_utc())
 
-const day = Date { year: 2027, month: 3, day: 2 }
-
-fn waiting_job(area: Str) -> Job {
-  Job(Details { address: "Ash", area, installation_ends: day.with_day(1), permit_expires: day })
-}
+const day = march(2)
 
 test "at most 5,000 jobs are booked at once, and those can still move" {
-  waiting = waiting_job("town")
+  waiting = waiting_job()
   offer = Offer { id: "offer", date: day, window: samples.window(800, 1200) }
   var state = State {}, booked = copy waiting
   booked.book(day)
@@ -46,12 +41,9 @@ test "a full day takes no other job, but one of its own can move within it" {
 }
 
 test "a booking is refused just when it can't be covered with all that's covered now" (seed: u64) {
-  var rng = random.new(seed), state = State {}
+  var rng = random.new(seed)
   travel = model.random_travel(edit rng)
-  for from, times in travel.minutes {
-    for to, minutes in times { state.travel.put((from, to), minutes) }
-  }
-
+  var state = with_travel(travel)
   for name in ["ann", "bo", "cy"] { state.technicians.put(name, name) }
   midnight = time.parse("{day}T00:00:00Z") else panic("that's a time")
   for step in 0..32 {
@@ -93,15 +85,15 @@ test "a booking is refused just when it can't be covered with all that's covered
 // Books brief visits for three technicians, of whom one or two then take the day off. Half of the
 // travel times are missing, so that a chain often depends on one visit.
 fn sparse_short_day(edit rng: random.Rng) -> (State, Conditions) {
-  var state = State {}, travel = Travel {}
+  var travel = Travel {}
   for from in model.areas {
     for to in model.areas {
       if rng.below(2) == 0 { continue }
-      state.travel.put((from, to), model.tick)
       travel.minutes.get_or_insert(from, Map())[to] = model.tick
     }
   }
 
+  var state = with_travel(travel)
   for name in ["ann", "bo", "cy"] { state.technicians.put(name, name) }
   for number in 0..7 {
     earliest = 60 * (8 + rng.below(5))

@@ -1,9 +1,8 @@
 import random
 import settings
 import zone
-import ./job { Details }
 import ./planning/model
-import ./sample_states { add_waiting, march, nearly_full }
+import ./sample_states { add_waiting, march, nearly_full, waiting_job, with_travel }
 import ./state { DayOff }
 
 with settings.Given = settings.give(zone.Zone.new_utc())
@@ -40,16 +39,12 @@ fn follow_advice(edit state: State, id: Str) -> Text? {
 
 // Returns three days with bookings, of which some are short, and 14 jobs that are waiting.
 fn busy_office(seed: u64) -> (State, List<Text>) {
-  var rng = random.new(seed), state = State {}
-  for from, times in model.random_travel(edit rng).minutes {
-    for to, minutes in times { state.travel.put((from, to), minutes) }
-  }
-
+  var rng = random.new(seed)
+  var state = with_travel(model.random_travel(edit rng))
   for name in ["ann", "bo", "cy"] { state.technicians.put(name, name) }
   ids = List.filled_by(22, number => "job {number}")
   for id in ids {
-    (area, permit_expires) = (model.areas[rng.below(3)], march(4 + rng.below(3)))
-    var job = Job(Details { address: id, area, installation_ends: march(1), permit_expires })
+    var job = waiting_job(model.areas[rng.below(3)], expires_on: 4 + rng.below(3))
     job.offers = List.filled_by(1 + rng.below(3), at => Offer {
       id: "{id} offer {at}",
       date: march(2 + rng.below(3)),
@@ -100,9 +95,7 @@ fn crowded_office(seed: u64) -> (State, List<Text>) {
   (day_count, urgent_in_ten) = (1 + rng.below(2), 1 + rng.below(7))
   for id in ids {
     is_due = rng.below(10) < urgent_in_ten
-    permit_expires = march(if is_due { 4 } else { 31 })
-    var job =
-      Job(Details { address: id, area: "town", installation_ends: march(1), permit_expires })
+    var job = waiting_job(expires_on: if is_due { 4 } else { 31 })
     job.offers = List.filled_by(if is_due { rng.below(3) } else { 3 }, at => {
       var window = model.often_brief_visit(edit rng, id, 0).window
       if is_due { window.latest += 60 * rng.below(6) }

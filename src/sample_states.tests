@@ -4,17 +4,25 @@ import ./booking_list { Entry }
 import ./job { Details, Job, Offer }
 import ./planning/plan { Chain, Plan, Stop }
 import ./planning/samples
+import ./planning/visits { Travel }
 import ./state { State }
 
 pub fn march(day: Int) -> Date { Date { year: 2027, month: 3, day: 1 }.with_day(day) }
 
-fn waiting_job() -> Job {
-  Job(Details {
-    address: "Ash",
-    area: "town",
-    installation_ends: march(1),
-    permit_expires: march(31),
-  })
+// It can be inspected from March 2, up to that day in March.
+pub fn waiting_job(area: Str = "town", expires_on: Int = 31) -> Job {
+  permit_expires = march(expires_on)
+  Job(Details { address: "Ash", area, installation_ends: march(1), permit_expires })
+}
+
+// A state that has just these travel times.
+pub fn with_travel(travel: Travel) -> State {
+  var state = State {}
+  for from, times in travel.minutes {
+    for to, minutes in times { state.travel.put((from, to), minutes) }
+  }
+
+  state
 }
 
 // A state that has room for this many more bookings in all, and on March 3.

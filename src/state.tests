@@ -9,11 +9,12 @@ import ./planning/model
 import ./planning/plan { Chain, Stop }
 import ./planning/samples
 import ./planning/visits { Ending, Window }
+import ./sample_states { march, waiting_job, with_travel }
 import ./schedule
 
 with settings.Given = settings.give(zone.Zone.new_utc())
 
-const day = Date { year: 2027, month: 3, day: 2 }
+const day = march(2)
 
 // Ann covers Ash and then Birch, with no time to spare, and Bo covers Cedar.
 fn busy_day() -> State {
@@ -27,14 +28,10 @@ fn busy_day() -> State {
   state
 }
 
-fn job_in(area: Str) -> Job {
-  Job(Details { address: "Ash", area, installation_ends: day.with_day(1), permit_expires: day })
-}
-
 // Enters an offer and books it, adding the job if it's new.
 fn State.book(edit self, id: Str, earliest: Int, latest: Int) {
   offer = Offer { id: "offer", date: day, window: samples.window(earliest, latest) }
-  var job = @jobs.get(id) else job_in("town")
+  var job = @jobs.get(id) else waiting_job()
   job.offers.push(offer)
   @jobs.put(id, job)
   booking.book_one(edit self, id, offer, Moment.epoch())
@@ -158,7 +155,7 @@ test "a new booking has an offer's window, which hasn't opened" {
 test "a visit is in its job's area" {
   expect broken_by_plan(plan => { plan.chains[1].stops[0].visit.area = "hill" }) == as_booked
 
-  var moved = job_in("hill")
+  var moved = waiting_job("hill")
   moved.book(day)
   expect broken_rule("clerk", state => state.jobs.put("cedar", moved)) == as_booked
 }
@@ -270,7 +267,7 @@ fn State.take_day_off(edit self, technician: Str) {
 // Books a new job without asking whether anyone is free, and then covers as many as possible.
 fn State.force_booking(edit self, id: Str, earliest: Int, latest: Int) {
   visit = samples.visit(id, earliest, latest)
-  var job = job_in(visit.area)
+  var job = waiting_job(visit.area)
   job.offers.push(Offer { id: "offer", date: day, window: visit.window })
   job.book(day)
   @jobs.put(id, job)
@@ -295,15 +292,12 @@ test "no technician could be spared" {
 }
 
 test "a shorter drive breaks a rule just when a revision would spare someone" (seed: u64) {
-  var rng = random.new(seed), before = State {}
-  for from, times in model.random_travel(edit rng).minutes {
-    for to, minutes in times { before.travel.put((from, to), minutes) }
-  }
-
+  var rng = random.new(seed)
+  var before = with_travel(model.random_travel(edit rng))
   for number in 0..8 {
     visit = model.random_visit(edit rng, "{number}", 0)
     before.technicians.put(visit.job, visit.job)
-    before.jobs.put(visit.job, job_in(visit.area))
+    before.jobs.put(visit.job, waiting_job(visit.area))
     offer = Offer { id: "offer", date: day, window: visit.window }
     booking.book_one(edit before, visit.job, offer, Moment.epoch())
   }
@@ -359,8 +353,8 @@ fn by_way_of_birch() -> State {
   state.travel.put(("town", "hill"), 20)
   state.travel.put(("hill", "lake"), 20)
   schedule.cancel(edit state, "birch", Moment.epoch())
-  state.jobs.put("birch", job_in("hill"))
-  state.jobs.put("elm", job_in("lake"))
+  state.jobs.put("birch", waiting_job("hill"))
+  state.jobs.put("elm", waiting_job("lake"))
   state.book("birch", 950, 1100)
   state.book("elm", 1200, 1300)
   state

@@ -1,20 +1,16 @@
 import server/scenarios { Reply, TestClient }
 import /src/scenes {
-  book_proposal, chains_on, days_in, hire, listed, open_for_two, open_office, try_to_book,
-  with_server,
+  book_proposal, chains_on, days_in, hire, listed, monday, open_for_two, open_office, try_to_book,
+  tuesday, wednesday, with_server,
 }
 
 with scenarios
 
-const monday = "2030-06-03"
-const tuesday = "2030-06-04"
-const wednesday = "2030-06-05"
-const friday = "2030-06-07"
+const friday = "2027-03-05"
 
 // Returns the path of a new job that's offered this window on each of these dates.
 fn offered(clerk: TestClient, address: Str, window: Str, dates: [Str], area: Str = "town") -> Text {
   job = scenes.add_job(clerk, address, area)
-  _ = clerk.patch(job, `{"installation_ends":"2030-05-31","permit_expires":"2030-08-30"}`)
   for date in dates { _ = scenes.pick(clerk, job, date, window) }
   job
 }
@@ -83,7 +79,7 @@ test "one urgent job comes before two others" {
     expect dates_in(urgent) == ["Ash {monday}"]
     expect left_out_of(urgent) == ["Birch false no_room", "Cedar false no_room"]
 
-    expire(clerk, jobs[0], "2030-06-08")
+    expire(clerk, jobs[0], "2027-03-06")
     relaxed = best_for(clerk, jobs)
     expect dates_in(relaxed) == ["Birch {monday}", "Cedar {monday}"]
     expect left_out_of(relaxed) == ["Ash false no_room"]
@@ -113,8 +109,8 @@ test "a job that's booked, or has no usable offer, is left out" {
     ash = offered(clerk, "Ash", "08:00-12:00", [tuesday])
     expect try_to_book(clerk, ash, monday, "08:00-12:00") == "booked"
     birch = offered(clerk, "Birch", "08:00-12:00", [monday, wednesday])
-    _ = clerk.patch(birch, `{"installation_ends":"2030-06-03","permit_expires":"2030-06-04"}`)
-    cedar = offered(clerk, "Cedar", "08:00-12:00", ["2030-06-10"])
+    _ = clerk.patch(birch, `{"installation_ends":"2027-03-01","permit_expires":"2027-03-02"}`)
+    cedar = offered(clerk, "Cedar", "08:00-12:00", ["2027-03-08"])
 
     reply = best_for(clerk, [ash, birch, cedar])
     expect dates_in(reply).is_empty() and days_in(reply).is_empty()
@@ -126,11 +122,11 @@ test "a job that's booked, or has no usable offer, is left out" {
 test "a job that has passed isn't urgent, and a window that has opened isn't usable" {
   with_server(() => {
     clerk = open_office(["ann"])
-    ash = scenes.book(clerk, "Ash", scenes.monday, "04:01-05:00")
-    birch = scenes.new_pick(clerk, "Birch", scenes.monday, "04:02-12:00").job
+    ash = scenes.book(clerk, "Ash", monday, "04:01-05:00")
+    birch = scenes.new_pick(clerk, "Birch", monday, "04:02-12:00").job
     scenarios.wait(2m)
     _ = clerk.post("{ash}/results", `{"verdict":"passed"}`)
-    reply = best_for(clerk, [birch, ash])
+    reply = best_for(clerk, [birch, ash], "2027-03-31")  // when both permits expire
     expect left_out_of(reply) == ["Birch true no_usable_offer", "Ash false already_passed"]
     expect reply.text_at("left_out.0.job") == birch
   })
@@ -173,9 +169,7 @@ test "a job is proposed along with two that only it can link" {
 test "a short day takes a job that costs no other visit its cover" {
   with_server(() => {
     (clerk, ann, _) = open_for_two()
-    for address in ["Ash", "Birch"] {
-      expect try_to_book(clerk, offered(clerk, address, "", []), monday, "13:00-16:00") == "booked"
-    }
+    for address in ["Ash", "Birch"] { _ = scenes.book(clerk, address, monday, "13:00-16:00") }
 
     _ = clerk.put("{ann}/days-off/{monday}", "")
     reply = best_for(clerk, [
@@ -206,21 +200,22 @@ test "a bad list of jobs gets 400, and an unknown job gets 404" {
 test "a proposal chooses among at most 100 usable offers" {
   with_server(() => {
     clerk = open_office(["ann", "bo"])
-    first = Date { year: 2030, month: 6, day: 3 }
-    dates = first.through(Date { ..first, month: 9 }).map(date => "{date}")
-    jobs = ["Ash", "Birch"].map(address => offered(clerk, address, "08:00-12:00", ["2030-05-31"]))
+    (first, through) = (Date { year: 2027, month: 3, day: 1 }, "2027-05-28")
+    dates = first.through(Date { ..first, month: 6 }).map(date => "{date}")
+    jobs = ["Ash", "Birch"].map(address => offered(clerk, address, "08:00-12:00", ["2027-02-26"]))
     for at, count in [60, 40] {
+      expire(clerk, jobs[at], through)
       for date in dates[..count] { _ = scenes.pick(clerk, jobs[at], date, "08:00-12:00") }
     }
 
-    reply = best_for(clerk, jobs, "2030-08-30")
+    reply = best_for(clerk, jobs, through)
     expect dates_in(reply) == ["Ash {monday}", "Birch {monday}"]
     expect days_in(reply) == ["{monday} 0 2"]
 
     _ = scenes.pick(clerk, jobs[1], dates[40], "08:00-12:00")
-    refused = scenes.propose(clerk, jobs, "2030-08-30")
+    refused = scenes.propose(clerk, jobs, through)
     expect refused.status() == 409 and refused.text_at("error") == "too_many_choices"
-    expect scenes.propose(clerk, jobs + ["unknown"], "2030-08-30").status() == 404
+    expect scenes.propose(clerk, jobs + ["unknown"], through).status() == 404
     _ = best_for(clerk, jobs, dates[58])
   })
 }
