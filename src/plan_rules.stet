@@ -2,32 +2,25 @@
 // mistakes, and those of a route that forgets to revise a day.
 part of state
 
-// The days whose plans, travel times or available technicians this change has edited.
-fn dates_to_revise(before: State, after: State, now: Moment) -> List<Date> {
-  var dates = Set<Date>()
-  _ = after.plans.all_changes(before.plans, (date, _, _) => {
-    dates.add(date)
+// Calls `see` with the key, the old row and the new one, for each row that this change has edited.
+// A table only gives its edits to `all_changes`, which goes through them all if none is refused.
+fn for_each_change<K: SavedKey, V: Copy + Owned + Equal, In: Place<V>, By: Indexes<K, V>>(
+  before: store.Table<K, V, In, By>,
+  after: store.Table<K, V, In, By>,
+  see: fn(K, V?, V?),
+) {
+  _ = after.all_changes(before, (key, was, row) => {
+    see(key, was, row)
     true
   })
-
-  _ = after.days_off.all_changes(before.days_off, ((_, date), _, _) => {
-    dates.add(date)
-    true
-  })
-
-  if not after.has_same_roster_and_travel(before) {
-    dates.extend(after.plans.all().from(calendar.date_of(now)).keys())
-  }
-
-  dates.keys()
 }
 
-// Those days, and any others whose plans an edit to a job could have spoiled.
-fn affected_dates(before: State, after: State, now: Moment) -> List<Date> {
-  var dates = Set.of(dates_to_revise(before, after, now))
-  _ = after.jobs.all_changes(before.jobs, (_, was, _) => {
+// The days that the staffing rules look at, and any others whose plans an edit to a job could have
+// spoiled.
+fn dates_for_plan_rules(before: State, after: State, staffing_dates: [Date]) -> List<Date> {
+  var dates = Set.of(staffing_dates)
+  for_each_change(before.jobs, after.jobs, (_, was, _) => {
     if was?.inspection_date is some(date) { dates.add(date) }
-    true
   })
 
   dates.keys()
@@ -91,12 +84,10 @@ fn bookings_cost_no_cover(before: State, after: State, date: Date) -> Bool {
 // The day that a booking leaves is revised to cover the most, so it may swap one visit for several.
 fn moves_cost_no_cover(before: State, after: State) -> Bool {
   var days_left = Set<Date>()
-  _ = after.jobs.all_changes(before.jobs, (_, was, job) => {
+  for_each_change(before.jobs, after.jobs, (_, was, job) => {
     if was?.booked_date() is some(left) and job?.booked_date() is some(date) and date != left {
       days_left.add(left)
     }
-
-    true
   })
 
   days_left.all(left => {
@@ -104,6 +95,16 @@ fn moves_cost_no_cover(before: State, after: State) -> Bool {
     uncovered = after.plan(left).uncovered_jobs()
     uncovered.size < were_uncovered.size or uncovered.all(id => were_uncovered.has(id))
   })
+}
+
+// A technician may end a booking, but makes none, and changes nothing else of the clerk's.
+fn keeps_clerks_data(before: State, after: State, dates: [Date]) -> Bool {
+  only_ends_bookings = after.jobs.all_changes(before.jobs, (_, was, job) => {
+    job?.details == was?.details and job?.offers == was?.offers and job?.status != :booked
+  })
+
+  books_nothing = dates.all(date => new_bookings(before, after, date).is_empty())
+  only_ends_bookings and books_nothing and after.has_same_roster_and_travel(before)
 }
 
 // A report may pass other visits between technicians, but it leaves their windows and jobs alone.

@@ -3,6 +3,26 @@
 // step that would improve the plan: a technician to spare, or one more visit to cover.
 part of state
 
+// The days whose plans, travel times or available technicians this change has edited. Any other may
+// rightly keep a plan that an older build made.
+fn dates_for_staffing_rules(before: State, after: State, now: Moment) -> List<Date> {
+  var dates = Set<Date>()
+  for_each_change(before.plans, after.plans, (date, _, _) => dates.add(date))
+  for_each_change(before.days_off, after.days_off, ((_, date), _, _) => dates.add(date))
+  if not after.has_same_roster_and_travel(before) {
+    dates.extend(after.plans.all().from(calendar.date_of(now)).keys())
+  }
+
+  dates.keys()
+}
+
+// The jobs that were held before this change and still are. A first house that it has only just
+// given to someone could have gone to another.
+fn lasting_holds(before: State, after: State, date: Date, now: Int) -> List<Text> {
+  were_held = before.holds(date, now)
+  after.holds(date, now).filter(hold => were_held.has(hold)).map(hold => hold.job)
+}
+
 // A visit that's still to come, or the one that its technician is at or is held for. `previous` is
 // the position of the one before it in its chain.
 type Call { visit: Visit, is_ahead: Bool, previous: Size?, is_last: Bool }
@@ -43,7 +63,8 @@ fn Staffing.can_spare_someone(edit self, state: State) -> Bool {
 }
 
 // Whether an uncovered visit could be covered along with all of those that are.
-fn Staffing.can_cover_another(edit self, state: State, available: Int) -> Bool {
+fn Staffing.can_cover_another(edit self, state: State, date: Date) -> Bool {
+  available = state.roster().count(technician => state.is_available(technician.id, date))
   has_idle_technician = @calls[..@covered].count(call => call.is_last) < available
   for extra in @covered..@calls.size {
     among = List.filled_by(@covered, at => Size(at)) + [Size(extra)]

@@ -4,7 +4,7 @@ part plan_rules, staffing_rules
 import error
 import time { Date }
 import server/saved_state { Tx }
-import server/store
+import server/store { Indexes, Place, SavedKey }
 import ./access { clerk_role }
 import ./calendar
 import ./job { Job, Status }
@@ -13,7 +13,7 @@ import ./planning/visits { Minutes, Technician, Visit, hold_minutes }
 
 pub data JobIndexes { urgency: store.Index<(Text, Date)> }
 
-pub JobIndexes is store.Indexes<Text, Job> {
+pub JobIndexes is Indexes<Text, Job> {
   fn add_keys(edit self, _id: Text, job: Job) {
     @urgency.add((job.status.name, job.details.permit_expires))
   }
@@ -55,82 +55,68 @@ pub State is saved_state.Stored {
 
   fn rules(before: State, after: State, edit tx: Tx) {
     // A new table won't compile until it's listed here.
-    State { technicians: _, days_off, jobs, travel: _, plans: _ } = after
+    State { technicians: _, days_off: _, jobs: _, travel: _, plans: _ } = after
 
-    now = tx.now
-    dates = affected_dates(before, after, now)
-    if tx.role < clerk_role {
-      only_ends_bookings = jobs.all_changes(before.jobs, (_, was, job) => {
-        job?.details == was?.details and job?.offers == was?.offers and job?.status != :booked
-      })
-
-      books_nothing = dates.all(date => new_bookings(before, after, date).is_empty())
-      tx.guard_rule(
-        "only the clerk changes the clerk's data",
-        only_ends_bookings and books_nothing and after.has_same_roster_and_travel(before),
-      )
-
-      only_own_days = days_off.all_changes(before.days_off, ((id, _), _, _) => id == tx.user_id)
-      tx.guard_rule("no technician changes another's days off", only_own_days)
-      tx.guard_rule(
-        "a technician reports only on their own visits",
-        only_reports_on_own(before, after, dates, tx.user_id),
-      )
-    }
-
-    tx.guard_rule(
-      "each booking is in its day's plan once",
-      bookings_match_plans(before, after, dates),
-    )
-
-    tx.guard_rule(
-      "a move costs the day that it leaves no cover",
-      moves_cost_no_cover(before, after),
-    )
-
-    for date in dates {
-      minute = calendar.minutes_into(date, now)
-      tx.guard_rule(
-        "each visit is as it was booked, or narrower",
-        is_planned_as_booked(before, after, date, minute),
-      )
-
-      tx.guard_rule("each technician is in time", after.is_everyone_in_time(date, minute))
-      tx.guard_rule(
-        "each chain's technician is available",
-        after.is_everyone_available(date, minute),
-      )
-
-      tx.guard_rule(
-        "a booking is covered, and uncovers no other",
-        bookings_cost_no_cover(before, after, date),
-      )
-
-      // Nor is anyone given a visit that they should already have left for.
-      tx.guard_rule(
-        "a visit that has begun stays with its technician",
-        after.departures(date, minute) == before.departures(date, minute),
-      )
-
-      tx.guard_rule(
-        "a held visit stays first with its technician",
-        keeps_holds(before, after, date, minute),
-      )
-    }
-
-    // Any other day may rightly keep a plan that an older build made.
-    for date in dates_to_revise(before, after, now) {
-      minute = calendar.minutes_into(date, now)
-      were_held = before.holds(date, minute)
-      held = after.holds(date, minute).filter(hold => were_held.has(hold)).map(hold => hold.job)
-      var staffing = Staffing(after, date, minute, held)
-      tx.guard_rule("no technician could be spared", not staffing.can_spare_someone(after))
-
-      available = after.roster().count(technician => after.is_available(technician.id, date))
-      tx.guard_rule(
-        "no uncovered visit could be added",
-        not staffing.can_cover_another(after, available),
-      )
-    }
+    staffing_dates = dates_for_staffing_rules(before, after, tx.now)
+    plan_dates = dates_for_plan_rules(before, after, staffing_dates)
+    if tx.role < clerk_role { guard_technicians_change(before, after, plan_dates, edit tx) }
+    guard_bookings(before, after, plan_dates, edit tx)
+    for date in plan_dates { guard_plan(before, after, date, edit tx) }
+    for date in staffing_dates { guard_staffing(before, after, date, edit tx) }
   }
+}
+
+fn guard_technicians_change(before: State, after: State, dates: [Date], edit tx: Tx) {
+  tx.guard_rule("only the clerk changes the clerk's data", keeps_clerks_data(before, after, dates))
+
+  tx.guard_rule(
+    "no technician changes another's days off",
+    after.days_off.all_changes(before.days_off, ((id, _), _, _) => id == tx.user_id),
+  )
+
+  tx.guard_rule(
+    "a technician reports only on their own visits",
+    only_reports_on_own(before, after, dates, tx.user_id),
+  )
+}
+
+fn guard_bookings(before: State, after: State, dates: [Date], edit tx: Tx) {
+  tx.guard_rule(
+    "each booking is in its day's plan once",
+    bookings_match_plans(before, after, dates),
+  )
+  tx.guard_rule("a move costs the day that it leaves no cover", moves_cost_no_cover(before, after))
+}
+
+fn guard_plan(before: State, after: State, date: Date, edit tx: Tx) {
+  now = calendar.minutes_into(date, tx.now)
+  tx.guard_rule(
+    "each visit is as it was booked, or narrower",
+    is_planned_as_booked(before, after, date, now),
+  )
+
+  tx.guard_rule("each technician is in time", after.is_everyone_in_time(date, now))
+  tx.guard_rule("each chain's technician is available", after.is_everyone_available(date, now))
+  tx.guard_rule(
+    "a booking is covered, and uncovers no other",
+    bookings_cost_no_cover(before, after, date),
+  )
+
+  // Nor is anyone given a visit that they should already have left for.
+  tx.guard_rule(
+    "a visit that has begun stays with its technician",
+    after.departures(date, now) == before.departures(date, now),
+  )
+
+  tx.guard_rule(
+    "a held visit stays first with its technician",
+    keeps_holds(before, after, date, now),
+  )
+}
+
+fn guard_staffing(before: State, after: State, date: Date, edit tx: Tx) {
+  now = calendar.minutes_into(date, tx.now)
+  var staffing = Staffing(after, date, now, lasting_holds(before, after, date, now))
+  tx.guard_rule("no technician could be spared", not staffing.can_spare_someone(after))
+  tx.guard_rule("no uncovered visit could be added", not staffing.can_cover_another(after, date))
 }
