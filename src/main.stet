@@ -22,6 +22,7 @@ import ./routes/proposals
 import ./routes/recommendations
 import ./routes/reports
 import ./routes/technicians
+import ./routes/town_moves
 import ./routes/travel_times
 import ./state { database }
 
@@ -32,6 +33,7 @@ fn add_routes(edit router: http.Router<Text>) {
   offers.add_routes(edit router)
   travel_times.add_routes(edit router)
   bookings.add_routes(edit router)
+  town_moves.add_routes(edit router)
   plans.add_routes(edit router)
   days_off.add_routes(edit router)
   reports.add_routes(edit router)

@@ -24,16 +24,6 @@ test "the clerk adds a technician, who can log in after a crash" {
   })
 }
 
-test "a new password replaces the one that the clerk chose" {
-  with_server(() => {
-    _ = hire(log_in("clerk"), "ann")
-    passwords = `{"password":"ann password","new_password":"only mine now"}`
-    expect log_in("ann").post("/password", passwords).status() == 200
-    expect anonymous().post("/login", credentials("ann")).status() == 401
-    expect anonymous().post("/login", `{"name":"ann","password":"only mine now"}`).status() == 200
-  })
-}
-
 test "of three bookings that race for the last technician, one succeeds" {
   with_server(() => {
     clerk = scenes.open_office(["ann"])

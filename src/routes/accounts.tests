@@ -4,6 +4,16 @@ import /src/scenes { book, chains_on, credentials, hire, tuesday, with_server }
 
 with scenarios
 
+test "a new password replaces the one that the clerk chose" {
+  with_server(() => {
+    _ = hire(scenes.log_in("clerk"), "ann")
+    passwords = `{"password":"ann password","new_password":"only mine now"}`
+    expect scenes.log_in("ann").post("/password", passwords).status() == 200
+    expect anonymous().post("/login", credentials("ann")).status() == 401
+    expect anonymous().post("/login", `{"name":"ann","password":"only mine now"}`).status() == 200
+  })
+}
+
 fn restart_as(name: Str) {
   start(["CLERK_NAME={name}", "CLERK_PASSWORD={name} password"])
 }

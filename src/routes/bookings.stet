@@ -1,27 +1,21 @@
-// The routes that book inspections, singly or in a list, and that move a town's.
+// The routes that book inspections, singly or in a list.
 import error
 import json { Json }
-import time { Date }
 import server/http { Request, Response }
 import server/verbs { Verbs }
 import /src/access { Clerk }
 import /src/booking { Refused, StaffChange }
 import /src/booking_list { Entry }
-import /src/clock_time { ClockTime }
 import /src/job { Offer }
 import /src/refusal { Refusal }
 import /src/schedule
 import /src/state { State, database }
-import /src/town_move
 import ./jobs
 
 pub fn add_routes(edit router: http.Router<Text>) {
   router.write("PUT /jobs/:id/booking", book)
   router.write("DELETE /jobs/:id/booking", cancel)
-  router.with(schedule.large_change, group => {
-    group.write("POST /bookings", book_all)
-    group.write("POST /plans/:date/move", move_town)
-  })
+  router.with(schedule.large_change, group => group.write("POST /bookings", book_all))
 }
 
 fn find_offer(state: State, job: Str, offer: Str) -> Offer {
@@ -55,7 +49,7 @@ data Booked is Json { days: List<StaffChange> }
 // The usual error, with one more field.
 data RefusedView is Json { error: Refusal, message: Text, job: Text? }
 
-fn refuse(refusal: Refused) -> Response {
+pub fn refuse(refusal: Refused) -> Response {
   Refused { reason, job } = refusal
   http.json(409, json.encode(RefusedView { error: reason, message: "{reason.message}", job }))
 }
@@ -70,37 +64,5 @@ fn book_all(clerk: Clerk, request: Request, list: NewList) -> Response {
     }
 
     http.json_of(200, Booked { days })
-  })
-}
-
-data NewMove is Json { areas: List<Text>, to: Date }
-data MovedVisit { job: Text, address: Text, earliest: ClockTime, latest: ClockTime }
-data Moved is Json { moved: List<MovedVisit>, days: List<StaffChange> }
-
-fn move_town(clerk: Clerk, request: Request, date: Date, new: NewMove) -> Response {
-  error.check(not new.areas.is_empty(), "A move has to name an area.")
-  error.check(new.to != date, "A move has to be to another day.")
-  areas = Set.of(new.areas)
-  database.write(request, clerk, (state, tx) => {
-    now = tx.now
-    move = town_move.move(
-      edit state,
-      date,
-      areas,
-      new.to,
-      now,
-      () => tx.new_id(),
-    ) catch Refused(refusal) {
-      return refuse(refusal)
-    }
-
-    moved = move.moved.map(visit => MovedVisit {
-      job: visit.job,
-      address: state.job(visit.job).details.address,
-      earliest: ClockTime(visit.window.earliest),
-      latest: ClockTime(visit.window.latest),
-    })
-
-    http.json_of(200, Moved { moved, days: move.days })
   })
 }

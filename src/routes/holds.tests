@@ -1,6 +1,6 @@
 // A technician's first house stays theirs in the last hour before its window opens.
 import server/scenarios { TestClient, wait }
-import ./scenes {
+import /src/scenes {
   add_job, book, book_offer, chains_on, listed, monday, open_for_two, set_travel, try_to_book,
   try_to_narrow, tuesday, wait_until, with_server,
 }
