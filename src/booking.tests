@@ -1,6 +1,7 @@
 import random
 import settings
 import zone
+import ./planning/generators
 import ./planning/model
 import ./planning/samples
 import ./planning/visits { Conditions, Travel }
@@ -42,12 +43,12 @@ test "a full day takes no other job, but one of its own can move within it" {
 
 test "a booking is refused just when it can't be covered with all that's covered now" (seed: u64) {
   var rng = random.new(seed)
-  travel = model.random_travel(edit rng)
+  travel = generators.random_travel(edit rng)
   var state = with_travel(travel)
   for name in ["ann", "bo", "cy"] { state.technicians.put(name, name) }
   midnight = time.parse("{day}T00:00:00Z") else panic("that's a time")
   for step in 0..32 {
-    minute = 330 + step * model.tick
+    minute = 330 + step * generators.tick
     now = midnight + 1m * minute
 
     // Someone takes the day off, or withdraws that.
@@ -64,7 +65,7 @@ test "a booking is refused just when it can't be covered with all that's covered
     }
 
     // With so few jobs, many of the bookings are moves.
-    var visit = model.random_visit(edit rng, "job {rng.below(8)}", minute)
+    var visit = generators.random_visit(edit rng, "job {rng.below(8)}", minute)
     job = state.jobs.get(visit.job) else waiting_job(visit.area)
     state.jobs.put(visit.job, job)
     visit.area = job.details.area
@@ -86,10 +87,10 @@ test "a booking is refused just when it can't be covered with all that's covered
 // travel times are missing, so that a chain often depends on one visit.
 fn sparse_short_day(edit rng: random.Rng) -> (State, Conditions) {
   var travel = Travel {}
-  for from in model.areas {
-    for to in model.areas {
+  for from in generators.areas {
+    for to in generators.areas {
       if rng.below(2) == 0 { continue }
-      travel.minutes.get_or_insert(from, Map())[to] = model.tick
+      travel.minutes.get_or_insert(from, Map())[to] = generators.tick
     }
   }
 
@@ -98,7 +99,7 @@ fn sparse_short_day(edit rng: random.Rng) -> (State, Conditions) {
   for number in 0..7 {
     earliest = 60 * (8 + rng.below(5))
     window = Window { earliest, latest: earliest, duration: 30 }
-    state.jobs.put("{number}", waiting_job(model.areas[rng.below(3)]))
+    state.jobs.put("{number}", waiting_job(generators.areas[rng.below(3)]))
     book_one(
       edit state,
       "{number}",

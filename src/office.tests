@@ -4,7 +4,8 @@ import json { Json }
 import random
 import server/scenarios { TestClient, wait }
 import ./clock_time { ClockTime }
-import ./planning/model { tick }
+import ./planning/generators { tick }
+import ./planning/model
 import ./planning/plan { Chain, Plan, Stop }
 import ./planning/visits { Conditions, Ending, Outcome, Technician, Travel, Visit, Window }
 import ./scenes { Pick, monday, tuesday, with_server }
@@ -117,7 +118,7 @@ fn Office.expect_revised(edit self, days: [Int]) {
 // With so few houses, many of these are moves.
 fn Office.book(edit self) {
   (at, day) = (@rng.below(@houses.size), @rng.below(dates.size))
-  @book_house(at, day, model.random_visit(edit @rng, "", @conditions(day).now).window)
+  @book_house(at, day, generators.random_visit(edit @rng, "", @conditions(day).now).window)
 }
 
 // The store's rules can't tell this from narrowing a window, or from leaving it alone.
@@ -128,7 +129,7 @@ fn Office.rebook_within_window(edit self) {
   @book_house(
     at,
     day,
-    if @rng.below(2) == 0 { window } else { model.random_part(edit @rng, window) },
+    if @rng.below(2) == 0 { window } else { generators.random_part(edit @rng, window) },
   )
 }
 
@@ -225,7 +226,7 @@ fn Office.offer_to_waiting(edit self) -> List<Wish> {
   var wishes = List<Wish>()
   for house in waiting.first_items(4) {
     day = @rng.below(dates.size)
-    window = model.often_brief_visit(edit @rng, "", @conditions(day).now).window
+    window = generators.often_brief_visit(edit @rng, "", @conditions(day).now).window
     wishes.push(Wish {
       house,
       offer: @add_offer(house, day, window),
@@ -310,8 +311,8 @@ fn Office.book_proposal(edit self) {
 // Tries to move some areas' inspections to the other day.
 fn Office.move_town(edit self) {
   from = @rng.below(dates.size)
-  (to, one) = (1 - from, model.areas[@rng.below(3)])
-  areas = model.areas.filter(area => area == one or @rng.below(4) == 0)
+  (to, one) = (1 - from, generators.areas[@rng.below(3)])
+  areas = generators.areas.filter(area => area == one or @rng.below(4) == 0)
   leaving = @houses
     .filter(house => house.booking?.day == from and areas.has(house.area))
     .filter_map(house => house.visit((try house.booking).window))
@@ -393,7 +394,7 @@ fn Office.narrow(edit self) {
   at = @rng.below(@houses.size)
   house = @houses[at]
   Booking { day, window: booked } = house.booking else return
-  window = model.random_part(edit @rng, booked)
+  window = generators.random_part(edit @rng, booked)
   (path, body) = ("/jobs/{house.id}/window", times_of(window).finish())
   reply = @reporter(house, day, other => other.put(path, body).status()).put(path, body)
   if window.latest + window.duration <= @conditions(day).now {
@@ -426,7 +427,7 @@ fn Office.send_to_wrong_house(edit self) {
   at = @houses.find_where(house => house.id == job) else panic("no such job was added")
   corrects_first = @rng.below(2) == 0
   if corrects_first { @correct_address(at) }
-  @book_house(at, 0, model.random_visit(edit @rng, job, @now).window)
+  @book_house(at, 0, generators.random_visit(edit @rng, job, @now).window)
   if not corrects_first { @correct_address(at) }
 }
 
@@ -441,14 +442,14 @@ fn Office.correct_address(edit self, at: Size) {
     }
   }
 
-  if house.booking is none { @houses[at].area = model.areas[@rng.below(3)] }
+  if house.booking is none { @houses[at].area = generators.areas[@rng.below(3)] }
   details = json.object().put("address", "{@now} High Street").put("area", @houses[at].area)
   expect @clerk.patch("/jobs/{house.id}", details.finish()).status() == 200
   @expect_revised([0])
 }
 
 fn Office.set_travel(edit self) {
-  (from, to) = (model.areas[@rng.below(3)], model.areas[@rng.below(3)])
+  (from, to) = (generators.areas[@rng.below(3)], generators.areas[@rng.below(3)])
   there = tick * @rng.below(5)
   back = if from == to { there } else { tick * @rng.below(5) }
   entry = json.object().put("from", from).put("to", to).put("minutes", there)
@@ -510,7 +511,7 @@ fn Office.new(seed: u64) -> Office {
   var office = Office { rng: random.new(seed), clerk: scenes.log_in("clerk") }
   for name in ["ann", "bo", "cy"] { office.hire(name) }
   for at in 0..8 {
-    area = model.areas[at % 3]
+    area = generators.areas[at % 3]
     id = scenes.add_job(office.clerk, "{at} Main Street", area).trim_prefix("/jobs/")
     office.houses.push(House { id, area })
   }
@@ -573,7 +574,7 @@ test "a town is moved just if both days can be covered, before and while they're
   with_server(() => {
     var office = Office(seed)
     for at in 0..office.houses.size {
-      window = model.often_brief_visit(edit office.rng, "", office.now).window
+      window = generators.often_brief_visit(edit office.rng, "", office.now).window
       office.book_house(at, min(office.rng.below(4), 1), window)
     }
 

@@ -1,7 +1,7 @@
 import random
 import settings
 import zone
-import ./planning/model
+import ./planning/generators
 import ./sample_states { add_waiting, march, nearly_full, waiting_job, with_travel }
 import ./state { DayOff }
 
@@ -40,15 +40,15 @@ fn follow_advice(edit state: State, id: Str) -> Text? {
 // Returns three days with bookings, of which some are short, and 14 jobs that are waiting.
 fn busy_office(seed: u64) -> (State, List<Text>) {
   var rng = random.new(seed)
-  var state = with_travel(model.random_travel(edit rng))
+  var state = with_travel(generators.random_travel(edit rng))
   for name in ["ann", "bo", "cy"] { state.technicians.put(name, name) }
   ids = List.filled_by(22, number => "job {number}")
   for id in ids {
-    var job = waiting_job(model.areas[rng.below(3)], expires_on: 4 + rng.below(3))
+    var job = waiting_job(generators.areas[rng.below(3)], expires_on: 4 + rng.below(3))
     job.offers = List.filled_by(1 + rng.below(3), at => Offer {
       id: "{id} offer {at}",
       date: march(2 + rng.below(3)),
-      window: model.often_brief_visit(edit rng, id, 0).window,
+      window: generators.often_brief_visit(edit rng, id, 0).window,
     })
 
     state.jobs.put(id, job)
@@ -89,7 +89,7 @@ test "past a full search, a proposal is no worse than following the recommendati
 // that one takes the room of several others. There may be too many of them for a full search.
 fn crowded_office(seed: u64) -> (State, List<Text>) {
   var rng = random.new(seed), state = State {}
-  state.travel.put(("town", "town"), model.tick)
+  state.travel.put(("town", "town"), generators.tick)
   for name in ["ann", "bo"][rng.below(2)..] { state.technicians.put(name, name) }
   ids = List.filled_by(13 + rng.below(18), number => "job {number}")
   (day_count, urgent_in_ten) = (1 + rng.below(2), 1 + rng.below(7))
@@ -97,7 +97,7 @@ fn crowded_office(seed: u64) -> (State, List<Text>) {
     is_due = rng.below(10) < urgent_in_ten
     var job = waiting_job(expires_on: if is_due { 4 } else { 31 })
     job.offers = List.filled_by(if is_due { rng.below(3) } else { 3 }, at => {
-      var window = model.often_brief_visit(edit rng, id, 0).window
+      var window = generators.often_brief_visit(edit rng, id, 0).window
       if is_due { window.latest += 60 * rng.below(6) }
       Offer { id: "{id} offer {at}", date: march(4 - rng.below(day_count)), window }
     })

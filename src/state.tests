@@ -5,7 +5,7 @@ import settings
 import zone
 import ./booking
 import ./job { Details, Offer }
-import ./planning/model
+import ./planning/generators
 import ./planning/plan { Chain, Stop }
 import ./planning/samples
 import ./planning/visits { Ending, Window }
@@ -293,9 +293,9 @@ test "no technician could be spared" {
 
 test "a shorter drive breaks a rule just when a revision would spare someone" (seed: u64) {
   var rng = random.new(seed)
-  var before = with_travel(model.random_travel(edit rng))
+  var before = with_travel(generators.random_travel(edit rng))
   for number in 0..8 {
-    visit = model.random_visit(edit rng, "{number}", 0)
+    visit = generators.random_visit(edit rng, "{number}", 0)
     before.technicians.put(visit.job, visit.job)
     before.jobs.put(visit.job, waiting_job(visit.area))
     offer = Offer { id: "offer", date: day, window: visit.window }

@@ -1,5 +1,6 @@
 // Compares the search with a trial of every choice, whose days are judged by model.tests.
 import random
+import ./generators
 import ./model
 import ./plan { Plan }
 import ./samples
@@ -15,9 +16,9 @@ fn random_week(seed: u64, job_count: Int, most_offers_a_day: Int) -> Week {
   aims = Aims { urgent: u32(rng.below(1 << job_count)), room: rng.below(3 * job_count) }
   var week = Week { job_count, aims }
   for date in [1, 2, 4] {
-    (day, conditions) = model.random_day(edit rng)
+    (day, conditions) = generators.random_day(edit rng)
     jobs = List.filled_by(1 + rng.below(most_offers_a_day), _ => JobNumber(rng.below(job_count)))
-    offered = jobs.map(job => model.often_brief_visit(edit rng, "{job}", conditions.now))
+    offered = jobs.map(job => generators.often_brief_visit(edit rng, "{job}", conditions.now))
     room = rng.below(2 * job_count)
     forecast = Forecast(day, offered, conditions)
     week.days.push(Day { date, jobs, booked: day.booked().size, room, forecast })

@@ -1,4 +1,5 @@
 import random
+import ./generators
 import ./model
 import ./samples { day_before, visit }
 
@@ -23,9 +24,10 @@ test "a visit that joins two chains saves a technician" {
 
 test "each set's forecast agrees with the planner, and with a search of every plan" (seed: u64) {
   var rng = random.new(seed)
-  (day, conditions) = model.random_day(edit rng)
-  offered =
-    ["booked 0", "a", "b", "c"].map(job => model.often_brief_visit(edit rng, job, conditions.now))
+  (day, conditions) = generators.random_day(edit rng)
+  offered = ["booked 0", "a", "b", "c"].map(
+    job => generators.often_brief_visit(edit rng, job, conditions.now)
+  )
   forecast = Forecast(day, offered, conditions)
   for bits in 1..16 {
     taken = List.filled_by(4, at => ((bits >> at) & 1) == 1)

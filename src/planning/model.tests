@@ -1,63 +1,6 @@
-// Plays out generated days, and judges each plan by trying every other. It uses none of the
-// planner's arithmetic.
-import random
-import ./plan { Chain, Change, Plan }
-import ./samples
-import ./visits { Conditions, Ending, Outcome, Technician, Travel, Visit, Window }
-
-pub const areas: List<Text> = ["north", "south", "east"]
-const names: List<Text> = ["ann", "bo", "cy", "di", "ed"]
-
-// Every time is a multiple of this, so that many links only just work.
-pub const tick = 15
-
-// Some times are missing, and they needn't be symmetric or obey the triangle inequality.
-pub fn random_travel(edit rng: random.Rng) -> Travel {
-  var travel = Travel {}
-  for from in areas {
-    for to in areas {
-      if rng.below(6) > 0 {
-        travel.minutes.get_or_insert(from, Map())[to] = tick * rng.below(5)
-      }
-    }
-  }
-
-  travel
-}
-
-pub fn random_visit(edit rng: random.Rng, job: Str, now: Int) -> Visit {
-  earliest = max(now, 465) + tick * (1 + rng.below(24))
-  window = Window {
-    earliest,
-    latest: earliest + tick * rng.below(10),
-    duration: tick * (1 + rng.below(2)),
-  }
-
-  Visit { job, area: areas[rng.below(3)], window }
-}
-
-// Brief visits make long chains, which often depend on one of them.
-pub fn often_brief_visit(edit rng: random.Rng, job: Str, now: Int) -> Visit {
-  var drawn = random_visit(edit rng, job, now)
-  if rng.below(3) > 0 { drawn.window.latest = drawn.window.earliest }
-  drawn
-}
-
-// A day that may be under way, and may have lost technicians. The first job's visit has ended.
-pub fn random_day(edit rng: random.Rng) -> (Plan, Conditions) {
-  var conditions = Conditions { ..samples.conditions(0), travel: random_travel(edit rng) }
-  booked = List.filled_by(rng.below(7), at => often_brief_visit(edit rng, "booked {at}", 0))
-  day = Plan {}.revised(booked.map(one => Change.add(one)), conditions)
-  conditions.now = 7 * 60 + tick * rng.below(16)
-  conditions.available.truncate(rng.below(4))
-  (day.revised([:end("booked 0", :canceled)], conditions), conditions)
-}
-
-pub fn random_part(edit rng: random.Rng, window: Window) -> Window {
-  ticks = (window.latest - window.earliest) / tick + 1
-  (a, b) = (window.earliest + tick * rng.below(ticks), window.earliest + tick * rng.below(ticks))
-  Window { ..window, earliest: min(a, b), latest: max(a, b) }
-}
+// Judges a plan by trying every other. It uses none of the planner's arithmetic.
+import ./plan { Chain, Plan }
+import ./visits { Conditions, Ending, Technician, Travel, Visit }
 
 fn drive(from: Visit, to: Visit, travel: Travel) -> Int? {
   if (from.job, from.area) == (to.job, to.area) and not from.is_at_old_address { return 0 }
@@ -87,7 +30,7 @@ fn fewest_people(positions: [Visit], ahead: [Visit], conditions: Conditions) -> 
 }
 
 // Who has left for which job's house by now.
-fn departures(day: Plan, now: Int) -> List<(Text, Text)> {
+pub fn departures(day: Plan, now: Int) -> List<(Text, Text)> {
   var found = List<(Text, Text)>()
   for chain in day.chains {
     technician = chain.technician else continue
@@ -121,7 +64,7 @@ fn holds(day: Plan, conditions: Conditions) -> Map<Text, Technician> {
 
 // Each hold lasts, unless its visit is `rebooked`, has left the day or now opens later than that.
 // Returns the jobs of those that last.
-fn expect_holds_kept(
+pub fn expect_holds_kept(
   before: Plan,
   after: Plan,
   rebooked: [Text],
@@ -214,7 +157,7 @@ fn expect_smallest_holding(day: Plan, held: [Text], conditions: Conditions) {
 }
 
 // A first house that was only given just now is no excuse, so `held` has just the older holds.
-fn expect_smallest_that_works(day: Plan, held: [Text], conditions: Conditions) {
+pub fn expect_smallest_that_works(day: Plan, held: [Text], conditions: Conditions) {
   expect_to_work(day, conditions)
   expect_smallest_holding(day, held, conditions)
 
@@ -223,7 +166,7 @@ fn expect_smallest_that_works(day: Plan, held: [Text], conditions: Conditions) {
   expect outlook.uncovered_chains == fewest_people([], uncovered, conditions)
 }
 
-fn expect_to_cover_the_most(before: Plan, after: Plan, held: [Text], conditions: Conditions) {
+pub fn expect_to_cover_the_most(before: Plan, after: Plan, held: [Text], conditions: Conditions) {
   outlook = Outlook(after, held, conditions)
   if outlook.uncovered_chains == 0 { return }
 
@@ -317,98 +260,8 @@ pub fn expect_fair_booking(before: Plan, new: [Visit], after: Plan?, conditions:
   expect_smallest_that_works(booked, held, conditions)
 }
 
-fn is_with_someone_on_duty(day: Plan, job: Str, conditions: Conditions) -> Bool {
+pub fn is_with_someone_on_duty(day: Plan, job: Str, conditions: Conditions) -> Bool {
   day.chains.any(chain => {
     is_on_duty(chain, conditions) and chain.booked().any(visit => visit.job == job)
   })
-}
-
-// `booked` is the model's own list of the inspections that await a result.
-type World {
-  rng: random.Rng,
-  roster: List<Technician>,
-  conditions: Conditions,
-  booked: List<Visit> = [],
-}
-
-// Lets one thing happen, and returns what the planner is told.
-fn World.step(edit self, new_job: Str) -> List<Change> {
-  now = @conditions.now
-  match @rng.below(9) {
-    0 => @conditions.travel = random_travel(edit @rng)
-    1 => @conditions.available = @roster[@rng.below(@roster.size)..]
-    2..=5 if @booked.size < 7 => {
-      visit = random_visit(edit @rng, new_job, now)
-      @booked.push(visit)
-      return [:add(visit)]
-    }
-    6 | 7 if @booked.size > 0 => {
-      at = @rng.below(@booked.size)
-      window = random_part(edit @rng, @booked[at].window)
-      if window.latest + window.duration <= now { return [] }  // The service refuses this.
-      @booked[at].window = window
-      return [:narrow(@booked[at].job, window)]
-    }
-    8 if @booked.size > 0 => {
-      at = @rng.below(@booked.size)
-      visit = @booked.remove(at)
-      return [
-        :end(visit.job, if visit.window.earliest <= now { Outcome.failed } else { :canceled }),
-      ]
-    }
-    else => {}
-  }
-
-  []
-}
-
-test "every plan through a day works, and no smaller one does" (seed: u64) { play_day(seed, names) }
-
-test "with few technicians, every plan covers as many visits as any could" (seed: u64) {
-  play_day(seed, names[..2])
-}
-
-test "a day can do without some visits just if a plan keeps the rest covered" (seed: u64) {
-  var rng = random.new(seed)
-  for _ in 0..10 {
-    (day, conditions) = random_day(edit rng)
-    jobs = day.booked().map(visit => visit.job)
-    for one in jobs {
-      leaving = jobs.filter(job => job == one or rng.below(4) == 0)
-      expect day.can_do_without(leaving, conditions) == can_do_without(day, leaving, conditions)
-    }
-  }
-}
-
-fn play_day(seed: u64, hired: [Text]) {
-  var rng = random.new(seed)
-  roster = hired.map(name => Technician { id: name, name })
-  conditions = Conditions { now: 330, travel: random_travel(edit rng), available: roster }
-  var world = World { rng, roster, conditions }, day = Plan {}
-  for step in 0..32 {
-    world.conditions.now += tick
-    now = world.conditions.now
-    changes = world.step("job {step.zero_pad(2)}")
-    revised = day.revised(changes, world.conditions)
-
-    expect revised.booked().sorted_by(visit => visit.job[..]) == world.booked
-    expect departures(revised, now) == departures(day, now)
-    held = expect_holds_kept(day, revised, [], world.conditions)
-    expect_smallest_that_works(revised, held, world.conditions)
-
-    // A booking has a rule of its own, which ../schedule.tests tries.
-    if changes is not [:add(_)] {
-      expect_to_cover_the_most(day, revised, held, world.conditions)
-    }
-
-    // Good news never costs staff, unless it takes a visit from someone who has gone off duty.
-    if changes is [:narrow(job, _)]
-        and day.uncovered_jobs().is_empty()
-        and is_with_someone_on_duty(day, job, world.conditions) {
-      expect revised.uncovered_jobs().is_empty()
-      expect revised.technicians_used() <= day.technicians_used()
-    }
-
-    day = revised
-  }
 }

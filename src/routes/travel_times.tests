@@ -1,6 +1,6 @@
 import random
 import server/scenarios { TestClient }
-import /src/planning/model { areas }
+import /src/planning/generators { areas }
 import /src/scenes {
   add_job, book, chains_on, log_in, open_office, set_travel, try_to_book, tuesday, with_server,
 }
