@@ -16,7 +16,9 @@ fn area(house: Int) -> Text { "🏠".repeat(77) + house.zero_pad(3) }
 
 fn main() {
   var server = built.start()
-  clerk = built.log_in("clerk")
+
+  // The largest proposal can take 20 seconds, and a client usually waits only 10.
+  clerk = web.Client { ..built.log_in("clerk"), timeout: 2m }
   var technicians = List<Text>()
   for number in 0..technician_count { technicians.push(built.hire(clerk, "technician{number}")) }
 
