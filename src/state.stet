@@ -13,7 +13,7 @@ import ./planning/visits { Minutes, Technician, Visit, hold_minutes }
 
 pub data JobIndexes { urgency: store.Index<(Text, Date)> }
 
-pub JobIndexes is Indexes<Text, Job> {
+pub JobIndexes is store.Indexes<Text, Job> {
   fn add_keys(edit self, _id: Text, job: Job) {
     @urgency.add((job.status.name, job.details.permit_expires))
   }
