@@ -1,6 +1,56 @@
 # Solar Inspection Standby
 
-An HTTP service for a solar installer, who must have someone waiting at each house when the town's inspector comes. It links each day's inspections into as few technicians' chains as possible, recommends the offered windows that need no extra staff, chooses a week's dates together, moves a town's inspections to another day, and releases time as windows narrow and results come in.
+A solar installer must have someone waiting at each house when the town's inspector comes, which may be anytime that morning. This HTTP service covers those windows with as few technicians as possible.
+
+The permitting clerk enters the jobs, the windows that the town offers and the travel times, and technicians enter their days off. The service links each day's inspections into **chains** that one person can cover, and recommends the windows that need no extra staff. It can also choose a week's dates together, and move a town's inspections to another day. It releases the technicians' time as windows narrow and results come in.
+
+## Running it
+
+Build the server, and start it:
+
+    stet build
+    TIME_ZONE=America/New_York CLERK_NAME=pat CLERK_PASSWORD='a long password' tmp/main
+
+`TIME_ZONE` is required, and all dates and times are local to it. The clerk's account is made on the first start. `HOST` and `PORT` default to 127.0.0.1 and 8080, and `DATA` to the folder data/.
+
+## Booking two inspections
+
+Run this in a second terminal, once a new server has started as above. It books a morning at one house, asks about an afternoon at a second, and books that too.
+
+```sh
+api() { curl -s -w '\n' -X "$1" "127.0.0.1:8080$2" -H "Authorization: Bearer $token" --json "${3-}"; }
+field() { grep -o "\"$1\":\"[^\"]*" | head -1 | cut -d'"' -f4; }
+token=$(curl -s 127.0.0.1:8080/login --json '{"name":"pat","password":"a long password"}' | field token)
+
+api POST /technicians '{"name":"ann","password":"another long password"}' | field name
+api POST /travel-times '{"times":[{"from":"Acton","to":"Concord","minutes":20}]}'
+
+dates='"installation_ends":"2030-06-03","permit_expires":"2030-08-30"'
+ash=$(api POST /jobs '{"address":"1 Ash St","area":"Acton",'$dates'}' | field id)
+morning=$(api POST /jobs/$ash/offers '{"date":"2030-06-04","earliest":"08:00","latest":"12:00"}' | field id)
+api PUT /jobs/$ash/booking '{"offer":"'$morning'"}' | field status
+
+birch=$(api POST /jobs '{"address":"2 Birch Rd","area":"Concord",'$dates'}' | field id)
+afternoon=$(api POST /jobs/$birch/offers '{"date":"2030-06-04","earliest":"13:00","latest":"16:00"}' | field id)
+api GET /jobs/$birch/recommendations
+api PUT /jobs/$birch/booking '{"offer":"'$afternoon'"}' | field status
+api GET /plans/2030-06-04
+```
+
+It prints six lines, in which each `…` is an id that differs from run to run:
+
+```text
+ann
+{"short_days":[]}
+booked
+{"recommended":[{"id":"…","date":"2030-06-04","earliest":"13:00","latest":"16:00","inspection_minutes":30}],"needs_extra_staff":[],"refused":[]}
+booked
+{"date":"2030-06-04","technicians_used":1,"technicians_available":1,"uncovered_jobs":[],"chains":[{"technician":{"id":"…","name":"ann"},"stops":[{"job":"…","address":"1 Ash St","earliest":"08:00","latest":"12:00","free_at":"12:30"},{"job":"…","address":"2 Birch Rd","leave_by":"12:40","earliest":"13:00","latest":"16:00","free_at":"16:30"}]}],"missing_travel_times":[]}
+```
+
+The first three say that ann was added, that no day is short of technicians, and that Ash is booked. The fourth recommends Birch's afternoon, since it needs no extra staff, and the fifth says that it's booked. The last is the day's plan, in which ann covers both houses. She's free at Ash by 12:30, however late its inspector comes, and has to leave for Birch by 12:40.
+
+## How a day is planned
 
 One visit can follow another if **the latest arrival + the inspection + the drive** is no later than the next window opens.
 
@@ -8,35 +58,11 @@ On a day with too few technicians, the plan covers as many visits as they can, a
 
 A technician's first visit of the day is **held** once its window opens in 60 minutes or less. It stays theirs, and stays first, and plans, refusals, recommendations and proposals all work around it. But it hasn't begun until its window opens. Until then the hold ends, leaving no stop behind, if they take the day off or are removed, or if the visit is canceled, rebooked, moved, or narrowed to open over 60 minutes from now.
 
-## Running it
+## Replacing the clerk
 
-    stet build
-    TIME_ZONE=America/New_York CLERK_NAME=pat CLERK_PASSWORD='a long password' tmp/main
+To replace the clerk, start the server with a new `CLERK_NAME` and its `CLERK_PASSWORD`. Every earlier clerk's password and tokens then get 401, and jobs, plans and technicians stay as they are. A start that adds no clerk shuts nobody out, as when the name is unset, is a technician's or was used before, or the password won't do. A new `CLERK_PASSWORD` alone changes nothing.
 
-`TIME_ZONE` is required, and all dates and times are local to it. The clerk's account is made on the first start. `HOST` and `PORT` default to 127.0.0.1 and 8080, and `DATA` to the folder data/.
-
-**To replace the clerk,** start with a new `CLERK_NAME` and its `CLERK_PASSWORD`. Every earlier clerk's password and tokens then get 401, and jobs, plans and technicians stay as they are. A start that adds no clerk shuts nobody out, as when the name is unset, is a technician's or was used before, or the password won't do. A new `CLERK_PASSWORD` alone changes nothing. The old clerk still knows any technician's password that they chose, so have each technician change theirs.
-
-This books a morning, and asks about an afternoon at a second house:
-
-```sh
-api() { curl -s -X "$1" "127.0.0.1:8080$2" -H "Authorization: Bearer $token" --json "${3-}"; }
-field() { grep -o "\"$1\":\"[^\"]*" | head -1 | cut -d'"' -f4; }
-token=$(curl -s 127.0.0.1:8080/login --json '{"name":"pat","password":"a long password"}' | field token)
-
-api POST /technicians '{"name":"ann","password":"another long password"}'
-api POST /travel-times '{"times":[{"from":"Acton","to":"Concord","minutes":20}]}'
-
-dates='"installation_ends":"2030-06-03","permit_expires":"2030-08-30"'
-ash=$(api POST /jobs '{"address":"1 Ash St","area":"Acton",'$dates'}' | field id)
-morning=$(api POST /jobs/$ash/offers '{"date":"2030-06-04","earliest":"08:00","latest":"12:00"}' | field id)
-api PUT /jobs/$ash/booking '{"offer":"'$morning'"}'
-
-birch=$(api POST /jobs '{"address":"2 Birch Rd","area":"Concord",'$dates'}' | field id)
-api POST /jobs/$birch/offers '{"date":"2030-06-04","earliest":"13:00","latest":"16:00"}'
-api GET /jobs/$birch/recommendations
-api GET /plans/2030-06-04
-```
+**Replacing the clerk leaves the technicians' passwords alone.** The old clerk still knows any that they chose, and could log in as that technician, so have each technician change theirs.
 
 ## The API
 
@@ -51,7 +77,7 @@ Bodies are JSON, and `?` marks an optional field. A reply leaves out a field tha
 | `GET /jobs?status=waiting` | | Or `booked` or `passed`. The permit that expires first comes first. |
 | `POST /jobs/:id/offers`, `DELETE /jobs/:id/offers/:offer` | `date`, `earliest`, `latest`, `inspection_minutes?` (30) | A window in which the inspector would arrive. |
 | `GET /jobs/:id/recommendations` | | Sorts the offers into `recommended`, `needs_extra_staff` and `refused`, soonest first. |
-| `PUT`, `DELETE /jobs/:id/booking` | `offer` | Books, moves or cancels the inspection. A move is refused if the other covered visits on the day that it leaves couldn't all stay covered. To move it anyway, cancel it first. |
+| `PUT`, `DELETE /jobs/:id/booking` | `offer` | Books, moves or cancels the inspection, which has to be after the day that installation ends, and no later than the day that the permit expires. A move is refused if the other covered visits on the day that it leaves couldn't all stay covered. To move it anyway, cancel it first. |
 | `POST /proposals` | `jobs` (1 to 30 ids), `through` (a date) | Chooses the jobs' dates together, and changes nothing. See below. |
 | `POST /bookings` | `bookings`: a list of `job`, `offer` | Books 1 to 30 waiting jobs, all or none. Replies with the `days` that gain a booking, each with its `date`, `technicians_before` and `technicians_after`. A 409 names the first `job` that's ruled out by its status, its dates or an opened window. Failing that, it's `too_many_bookings`, or else `no_technician_free`. |
 | `GET /plans` | | Each day from today on, with its staff and its `uncovered_jobs`. |
@@ -104,6 +130,14 @@ A 409 changes nothing. It names the first `job` in that order that can't move, w
 - **There can be no inspections while the clocks change.** Times are by the wall clock, and the service doesn't refuse such a window, so don't book one. A chain that spans the skipped hour in spring could be an hour short of time, and autumn's repeated hour sets the clock back.
 
 ## What's proved, checked and tested
+
+A rule that's **proved** holds for every input. One that's **checked** is tested by the running server, which refuses a change that would break it. One that's **only tested** has been tried on examples and on generated days. For the three rules in SPEC.md, the short answers are these:
+
+1. **Do a technician's visits work if every inspector comes at the last possible minute?** Yes. That's proved of each plan when it's made, for the drives that are still to come, and it's checked again on every change. Getting to the first house isn't counted.
+2. **Does each day's plan use the fewest technicians?** Yes. That's proved of each plan when it's made, if the day can be covered, leaving the visits that have begun or are held where they are. That no technician could be spared after a change is checked.
+3. **Can an inspection be booked before installation ends, or after the permit expires?** No. That's proved of every job's inspection date. That its visit is planned for that date is checked on every change.
+
+The rest of this section says just what each of these covers.
 
 **Proved** of each day's plan, when it's made (`Plan.revised` in src/planning/revising.stet):
 - A technician has time for each drive that they haven't yet started, however late in its window the inspector before comes. Getting to their first house isn't counted. Two visits for one job need no drive, unless its area or address changed between them.
