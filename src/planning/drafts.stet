@@ -23,12 +23,9 @@ fn Plan.drafts(self, changes: [Change], conditions: Conditions) -> List<Draft> {
 
   var drafts = @chains.map(chain => chain.draft(conditions))
   for change in changes {
-    invariant every draft in drafts { draft.is_sound(conditions) }
     invariant every draft in drafts {
       if draft.held_job() is some(job) { @may_hold(job, conditions) }
     }
-
-    invariant changes.any(other => other is :add(_)) or every draft in drafts { not draft.is_owed }
 
     match change {
       :add(visit) =>

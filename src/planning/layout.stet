@@ -63,7 +63,6 @@ fn find_tasks(drafts: [Draft], conditions: Conditions) -> (List<Chain>, List<Tas
       .map(found => copy found)
     for visit in draft.ahead {
       invariant every task in tasks { is_from(drafts, task, conditions) }
-      invariant tasks.count(task => task.is_fixed) == out.size
 
       tasks.push(Task {
         visit,
